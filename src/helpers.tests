@@ -1,0 +1,22 @@
+// Short ways to write numbers, spans and reports in tests.
+import big { Integer }
+import ./ledger { Ledger, Report }
+import ./span { Span }
+
+pub fn number(n: Int) -> Integer { Integer.from_int(n) }
+
+pub fn small(n: Integer) -> Int { n.to_int() else panic("the test's numbers are small") }
+
+pub fn between(first: Int, last: Int) -> Span {
+  Span.of(number(first), number(last)) else panic("the test's spans aren't empty")
+}
+
+pub fn report(first: Int, last: Int, found: [(Int, Str)] = []) -> Report {
+  var findings = Map<Integer, Text>()
+  for (n, note) in found { findings[number(n)] = note }
+  Report { span: between(first, last), findings }
+}
+
+pub fn summary(ledger: Ledger) -> Text {
+  ledger.stretches.map(stretch => "{stretch.span} {stretch.state.name}").join(", ")
+}

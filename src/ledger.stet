@@ -1,0 +1,163 @@
+// What's known about each number of the range, and what was found.
+import big { Integer }
+import ./span { Span, is_below }
+
+pub type State = to_do | searched | given_up
+
+pub data Stretch { span: Span, state: State }
+
+// A note for each number that the search was looking for. A number can't be in it twice.
+pub type Findings = Map<Integer, Text>
+
+// A worker's word that it searched a span, along with what it found there.
+pub data Report { span: Span, findings: Findings }
+
+pub type Ledger {
+  pub readonly range: Span,
+  pub readonly stretches: List<Stretch>,
+  pub readonly findings: Findings,
+}
+  // Each number of the range is in exactly one stretch, and no other number is in any.
+  claim are_in_order(@stretches)
+  claim every n: Integer { @range.covers(n) == is_listed(@stretches, n) }
+
+spec fn are_in_order(stretches: [Stretch]) -> Bool {
+  every j in 0..stretches.size {
+    every i in 0..j {
+      stretches[i].span.last.value() < stretches[j].span.first.value()
+    }
+  }
+}
+
+spec fn is_in(stretches: [Stretch], n: Integer, state: State) -> Bool {
+  any stretch in stretches { stretch.span.covers(n) and stretch.state == state }
+}
+
+spec fn is_listed(stretches: [Stretch], n: Integer) -> Bool {
+  is_in(stretches, n, :to_do) or is_in(stretches, n, :searched) or is_in(stretches, n, :given_up)
+}
+
+pub spec fn Ledger.says(self, n: Integer, state: State) -> Bool { is_in(@stretches, n, state) }
+
+pub fn Ledger.new(range: Span) -> Ledger {
+  claim result.range == range and result.findings.is_empty()
+  claim every n: Integer {
+    not result.says(n, :searched) and not result.says(n, :given_up)
+  }
+
+  Ledger { range, stretches: [Stretch { span: range, state: :to_do }], findings: Map() }
+}
+
+// Reports may come in any order, overlap and repeat.
+pub fn Ledger.add_report(edit self, report: Report) {
+  // Exactly the reported numbers become searched, so a report can't hide a gap.
+  claim every n: Integer {
+    @says(n, :searched)
+      == ((old self).says(n, :searched) or (report.span.covers(n) and @range.covers(n)))
+  }
+
+  // No finding is lost or made up, and a number that's found again keeps its first note.
+  claim every n: Integer {
+    @findings.get(n) == ((old @findings).get(n) else report.findings.get(n))
+  }
+
+  claim @range == old @range
+
+  mark(edit @stretches, report.span, :searched)
+  for number, note in report.findings {
+    if not @findings.has(number) { @findings[number] = note }
+  }
+}
+
+// Gives up on the numbers in `span` that haven't been searched.
+pub fn Ledger.give_up(edit self, span: Span) {
+  claim every n: Integer { @says(n, :searched) == (old self).says(n, :searched) }
+  claim every n: Integer {
+    span.covers(n) or @says(n, :given_up) == (old self).says(n, :given_up)
+  }
+
+  claim every n: Integer { not (span.covers(n) and @says(n, :to_do)) }
+  claim @range == old @range and @findings == old @findings
+
+  mark(edit @stretches, span, :given_up)
+}
+
+// Puts all that was given up back to be done.
+pub fn Ledger.reopen(edit self) {
+  claim every n: Integer { @says(n, :searched) == (old self).says(n, :searched) }
+  claim every n: Integer { not @says(n, :given_up) }
+  claim @range == old @range and @findings == old @findings
+
+  mark(edit @stretches, @range, :to_do)
+}
+
+// Returns how many numbers are in this state.
+pub fn Ledger.count(self, state: State) -> Integer {
+  var total = Integer.from_int(0)
+  for stretch in @stretches {
+    if stretch.state == state { total = total.add(stretch.span.size()) }
+  }
+
+  total
+}
+
+pub fn Ledger.has_any(self, state: State) -> Bool {
+  @stretches.any(stretch => stretch.state == state)
+}
+
+// Whether `n` is in `state` once `span` has been marked as `marked`.
+spec fn ends_up_in(before: [Stretch], span: Span, marked: State, n: Integer, state: State) -> Bool {
+  if not span.covers(n) { return is_in(before, n, state) }
+  (state == :searched and is_in(before, n, :searched))
+    or (state == marked and (is_in(before, n, :to_do) or is_in(before, n, :given_up)))
+}
+
+// Gives `marked` as their state to the numbers in `span`, apart from those already searched.
+fn mark(edit stretches: List<Stretch>, span: Span, marked: State) {
+  proved require are_in_order(stretches)
+  claim are_in_order(stretches)
+  claim every n: Integer, state: State {
+    is_in(stretches, n, state) == ends_up_in(old stretches, span, marked, n, state)
+  }
+
+  // A search moves upward, so nearly all of a long list lies below the span and is left alone.
+  below = stretches.find_last_where(stretch => is_below(stretch.span.last, span.first))
+  spec before = stretches
+  start = if below is some(index) { index + 1 } else { 0 }
+  rest = stretches.split_off(start)
+  for at, stretch in rest {
+    invariant are_in_order(stretches)
+    invariant every done in stretches {
+      every i in at..rest.size { done.span.last.value() < rest[i].span.first.value() }
+    }
+
+    invariant every n: Integer, state: State {
+      is_in(stretches, n, state) == ends_up_in(before[..start + at], span, marked, n, state)
+    }
+
+    if stretch.span.below(span.first) is some(part) { extend(edit stretches, part, stretch.state) }
+    if stretch.span.overlap(span) is some(part) {
+      extend(edit stretches, part, if stretch.state is :searched { :searched } else { marked })
+    }
+
+    if stretch.span.above(span.last) is some(part) { extend(edit stretches, part, stretch.state) }
+  }
+}
+
+// Adds a stretch at the end, and joins it to a neighbor that's in the same state.
+fn extend(edit stretches: List<Stretch>, span: Span, state: State) {
+  proved require are_in_order(stretches)
+  proved require every stretch in stretches { stretch.span.last.value() < span.first.value() }
+  claim are_in_order(stretches)
+  claim every stretch in stretches { stretch.span.last.value() <= span.last.value() }
+  claim every n: Integer, other: State {
+    is_in(stretches, n, other)
+      == (is_in(old stretches, n, other) or (span.covers(n) and other == state))
+  }
+
+  if stretches.last() is some(last) and last.state == state and last.span.join(span) is some(both) {
+    stretches[stretches.size - 1].span = both
+  } else {
+    stretches.push(Stretch { span, state })
+  }
+}
