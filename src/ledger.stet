@@ -105,6 +105,13 @@ pub fn Ledger.has_any(self, state: State) -> Bool {
   @stretches.any(stretch => stretch.state == state)
 }
 
+// Returns the numbers that have a finding, from the lowest up.
+pub fn Ledger.found_numbers(self) -> List<Integer> {
+  var numbers = @findings.keys()
+  numbers.sort_with((a, b) => is_below(a, b))
+  numbers
+}
+
 // Whether `n` is in `state` once `span` has been marked as `marked`.
 spec fn ends_up_in(before: [Stretch], span: Span, marked: State, n: Integer, state: State) -> Bool {
   if not span.covers(n) { return is_in(before, n, state) }

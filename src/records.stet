@@ -1,0 +1,174 @@
+// The journal's format. Each line is a CRC-32 in hex, a space and one record in JSON. A line holds
+// completions together with their findings, so it's safe to lose any line but the first: its
+// numbers just go back to being unsearched.
+import big { Integer }
+import crc
+import json { Json }
+import ./ledger { Ledger, Report }
+import ./span { Span, is_below, parse_number }
+
+// What she asked for: a range, the worker's command line, and the folder that it runs in.
+pub data Search { range: Span, command: CommandLine, folder: Text }
+
+pub type CommandLine = List<Text> where it.size > 0
+
+pub type Change = searched(Report) | given_up(Span)
+
+// All that a journal says. `damaged_lines` counts from 1, and those lines were left out. A crash in
+// the middle of a write leaves a torn end, which isn't damage, since nothing had counted on it.
+pub data Contents { search: Search, ledger: Ledger, damaged_lines: List<Int>, is_torn: Bool }
+
+pub data NotAJournal {}
+
+pub NotAJournal is Shown {
+  fn text(self) -> LogLine {
+    "the journal's first line, which describes the search, is damaged"
+  }
+}
+
+type Record = search(SavedSearch) | changes(List<SavedChange>) | end_of_snapshot
+type SavedChange = searched(SavedReport) | given_up(SavedSpan)
+
+// Numbers are saved as text, because JSON's readers limit or round long ones.
+data SavedSpan { first: Text, last: Text }
+data SavedSearch { range: SavedSpan, command: CommandLine, folder: Text }
+data SavedReport { span: SavedSpan, found: Map<Text, Text> }
+
+Record is Json { is_saved = true }
+
+pub fn apply(edit ledger: Ledger, change: Change) {
+  match change {
+    :searched(report) => ledger.add_report(report)
+    :given_up(span) => ledger.give_up(span)
+  }
+}
+
+// Returns one line, so that a crash keeps all of the changes or none.
+pub fn line_for(changes: [Change]) -> Text { encode(:changes(changes.map(saved_change))) }
+
+// Returns a compacted journal: the search, and then a line for each stretch that isn't to do.
+pub fn snapshot(search: Search, ledger: Ledger) -> Text {
+  saved = SavedSearch {
+    range: saved_span(search.range),
+    command: search.command,
+    folder: search.folder,
+  }
+
+  var text = encode(:search(saved))
+  found = ledger.found_numbers()
+  for stretch in ledger.stretches {
+    match stretch.state {
+      :to_do => {}
+      :given_up => text.add(line_for([:given_up(stretch.span)]))
+      :searched => {
+        from = found.partition_point(number => is_below(number, stretch.span.first))
+        until = found.partition_point(number => not is_below(stretch.span.last, number))
+        findings = Map.of(found[from..until], number => (number, ledger.findings[number]))
+        text.add(line_for([:searched(Report { span: stretch.span, findings })]))
+      }
+    }
+  }
+
+  // With a line after it, damage to the last stretch can't be taken for a torn end.
+  text + encode(:end_of_snapshot)
+}
+
+pub fn read(journal: [u8]) -> Contents {
+  (first_line, some(after_first)) = journal.cut('\n') else fail NotAJournal {}
+  search = read_search(first_line) else fail NotAJournal {}
+  var ledger = Ledger.new(search.range), damaged_lines = List<Int>(), unreadable = List<Int>()
+  var rest = after_first, line_number = 1
+  while rest.cut('\n') is (line, some(after)) {
+    (rest, line_number) = (after, line_number + 1)
+    payload = checked_payload(line) else {
+      unreadable.push(line_number)
+      continue
+    }
+
+    // Each line is synced before the next is written, so no crash can explain those before this.
+    damaged_lines.append(replace(edit unreadable, []))
+    if read_changes(payload, search.range) is some(changes) {
+      for change in changes { apply(edit ledger, change) }
+    } else {
+      damaged_lines.push(line_number)
+    }
+  }
+
+  Contents {
+    search,
+    ledger,
+    damaged_lines,
+    is_torn: not (unreadable.is_empty() and rest.is_empty()),
+  }
+}
+
+fn checksum(payload: [u8]) -> Text { Int(crc.crc32(0, payload)).hex(8) }
+
+fn encode(record: Record) -> Text {
+  payload = json.encode(record)
+  "{checksum(payload)} {payload}\n"
+}
+
+fn checked_payload(line: [u8]) -> [u8]? {
+  (sum, some(payload)) = line.cut(' ') else return none
+  if sum == checksum(payload).bytes { payload } else { none }
+}
+
+fn decode(payload: [u8]) -> Record? {
+  json.decode_saved<Record>(payload) catch _ { none }
+}
+
+fn read_search(line: [u8]) -> Search? {
+  :search(saved) = try decode(try checked_payload(line)) else return none
+  Search { range: try read_span(saved.range), command: saved.command, folder: saved.folder }
+}
+
+fn read_changes(payload: [u8], range: Span) -> List<Change>? {
+  match try decode(payload) {
+    :search(_) => none
+    :end_of_snapshot => []
+    :changes(saved) => {
+      var changes = List<Change>()
+      for each in saved { changes.push(try read_change(each, range)) }
+      changes
+    }
+  }
+}
+
+fn read_change(saved: SavedChange, range: Span) -> Change? {
+  match saved {
+    :given_up(span) => :given_up(try read_span_within(span, range))
+    :searched(report) => {
+      searched = try read_span_within(report.span, range)
+      var findings = Map<Integer, Text>()
+      for digits, note in report.found {
+        number = try parse_number(digits)
+        if not searched.has(number) { return none }
+        findings[number] = note
+      }
+
+      :searched(Report { span: searched, findings })
+    }
+  }
+}
+
+fn read_span_within(saved: SavedSpan, range: Span) -> Span? {
+  read = try read_span(saved)
+  if range.has_all(read) { read } else { none }
+}
+
+fn read_span(saved: SavedSpan) -> Span? {
+  Span.of(try parse_number(saved.first), try parse_number(saved.last))
+}
+
+fn saved_change(change: Change) -> SavedChange {
+  match change {
+    :given_up(span) => :given_up(saved_span(span))
+    :searched(report) => {
+      found = Map.of_pairs(report.findings.map((number, note) => ("{number}", note)))
+      :searched(SavedReport { span: saved_span(report.span), found })
+    }
+  }
+}
+
+fn saved_span(span: Span) -> SavedSpan { SavedSpan { first: "{span.first}", last: "{span.last}" } }

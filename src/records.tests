@@ -1,0 +1,82 @@
+import ./helpers { between, number, report, summary }
+
+fn search_of(range: Span) -> Search {
+  Search { range, command: ["./hunt", "a b"], folder: "/home" }
+}
+
+fn empty_journal(range: Span) -> Text { snapshot(search_of(range), Ledger.new(range)) }
+
+// Its first two lines are those of an empty journal.
+fn sample_journal() -> Text {
+  empty_journal(between(1, 100))
+    + line_for([:searched(report(1, 10, [(7, "seven")])), :given_up(between(11, 11))])
+    + line_for([:searched(report(12, 50, [(12, ""), (50, "fifty")]))])
+}
+
+test "a line is what the README shows" {
+  expect line_for([:searched(report(1, 10, [(7, "seven")])), :given_up(between(11, 11))])[9..]
+    == `{"changes":[{"searched":{"span":{"first":"1","last":"10"},"found":{"7":"seven"}}},`
+      + `{"given_up":{"first":"11","last":"11"}}]}`
+      + "\n"
+}
+
+type Small = Int where -20 <= it <= 20
+data Step { a: Small, b: Small, note: Text?, gives_up: Bool }
+
+test "a journal and its compacted form both read back as the ledger" (steps: List<Step>) {
+  range = between(-20, 20)
+  var ledger = Ledger.new(range), journal = empty_journal(range)
+  for step in steps {
+    (first, last) = (min(step.a, step.b), max(step.a, step.b))
+    var searched = report(first, last)
+    if step.note is some(note) { searched.findings[number(step.a)] = note }
+    change: Change = if step.gives_up { :given_up(searched.span) } else { :searched(searched) }
+    apply(edit ledger, change)
+    journal.add(line_for([change]))
+  }
+
+  for text in [journal, snapshot(search_of(range), ledger)] {
+    contents = read(text)
+    expect contents.search == search_of(range)
+    expect contents.ledger.stretches == ledger.stretches
+    expect contents.ledger.findings == ledger.findings
+    expect contents.damaged_lines == [] and not contents.is_torn
+  }
+}
+
+test "numbers can be longer than the JSON library allows" {
+  range = Span.of(number(-10).pow(6001), number(10).pow(6000)) else panic("it isn't empty")
+  expect read(empty_journal(range)).search.range == range
+}
+
+test "wherever the last write is cut, it's dropped whole" {
+  journal = sample_journal()
+  last_line_at = (journal[..journal.size - 1].find_last('\n') else panic("it has lines")) + 1
+  for size in last_line_at + 1..journal.size {
+    for leftovers in ["", "\0\0\0", "older\nbytes\n"] {
+      contents = read(journal[..size] + leftovers)
+      expect summary(contents.ledger) == "1 to 10 searched, 11 given_up, 12 to 100 to_do"
+      expect contents.ledger.findings.size == 1
+      expect contents.is_torn and contents.damaged_lines == []
+    }
+  }
+}
+
+test "a damaged line is named, and its numbers don't count as searched" {
+  contents = read(sample_journal().replace("seven", "sever"))
+  expect contents.damaged_lines == [3]
+  expect summary(contents.ledger) == "1 to 11 to_do, 12 to 50 searched, 51 to 100 to_do"
+  expect read(sample_journal().replace("hunt", "punt")) fails NotAJournal {}
+}
+
+test "damage to a compacted journal's last stretch isn't taken for a torn end" {
+  contents = read(sample_journal())
+  compacted = snapshot(contents.search, contents.ledger)
+  expect read(compacted.replace("fifty", "nifty")).damaged_lines == [4]
+}
+
+test "a record that makes no sense is damage, even with a good checksum" {
+  for nonsense in [report(90, 101), report(60, 70, [(71, "")])] {
+    expect read(sample_journal() + line_for([:searched(nonsense)])).damaged_lines == [5]
+  }
+}
