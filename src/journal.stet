@@ -1,0 +1,92 @@
+// The journal file. The ledger that's kept here never says more than the disk does.
+import io
+import ./ledger { Ledger }
+import ./records { Change, Contents, Search }
+
+pub type Journal {
+  pub readonly search: Search,
+  pub readonly ledger: Ledger,
+  path: Path,
+  // The journal is compacted once it has doubled, and grown by this many bytes besides.
+  slack: Size,
+  size: Size = 0,
+  compacted_size: Size = 0,
+}
+
+pub data Damaged { lines: List<Int> }
+
+pub Damaged is Shown {
+  fn text(self) -> LogLine {
+    "these lines of the journal are damaged: {@lines}. Restore them from a backup, or delete them to have their numbers searched again"
+  }
+}
+
+fn path_in(folder: Path) -> Path { "{folder}/journal" }
+
+pub fn exists(folder: Path) -> Bool { io.exists(path_in(folder)) }
+
+// Fails with `exists` if the folder already has a search.
+pub fn create(folder: Path, search: Search) {
+  io.save_new(path_in(folder), records.snapshot(search, Ledger.new(search.range)))
+}
+
+// Reads the journal, even while a coordinator is adding to it.
+pub fn read(folder: Path) -> Contents {
+  file = io.open(path_in(folder))
+  file.lock(shared: true)
+  bytes = file.read_all()
+  file.unlock()
+
+  // A coordinator that was killed may have written a line, or a new journal, without syncing it.
+  file.sync()
+  io.sync(folder)
+  records.read(bytes)
+}
+
+// The caller has to hold the folder's lock. With `reopens`, what was given up is to do again.
+pub fn Journal.open(folder: Path, reopens: Bool = false, slack: Size = 1 << 20) -> Journal {
+  var contents = read(folder)
+  if not contents.damaged_lines.is_empty() { fail Damaged { lines: contents.damaged_lines } }
+  if reopens { contents.ledger.reopen() }
+
+  var journal = Journal {
+    search: contents.search,
+    ledger: contents.ledger,
+    path: path_in(folder),
+    slack,
+  }
+
+  // A fresh copy has no torn end, and none of the bytes that a failed sync may have left.
+  journal.compact()
+  journal
+}
+
+// Saves the changes, all or none.
+pub fn Journal.record(edit self, changes: [Change]) {
+  // Nothing counts until it's on disk.
+  claim before records.apply(_, _) { io.Appender.sync returned _ }
+
+  @append(records.line_for(changes))
+  for change in changes { records.apply(edit @ledger, change) }
+  if @size > 2 * @compacted_size + @slack { @compact() }
+}
+
+fn Journal.append(edit self, line: Str) {
+  // If someone has removed, cut or added to the journal, the ledger is all that can be trusted.
+  if io.stat(@path)?.size != @size {
+    Log.line("the journal was changed by something else, so it's being written afresh")
+    @compact()
+  }
+
+  var file = io.open_appender(@path)
+  file.add(line)
+  file.sync()
+  @size += line.size
+}
+
+// Replaces the journal with a short one that says the same. A crash leaves one or the other.
+fn Journal.compact(edit self) {
+  snapshot = records.snapshot(@search, @ledger)
+  io.save(@path, snapshot)
+  (@size, @compacted_size) = (snapshot.size, snapshot.size)
+}

@@ -1,0 +1,80 @@
+import system { FakeDisk, FakeLog }
+import ./helpers { between, number, report, small, summary }
+
+with Fs, Disk, FileInfo, FileControl = FakeDisk.new(), Log = FakeLog.new()
+
+fn create_search() {
+  io.make_folders("hunt")
+  create("hunt", Search { range: between(1, 1000), command: ["worker"], folder: "/" })
+}
+
+// Each number is a finding, so the findings show whether they were saved with their completion.
+fn record_number(edit journal: Journal, n: Int) {
+  journal.record([:searched(report(n, n, [(n, "")]))])
+}
+
+test "whenever the power fails, what counted is kept, along with its findings" {
+  create_search()
+  var journal = Journal.open("hunt", slack: 0)
+  changes = each(0..70)
+  Disk.power_loss_after = changes
+  for n in 1..=12 {
+    record_number(edit journal, n) catch _ { break }
+  }
+
+  counted = small(journal.ledger.count(:searched))
+  if changes == 69 { expect counted == 12 }  // So no write was left out.
+  Disk.restart(each(0..10))
+
+  ledger = Journal.open("hunt").ledger
+  kept = small(ledger.count(:searched))
+  expect counted <= kept <= counted + 1
+  expect ledger.found_numbers() == List.filled_by(kept, i => number(i + 1))
+}
+
+test "a change that can't be saved doesn't count" {
+  create_search()
+  var journal = Journal.open("hunt")
+  Fs.free_bytes = 0
+  expect record_number(edit journal, 1) fails io.Error { reason: :full, .. }
+  expect summary(journal.ledger) == "1 to 1000 to_do"
+}
+
+test "compaction keeps the journal short" {
+  create_search()
+  var journal = Journal.open("hunt", slack: 500)
+  for n in 1..=200 {
+    journal.record([:searched(report(n, n))])
+    expect Fs.files["hunt/journal"].size < 1200
+  }
+
+  expect summary(read("hunt").ledger) == "1 to 200 searched, 201 to 1000 to_do"
+}
+
+test "a journal that's removed during a run is written again" {
+  create_search()
+  var journal = Journal.open("hunt")
+  record_number(edit journal, 1)
+  io.remove("hunt/journal")
+  record_number(edit journal, 2)
+  expect read("hunt").ledger.found_numbers() == [number(1), number(2)]
+}
+
+test "a damaged journal is refused, and left as it is" {
+  create_search()
+  var journal = Journal.open("hunt")
+  for n in 1..=2 { record_number(edit journal, n) }
+
+  damaged = io.read_text("hunt/journal").replace(`{"1":""}`, `{"7":""}`)
+  io.save("hunt/journal", damaged)
+  expect Journal.open("hunt") fails Damaged { lines: [3] }
+  expect io.read_text("hunt/journal") == damaged
+}
+
+test "what was given up can be reopened" {
+  create_search()
+  var journal = Journal.open("hunt")
+  journal.record([:searched(report(1, 5)), :given_up(between(6, 9))])
+  _ = Journal.open("hunt", reopens: true)
+  expect summary(read("hunt").ledger) == "1 to 5 searched, 6 to 1000 to_do"
+}
