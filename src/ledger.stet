@@ -101,6 +101,30 @@ pub fn Ledger.count(self, state: State) -> Integer {
   total
 }
 
+// Returns how far the search has got without a gap.
+pub fn Ledger.searched_from_start(self) -> Span? {
+  claim if result is some(reach) {
+    reach.first.value() == @range.first.value() and every n: Integer {
+      if reach.covers(n) { @says(n, :searched) }
+    }
+  }
+
+  first = try @stretches.first()
+  prove @range.covers(@range.first) and is_listed(@stretches, @range.first)
+  prove is_in(@stretches, first.span.first, first.state) and @range.covers(first.span.first)
+  if first.state is :searched { first.span } else { none }
+}
+
+pub fn Ledger.is_complete(self) -> Bool {
+  claim if result {
+    every n: Integer {
+      if @range.covers(n) { @says(n, :searched) }
+    }
+  }
+
+  not @has_any(:to_do) and not @has_any(:given_up)
+}
+
 pub fn Ledger.has_any(self, state: State) -> Bool {
   @stretches.any(stretch => stretch.state == state)
 }

@@ -1,0 +1,48 @@
+// The audit's report, which is made from the journal alone.
+import printf
+import ./ledger { Ledger, State }
+import ./records { Contents }
+
+table label(state: State) -> Str {
+  :searched => "searched"
+  :given_up => "UNSEARCHED (kept killing workers)"
+  :to_do    => "UNSEARCHED (still to do)"
+}
+
+pub fn report(contents: Contents) -> Text {
+  ledger = contents.ledger
+  var text = "range: {ledger.range}\n"
+  text.add("worker: {printf.replace_control_chars(contents.search.command.join(" "))}\n\n")
+  for stretch in ledger.stretches { text.add("{label(stretch.state)}: {stretch.span}\n") }
+
+  text.add("\n")
+  for number in ledger.found_numbers() {
+    note = printf.replace_control_chars(ledger.findings[number])
+    text.add(if note.is_empty() { "found: {number}\n" } else { "found: {number} {note}\n" })
+  }
+
+  text.add(totals(ledger))
+  for line in contents.damaged_lines {
+    text.add("DAMAGED: line {line} of the journal can't be read, and counts for nothing.\n")
+  }
+
+  if contents.is_torn {
+    text.add("The journal ends in an unfinished write, which counts for nothing.\n")
+  }
+
+  text + verdict(ledger) + "\n"
+}
+
+pub fn totals(ledger: Ledger) -> Text {
+  "findings: {ledger.findings.size}\n"
+    + "numbers: {ledger.range.size()} = {ledger.count(:searched)} searched"
+    + " + {ledger.count(:given_up)} given up + {ledger.count(:to_do)} to do\n"
+}
+
+// States how far she has looked.
+pub fn verdict(ledger: Ledger) -> Text {
+  reach =
+    ledger.searched_from_start() else return "Incomplete: {ledger.range.first} isn't searched."
+  if ledger.is_complete() { return "Complete: searched {reach} with no gaps." }
+  "Incomplete: searched {reach} with no gaps, but not {reach.last.add_int(1)}."
+}

@@ -1,0 +1,84 @@
+// These tests run the real main on a simulated machine.
+import server/scenarios {
+  CommandResult, check_all_or_nothing, check_concurrent, read_file, run_command, write_file,
+}
+import ./helpers { between, report }
+
+fn with_machine(scene: fn()) { scenarios.run(main, autostart: false, scene) }
+
+fn add_to_journal(line: Str) {
+  write_file(
+    "hunt/journal",
+    ((read_file("hunt/journal") else panic("there's a search")).bytes) + line,
+  )
+}
+
+test "the audit accounts for the entire range" with scenarios {
+  with_machine(() => {
+    expect run_command("init hunt -5 100 -- ./worker --fast") == CommandResult {}
+    add_to_journal(records.line_for([
+      :searched(report(50, 60, [(55, "")])),
+      :given_up(between(41, 41)),
+    ]))
+    add_to_journal(records.line_for([:searched(report(-5, 40, [(9, "nine"), (-1, "minus one")]))]))
+    expect run_command("audit hunt") == CommandResult {
+      exit_code: 3,
+      stdout: """
+        range: -5 to 100
+        worker: ./worker --fast
+
+        searched: -5 to 40
+        UNSEARCHED (kept killing workers): 41
+        UNSEARCHED (still to do): 42 to 49
+        searched: 50 to 60
+        UNSEARCHED (still to do): 61 to 100
+
+        found: -1 minus one
+        found: 9 nine
+        found: 55
+        findings: 3
+        numbers: 106 = 57 searched + 1 given up + 48 to do
+        Incomplete: searched -5 to 40 with no gaps, but not 41.
+
+        """,
+    }
+  })
+}
+
+test "the audit succeeds only if all is searched and the journal is sound" with scenarios {
+  with_machine(() => {
+    _ = run_command("init hunt 1 9 worker")
+    expect run_command("audit hunt").stdout.ends_with("Incomplete: 1 isn't searched.\n")
+
+    line = records.line_for([:searched(report(1, 9))])
+    add_to_journal(line)
+    complete = run_command("audit hunt")
+    expect complete.exit_code == 0
+    expect complete.stdout.ends_with("Complete: searched 1 to 9 with no gaps.\n")
+
+    add_to_journal("scribble\n" + line)
+    damaged = run_command("audit hunt")
+    expect damaged.exit_code == 1 and damaged.stdout.contains("DAMAGED: line 4")
+  })
+}
+
+test "init refuses a bad range, and never replaces a search" with scenarios {
+  with_machine(() => {
+    for bad in ["2 1 worker", "1 1e9 worker", "1 2"] {
+      expect run_command("init hunt {bad}").exit_code == 2
+    }
+
+    expect run_command("audit hunt").exit_code == 1
+    expect run_command("init hunt 1 2 worker").exit_code == 0
+    expect run_command("init hunt 3 4 worker")
+      == CommandResult { exit_code: 1, stderr: "nogaps: \"hunt\" already has a search\n" }
+  })
+}
+
+test "a search is set up whole or not at all" with scenarios {
+  with_machine(() => check_all_or_nothing("init hunt 1 9 worker", reads: ["audit hunt"]))
+}
+
+test "of two inits at once, one wins" with scenarios {
+  with_machine(() => check_concurrent("init hunt 1 9 worker", "init hunt 2 8 worker"))
+}
