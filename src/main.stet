@@ -5,9 +5,11 @@ import big { Integer }
 import cli
 import error
 import io
+import sockets
 import ./audit
 import ./journal
 import ./records { Search }
+import ./sample
 import ./span { Span }
 
 // Divides an integer search among worker processes, and records exactly what was searched.
@@ -16,8 +18,15 @@ type Nogaps =
   | init(folder: cli.File, first: Number, last: Number, worker: records.CommandLine)
   // account for the entire range, from the journal alone
   | audit(folder: cli.File)
+  // be a worker that hunts for a counterexample to the Collatz conjecture
+  | sample(first: Number, last: Number, Sample)
+
+data Sample {
+  steps: Size = 500,  // find the numbers that haven't fallen below themselves after this many steps
+}
 
 Nogaps is cli.Cli
+Sample is cli.Cli
 
 // An integer on the command line. An Integer by itself would be limited to 5,000 digits.
 type Number { value: Integer }
@@ -54,17 +63,30 @@ fn print_audit(folder: Path) -> Exit {
   if contents.ledger.is_complete() { :ok } else { :incomplete }
 }
 
-fn main() -> u8 {
-  command = cli.read<Nogaps>("nogaps") catch e { return cli.report(e) }
-  exit = match command {
-    :init(folder, first, last, worker) => {
-      range = Span.of(first.value, last.value)
-        else return cli.report(cli.invalid("nogaps", "FIRST is above LAST"))
-      init(folder.path(), range, worker)
-    }
+fn run_sample(piece: Span, options: Sample) -> Exit {
+  sockets.receive_signals([:term], signals => sample.work(piece, options.steps, signals))
+  :ok
+}
+
+fn span_between(first: Number, last: Number) -> Span {
+  Span.of(first.value, last.value) else fail cli.invalid("nogaps", "FIRST is above LAST")
+}
+
+fn run_command_line() -> Exit {
+  match cli.read<Nogaps>("nogaps") {
+    :init(folder, first, last, worker) => init(folder.path(), span_between(first, last), worker)
     :audit(folder) => print_audit(folder.path())
-  } catch e {
-    return io.report(Exit.failed.code, "nogaps: {e}")
+    :sample(first, last, options) => run_sample(span_between(first, last), options)
+  }
+}
+
+fn main() -> u8 {
+  exit = run_command_line() catch e {
+    return if e is cli.Error(usage) {
+      cli.report(usage)
+    } else {
+      io.report(Exit.failed.code, "nogaps: {e}")
+    }
   }
 
   exit.code

@@ -82,3 +82,10 @@ test "a search is set up whole or not at all" with scenarios {
 test "of two inits at once, one wins" with scenarios {
   with_machine(() => check_concurrent("init hunt 1 9 worker", "init hunt 2 8 worker"))
 }
+
+test "the sample worker reports its findings, and then that it's done" with scenarios {
+  with_machine(() => {
+    expect run_command("sample --steps 131 -10 1000")
+      == CommandResult { stdout: "found 703 stays up for 131 steps\ndone 1000\n" }
+  })
+}

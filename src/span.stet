@@ -47,6 +47,13 @@ pub fn Span.above(self, number: Integer) -> Span? {
   Span.of(greater(@first, number.add_int(1)), @last)
 }
 
+// Returns the first `count` numbers, or all of them if there are fewer.
+pub fn Span.take_first(self, count: Integer) -> Span {
+  require count.sign() > 0
+
+  Span { first: @first, last: lesser(@last, @first.add(count).add_int(-1)) }
+}
+
 pub fn Span.overlap(self, other: Span) -> Span? {
   Span.of(greater(@first, other.first), lesser(@last, other.last))
 }
