@@ -6,26 +6,42 @@ import cli
 import error
 import io
 import sockets
+import unix { Process }
 import ./audit
+import ./coordinator
 import ./journal
 import ./records { Search }
 import ./sample
+import ./schedule
 import ./span { Span }
 
 // Divides an integer search among worker processes, and records exactly what was searched.
 type Nogaps =
   // set up a search of FIRST to LAST, inclusive. Put -- before the worker's command
   | init(folder: cli.File, first: Number, last: Number, worker: records.CommandLine)
+  // search until the range is done, carrying on from where any earlier run got to
+  | run(folder: cli.File, Run)
   // account for the entire range, from the journal alone
   | audit(folder: cli.File)
   // be a worker that hunts for a counterexample to the Collatz conjecture
   | sample(first: Number, last: Number, Sample)
+
+data Run {
+  workers: Workers?,           // how many workers to run. The default is one for each CPU
+  piece_time: Interval = 30s,  // how long a piece should take
+  grace: Interval = 10s,       // how long a worker has to answer SIGTERM before it's killed
+  retry: Bool,                 // try again what was given up
+}
+
+type Workers = Size where it > 0, "has to be at least 1"
+type Interval = Duration where it >= 1ms, "has to be at least 1ms"
 
 data Sample {
   steps: Size = 500,  // find the numbers that haven't fallen below themselves after this many steps
 }
 
 Nogaps is cli.Cli
+Run is cli.Cli
 Sample is cli.Cli
 
 // An integer on the command line. An Integer by itself would be limited to 5,000 digits.
@@ -56,7 +72,42 @@ fn init(folder: Path, range: Span, command: records.CommandLine) -> Exit {
   :ok
 }
 
+fn require_search(folder: Path) {
+  if not journal.exists(folder) {
+    fail error.other("{folder.display()} has no search. Set one up with `nogaps init`")
+  }
+}
+
+fn run_search(folder: Path, flags: Run) -> Exit {
+  require_search(folder)
+
+  // Whoever can write the journal chooses the command that runs, so this checks whose folder it is.
+  io.make_private_folders(folder)
+
+  // The system releases the lock however this process ends, so it's never left stale.
+  _lock = io.lock("{folder}/lock", 0s) catch io.Error { reason: :busy, .. } {
+    fail error.other("another coordinator is working in {folder.display()}")
+  }
+
+  options = coordinator.Options {
+    workers: flags.workers else Process.cpu_count(),
+    timing: schedule.Timing { piece_time: flags.piece_time },
+    grace: flags.grace,
+    retries: flags.retry,
+  }
+
+  ledger = sockets.receive_signals([:term, :int, :hup], signals => {
+    coordinator.run(folder, options, signals).ledger
+  })
+
+  io.write_stdout("{audit.totals(ledger)}{audit.verdict(ledger)}\n")
+
+  // Being asked to stop is no failure, but running out of work with numbers unsearched is.
+  if ledger.is_complete() or ledger.has_any(:to_do) { :ok } else { :incomplete }
+}
+
 fn print_audit(folder: Path) -> Exit {
+  require_search(folder)
   contents = journal.read(folder)
   io.write_stdout(audit.report(contents))
   if not contents.damaged_lines.is_empty() { return :failed }
@@ -75,6 +126,7 @@ fn span_between(first: Number, last: Number) -> Span {
 fn run_command_line() -> Exit {
   match cli.read<Nogaps>("nogaps") {
     :init(folder, first, last, worker) => init(folder.path(), span_between(first, last), worker)
+    :run(folder, flags) => run_search(folder.path(), flags)
     :audit(folder) => print_audit(folder.path())
     :sample(first, last, options) => run_sample(span_between(first, last), options)
   }

@@ -20,7 +20,7 @@ pub fn Span.of(first: Integer, last: Integer) -> Span? {
   claim (result is not none) == (first.value() <= last.value())
   claim if result is some(span) { span.first == first and span.last == last }
 
-  if is_below(last, first) { none } else { Span { first, last } }
+  if is_below(last, first) { none } else { Span { first: copy first, last: copy last } }
 }
 
 pub fn Span.single(number: Integer) -> Span { Span { first: number, last: number } }

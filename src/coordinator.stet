@@ -1,0 +1,122 @@
+// The daemon's loop, which owns the journal, the schedule and the workers.
+import sockets
+import system { unquoted_line }
+import tasks
+import ./crew { Crew }
+import ./journal { Journal }
+import ./records { Change }
+import ./schedule { JobId, Schedule, Timing }
+
+pub data Options { workers: Size, timing: Timing, grace: Duration, retries: Bool }
+
+type Coordinator {
+  options: Options,
+  journal: Journal,
+  schedule: Schedule,
+  crew: Crew,
+  saved_at: MonotonicTime,
+  is_stopping: Bool = false,
+}
+
+// A crash loses about this much of the progress that workers have reported.
+const save_interval = 1s
+
+// Searches until nothing is left to do, or until a signal comes, and returns the journal. The
+// caller has to hold the folder's lock.
+pub fn run(folder: Path, options: Options, signals: sockets.SignalQueue) -> Journal {
+  opened = Journal.open(folder, reopens: options.retries)
+  var coordinator = Coordinator {
+    options,
+    crew: Crew.new(opened.search, options.grace),
+    journal: opened,
+    schedule: Schedule.new(options.timing),
+    saved_at: Clock.monotonic(),
+  }
+
+  while not coordinator.is_finished() {
+    coordinator.direct_workers()
+    coordinator.wait(signals)
+    coordinator.hear_workers()
+  }
+
+  take coordinator.journal
+}
+
+fn Coordinator.is_finished(self) -> Bool {
+  @schedule.jobs.is_empty() and (@is_stopping or not @journal.ledger.has_any(:to_do))
+}
+
+fn Coordinator.wanted_workers(self) -> Size {
+  if @is_stopping { 0 } else { @options.workers }
+}
+
+fn Coordinator.direct_workers(edit self) {
+  now = Clock.monotonic()
+  while @schedule.jobs.size < @wanted_workers() {
+    (id, piece) = @schedule.assign(@journal.ledger, now) else break
+    @crew.start(id, piece)
+  }
+}
+
+fn Coordinator.wait(edit self, signals: sockets.SignalQueue) {
+  tick = min(save_interval, @options.timing.piece_time / 4)
+  (_, signal) = tasks.race(() => @crew.wait(), () => signals.next(wait: tick))
+  if signal is not none { @is_stopping = true }
+}
+
+fn Coordinator.hear_workers(edit self) {
+  now = Clock.monotonic()
+  events = @crew.take_events((id, message) => {
+    if message is :found(number, _) and @schedule.jobs[id].progress.has_confirmed(number) {
+      Log.line("a worker printed `found {number}` after its `done`, so a crash could lose findings")
+    }
+
+    @schedule.hear(id, message)
+  })
+
+  for event in events {
+    match event {
+      :breached(id, breach) => @log_worker(id, breach.message)
+      :ended(id, how) => @finish(id, how, now)
+    }
+  }
+
+  if not events.is_empty() or now - @saved_at >= save_interval { @save(now) }
+}
+
+fn Coordinator.finish(edit self, id: JobId, how: Str, now: MonotonicTime) {
+  progress = @schedule.jobs[id].progress
+  if progress.remainder() is some(rest) { @log_worker(id, "{how}, leaving {rest}") }
+
+  // If this is the number that kills workers, the log is the only place where she'll see it.
+  for number, _ in progress.held {
+    if not progress.has_confirmed(number) {
+      @log_worker(id, "found {number}, but didn't confirm it")
+    }
+  }
+
+  @schedule.finish(id, now)
+}
+
+fn Coordinator.log_worker(self, id: JobId, news: Str) {
+  Log.line(unquoted_line("the worker for {@schedule.jobs[id].progress.piece} {news}"))
+}
+
+fn Coordinator.save(edit self, now: MonotonicTime) {
+  @saved_at = now
+  changes = @schedule.take_changes()
+  if changes.is_empty() { return }
+
+  news = changes.flat_map(change => @news_in(change))
+  @journal.record(changes)
+  for line in news { Log.line(unquoted_line(line)) }
+}
+
+fn Coordinator.news_in(self, change: Change) -> List<Text> {
+  match change {
+    :given_up(span) => ["gave up on {span}, which keeps killing workers"]
+    :searched(report) => report.findings.filter_map((number, note) => {
+      if @journal.ledger.findings.has(number) { none } else { "found {number} {note}" }
+    })
+  }
+}

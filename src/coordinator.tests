@@ -1,0 +1,70 @@
+// Whole searches, by the real main, on a simulated machine.
+import server/scenarios { power_loss, run_command, set_disk_fault, start_command, wait }
+import ./scenes { Worker, audit_lines, expect_sound_audit, with_machine }
+
+fn init(range: Str, worker: Worker) {
+  expect run_command("init hunt {range} {worker.name}").exit_code == 0
+}
+
+test "the whole range is searched, by workers of low priority" with scenarios {
+  with_machine(() => {
+    init("-20 60", each(Worker.steady, :echoing, :frail))
+    result = run_command("run hunt --workers 3 --piece-time 1s")
+    expect result.exit_code == 0
+    expect result.stdout.ends_with("Complete: searched -20 to 60 with no gaps.\n")
+    expect_sound_audit()
+    expect Exec.start_settings.all(start => start.priority == 19)
+  })
+}
+
+test "only one coordinator works in a folder" with scenarios {
+  with_machine(() => {
+    init("1 1000", :steady)
+    _ = start_command("run hunt")
+    wait(1s)
+    second = run_command("run hunt")
+    expect second.exit_code == 1 and second.stderr.contains("another coordinator")
+  })
+}
+
+test "a worker that can't be started ends the run, and nothing is given up" with scenarios {
+  with_machine(() => {
+    Exec.only_scripts = true
+    init("1 9", :steady)
+    result = run_command("run hunt")
+    expect result.exit_code == 1 and result.stderr.contains("can't start the worker")
+    expect audit_lines("UNSEARCHED ") == ["(still to do): 1 to 9"]
+  })
+}
+
+test "whatever fails, the audit is sound and the next run finishes the search" with scenarios {
+  with_machine(() => {
+    init("1 30", :steady)
+    _ = simulate(() => run_command("run hunt --workers 2 --piece-time 2s"))
+    expect_sound_audit()
+
+    // What the audit has counted has to outlast a power cut.
+    counted = audit_lines("searched: ")
+    power_loss()
+    expect audit_lines("searched: ") == counted
+
+    expect run_command("run hunt --retry").exit_code == 0
+    expect audit_lines("searched: ") == ["1 to 30"]
+    expect_sound_audit()
+  })
+}
+
+test "a full disk ends the run with an error, and loses nothing that had counted" with scenarios {
+  with_machine(() => {
+    init("1 200", :steady)
+    coordinator = start_command("run hunt --workers 2")
+    wait(3s)
+    set_disk_fault(:full)
+    expect coordinator.wait_for_exit(5s) == 1
+
+    set_disk_fault(:ok)
+    expect audit_lines("searched: ") != []
+    expect run_command("run hunt").exit_code == 0
+    expect_sound_audit()
+  })
+}

@@ -1,0 +1,66 @@
+// A simulated machine with the real main on it, and workers that misbehave in various ways.
+import io
+import sockets
+import tasks
+import server/scenarios { run_command }
+import ./main
+
+// A worker's name chooses how it behaves. Each takes 100 ms a number, and finds the multiples
+// of 10.
+pub table Worker {
+  steady
+  // It says everything twice.
+  echoing
+  // It dies after five numbers, with a finding unconfirmed and a line unfinished.
+  frail
+  // It garbles a finding if its piece has more than three numbers, and then claims the whole piece.
+  garbling
+}
+
+pub fn with_machine(scene: fn()) {
+  scenarios.run(main.main, autostart: false, other_programs: run_worker, scene)
+}
+
+fn run_worker(name: Str) -> u8 {
+  worker = Worker.from_name(name) else panic("no such worker")
+  [first, last] = Env.args().filter_map(word => word.to_int()) else panic("it's given two numbers")
+  sockets.receive_signals([:term], signals => work(worker, first, last, signals)) catch _ {
+    return 1
+  }
+
+  0
+}
+
+fn work(worker: Worker, first: Int, last: Int, signals: sockets.SignalQueue) {
+  if worker is :garbling and last - first >= 3 {
+    return io.write_stdout("fuond {first}\ndone {last}\n")
+  }
+
+  for n in first..=last {
+    if signals.next(wait: 100ms) is not none { return }
+    if worker is :frail and n == first + 5 {
+      return io.write_stdout("found {n} unconfirmed\ndone {last}")
+    }
+
+    lines = if n % 10 == 0 { "found {n} round\ndone {n}\n" } else { "done {n}\n" }
+    io.write_stdout(if worker is :echoing { lines + lines } else { lines })
+  }
+}
+
+pub fn audit_lines(prefix: Str) -> List<Text> {
+  run_command("audit hunt").stdout.lines().filter_map(line => copy line.strip_prefix(prefix))
+}
+
+// The findings are exactly the multiples of 10 among the numbers that count as searched.
+pub fn expect_sound_audit() {
+  var expected = List<Text>()
+  for stretch in audit_lines("searched: ") {
+    ends = stretch.words().filter_map(word => word.to_int())
+    for n in ends[0]..=ends[ends.size - 1] {
+      if n % 10 == 0 { expected.push("{n} round") }
+    }
+  }
+
+  expect audit_lines("found: ") == expected
+  expect audit_lines("DAMAGED") == []
+}

@@ -1,0 +1,96 @@
+// Decides who searches what. None of this is saved: whatever the ledger has to do, and no worker
+// has, is free. So a mistake here can waste time, but it can't leave a gap unnoticed.
+import big { Integer }
+import ./ledger { Ledger }
+import ./protocol { Message, Progress }
+import ./records { Change }
+import ./span { Span, greater, is_below }
+
+pub data Timing {
+  // How long a piece is meant to take.
+  piece_time: Duration,
+}
+
+pub type JobId = Int
+
+// A piece that's in a worker's hands.
+pub data Job { progress: Progress, started_at: MonotonicTime }
+
+pub type Schedule {
+  timing: Timing,
+  pub readonly jobs: Map<JobId, Job> = Map(),
+  last_id: JobId = 0,
+  pub readonly piece_size: Integer,
+  // What has ended since `take_changes` was last called.
+  changes: List<Change> = [],
+}
+
+// A piece may be this many times as large as the one that it was measured from.
+const max_growth = 16
+
+pub fn Schedule.new(timing: Timing) -> Schedule {
+  Schedule { timing, piece_size: Integer.from_int(1) }
+}
+
+// Hands out the lowest piece that's free. Record `take_changes` first, or work may be repeated.
+pub fn Schedule.assign(edit self, ledger: Ledger, now: MonotonicTime) -> (JobId, Span)? {
+  piece = try @free_piece(ledger)
+  @last_id += 1
+  @jobs[@last_id] = Job { progress: Progress.new(piece), started_at: now }
+  (@last_id, piece)
+}
+
+fn Schedule.free_piece(self, ledger: Ledger) -> Span? {
+  taken = @jobs.map((_, job) => job.progress.piece)
+  for stretch in ledger.stretches {
+    if stretch.state is :to_do and first_untaken(stretch.span, taken) is some(free) {
+      return free.take_first(@piece_size)
+    }
+  }
+
+  none
+}
+
+// Returns the lowest unbroken part of `span` that's outside all of `taken`.
+fn first_untaken(span: Span, taken: [Span]) -> Span? {
+  var free = span
+  while taken.first_where(other => other.has(free.first)) is some(other) {
+    free = try free.above(other.last)
+  }
+
+  for other in taken {
+    if free.below(other.first) is some(part) { free = part }
+  }
+
+  free
+}
+
+pub fn Schedule.hear(edit self, id: JobId, message: Message) { @jobs[id].progress.hear(message) }
+
+// The job's worker is gone. What it didn't confirm is free again.
+pub fn Schedule.finish(edit self, id: JobId, now: MonotonicTime) {
+  var job = @jobs.swap_remove(id) else panic("a job finishes only once")
+  if job.progress.take_report() is some(report) { @changes.push(:searched(report)) }
+
+  searched = job.progress.confirmed_count()
+  @piece_size = resized(@piece_size, searched, now - job.started_at, @timing.piece_time)
+}
+
+// Returns what the journal should record, which includes the progress of the running jobs.
+pub fn Schedule.take_changes(edit self) -> List<Change> {
+  for _, edit job in @jobs {
+    if job.progress.take_report() is some(report) { @changes.push(:searched(report)) }
+  }
+
+  replace(edit @changes, [])
+}
+
+// Returns the size for later pieces, given that a worker searched so many numbers in `elapsed`.
+fn resized(size: Integer, searched: Integer, elapsed: Duration, piece_time: Duration) -> Integer {
+  micros = max(elapsed.micros(), piece_time.micros() / max_growth)
+  division = searched.mul_int(piece_time.micros()).div_rem_floor(Integer.from_int(micros))
+    else panic("the piece time is at least 1ms")
+
+  // A short run is mostly the worker starting up, so it's no sign that the work has got slower.
+  greater(division.quotient, if elapsed < piece_time { size } else { Integer.from_int(1) })
+}
