@@ -56,6 +56,8 @@ fn Coordinator.direct_workers(edit self) {
     (id, piece) = @schedule.assign(@journal.ledger, now) else break
     @crew.start(id, piece)
   }
+
+  for id in @schedule.take_recalls(@wanted_workers(), now) { @crew.recall(id) }
 }
 
 fn Coordinator.wait(edit self, signals: sockets.SignalQueue) {
@@ -71,7 +73,7 @@ fn Coordinator.hear_workers(edit self) {
       Log.line("a worker printed `found {number}` after its `done`, so a crash could lose findings")
     }
 
-    @schedule.hear(id, message)
+    @schedule.hear(id, message, now)
   })
 
   for event in events {

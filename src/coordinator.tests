@@ -8,7 +8,7 @@ fn init(range: Str, worker: Worker) {
 
 test "the whole range is searched, by workers of low priority" with scenarios {
   with_machine(() => {
-    init("-20 60", each(Worker.steady, :echoing, :frail))
+    init("-20 60", each(Worker.steady, :echoing, :frail, :quiet, :garbling))
     result = run_command("run hunt --workers 3 --piece-time 1s")
     expect result.exit_code == 0
     expect result.stdout.ends_with("Complete: searched -20 to 60 with no gaps.\n")
@@ -65,6 +65,30 @@ test "a full disk ends the run with an error, and loses nothing that had counted
     set_disk_fault(:ok)
     expect audit_lines("searched: ") != []
     expect run_command("run hunt").exit_code == 0
+    expect_sound_audit()
+  })
+}
+
+test "at SIGTERM, workers report their progress and it's saved" with scenarios {
+  with_machine(() => {
+    init("1 1000", :quiet)
+    coordinator = start_command("run hunt --workers 1")
+    wait(5s)
+    expect audit_lines("searched: ") == ["1 to 17"]
+
+    coordinator.signal(each(:term, :int, :hup))
+    expect coordinator.wait_for_exit(1s) == 0
+    expect audit_lines("searched: ") == ["1 to 48"]
+    expect_sound_audit()
+  })
+}
+
+test "a straggler that ignores the signal is killed, and others finish its piece" with scenarios {
+  with_machine(() => {
+    init("80 140", :deaf)
+    result = run_command("run hunt --workers 2 --piece-time 2s --grace 1s")
+    expect result.stderr.contains("ignored SIGTERM and was killed, leaving")
+    expect audit_lines("searched: ") == ["80 to 140"]
     expect_sound_audit()
   })
 }

@@ -30,6 +30,7 @@ data Run {
   workers: Workers?,           // how many workers to run. The default is one for each CPU
   piece_time: Interval = 30s,  // how long a piece should take
   grace: Interval = 10s,       // how long a worker has to answer SIGTERM before it's killed
+  patience: Interval = 10m,    // how long a single number may take before its worker is stopped
   retry: Bool,                 // try again what was given up
 }
 
@@ -91,7 +92,7 @@ fn run_search(folder: Path, flags: Run) -> Exit {
 
   options = coordinator.Options {
     workers: flags.workers else Process.cpu_count(),
-    timing: schedule.Timing { piece_time: flags.piece_time },
+    timing: schedule.Timing { piece_time: flags.piece_time, patience: flags.patience },
     grace: flags.grace,
     retries: flags.retry,
   }

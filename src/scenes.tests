@@ -13,6 +13,10 @@ pub table Worker {
   echoing
   // It dies after five numbers, with a finding unconfirmed and a line unfinished.
   frail
+  // It says how far it has got only when it's signaled or finished.
+  quiet
+  // It ignores signals, and the numbers above 100 take it twenty times as long.
+  deaf
   // It garbles a finding if its piece has more than three numbers, and then claims the whole piece.
   garbling
 }
@@ -37,12 +41,18 @@ fn work(worker: Worker, first: Int, last: Int, signals: sockets.SignalQueue) {
   }
 
   for n in first..=last {
-    if signals.next(wait: 100ms) is not none { return }
+    if worker is :deaf {
+      _ = tasks.sleep(if n > 100 { 2s } else { 100ms })
+    } else if signals.next(wait: 100ms) is not none {
+      return io.write_stdout("done {n - 1}\n")
+    }
+
     if worker is :frail and n == first + 5 {
       return io.write_stdout("found {n} unconfirmed\ndone {last}")
     }
 
-    lines = if n % 10 == 0 { "found {n} round\ndone {n}\n" } else { "done {n}\n" }
+    var lines = if n % 10 == 0 { "found {n} round\n" } else { "" }
+    if worker is not :quiet or n == last { lines.add("done {n}\n") }
     io.write_stdout(if worker is :echoing { lines + lines } else { lines })
   }
 }

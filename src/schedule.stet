@@ -9,24 +9,40 @@ import ./span { Span, greater, is_below }
 pub data Timing {
   // How long a piece is meant to take.
   piece_time: Duration,
+  // How long a single number may take. It can't be split, so it gets longer than a piece does.
+  patience: Duration,
 }
 
 pub type JobId = Int
 
 // A piece that's in a worker's hands.
-pub data Job { progress: Progress, started_at: MonotonicTime }
+pub data Job {
+  progress: Progress,
+  started_at: MonotonicTime,
+  // When it last confirmed a number, or else when it started.
+  advanced_at: MonotonicTime,
+  recall: Recall? = none,
+}
+
+// Why a worker was told to report and surrender the rest of its piece.
+pub type Recall = overdue | not_wanted
 
 pub type Schedule {
   timing: Timing,
   pub readonly jobs: Map<JobId, Job> = Map(),
   last_id: JobId = 0,
   pub readonly piece_size: Integer,
+  // No piece goes past one of these numbers, which is how a remainder is split in two.
+  cuts: List<Integer> = [],
   // What has ended since `take_changes` was last called.
   changes: List<Change> = [],
 }
 
 // A piece may be this many times as large as the one that it was measured from.
 const max_growth = 16
+
+// A worker is a straggler once it has taken this many piece times, or just one if others are idle.
+const straggler_factor = 3
 
 pub fn Schedule.new(timing: Timing) -> Schedule {
   Schedule { timing, piece_size: Integer.from_int(1) }
@@ -35,8 +51,9 @@ pub fn Schedule.new(timing: Timing) -> Schedule {
 // Hands out the lowest piece that's free. Record `take_changes` first, or work may be repeated.
 pub fn Schedule.assign(edit self, ledger: Ledger, now: MonotonicTime) -> (JobId, Span)? {
   piece = try @free_piece(ledger)
+  @cuts.retain(cut => not is_below(cut, piece.first))
   @last_id += 1
-  @jobs[@last_id] = Job { progress: Progress.new(piece), started_at: now }
+  @jobs[@last_id] = Job { progress: Progress.new(piece), started_at: now, advanced_at: now }
   (@last_id, piece)
 }
 
@@ -44,11 +61,20 @@ fn Schedule.free_piece(self, ledger: Ledger) -> Span? {
   taken = @jobs.map((_, job) => job.progress.piece)
   for stretch in ledger.stretches {
     if stretch.state is :to_do and first_untaken(stretch.span, taken) is some(free) {
-      return free.take_first(@piece_size)
+      return up_to_cut(free.take_first(@piece_size), @cuts)
     }
   }
 
   none
+}
+
+fn up_to_cut(span: Span, cuts: [Integer]) -> Span {
+  var piece = span
+  for cut in cuts {
+    if piece.below(cut.add_int(1)) is some(part) { piece = part }
+  }
+
+  piece
 }
 
 // Returns the lowest unbroken part of `span` that's outside all of `taken`.
@@ -65,12 +91,60 @@ fn first_untaken(span: Span, taken: [Span]) -> Span? {
   free
 }
 
-pub fn Schedule.hear(edit self, id: JobId, message: Message) { @jobs[id].progress.hear(message) }
+pub fn Schedule.hear(edit self, id: JobId, message: Message, now: MonotonicTime) {
+  edit job = @jobs[id]
+  if message is :done(last)
+      and job.progress.piece.has(last)
+      and not job.progress.has_confirmed(last) {
+    job.advanced_at = now
+  }
+
+  job.progress.hear(message)
+}
+
+// Returns the jobs whose workers should be told to surrender now, given how many are wanted. Call
+// it after assigning all that can be, so that any shortage of jobs means that there are idle
+// workers.
+pub fn Schedule.take_recalls(edit self, wanted: Size, now: MonotonicTime) -> List<JobId> {
+  var working = @jobs.filter_map((id, job) => if job.recall is none { id } else { none })
+  working.sort()
+
+  // Split one piece at a time for idle workers, and the oldest first, since one may be enough.
+  var has_idle = @jobs.size < wanted and working.size == @jobs.size
+  var recalled = List<JobId>()
+  for rank, id in working {
+    edit job = @jobs[id]
+    if rank >= wanted {
+      job.recall = :not_wanted
+    } else if job.is_overdue(@timing, has_idle, now) {
+      job.recall = :overdue
+      has_idle = false
+    } else {
+      continue
+    }
+
+    recalled.push(id)
+  }
+
+  recalled
+}
+
+fn Job.is_overdue(self, timing: Timing, has_idle: Bool, now: MonotonicTime) -> Bool {
+  // A worker that has finished only has to exit.
+  rest = @progress.remainder() else return now - @advanced_at >= timing.piece_time
+  if rest.is_single() { return now - @advanced_at >= timing.patience }
+  now - @started_at
+    >= if has_idle { timing.piece_time } else { timing.piece_time * straggler_factor }
+}
 
 // The job's worker is gone. What it didn't confirm is free again.
 pub fn Schedule.finish(edit self, id: JobId, now: MonotonicTime) {
   var job = @jobs.swap_remove(id) else panic("a job finishes only once")
   if job.progress.take_report() is some(report) { @changes.push(:searched(report)) }
+
+  if job.progress.remainder() is some(rest) and job.recall is not some(:not_wanted) {
+    @cuts.push(rest.quartile(2))
+  }
 
   searched = job.progress.confirmed_count()
   @piece_size = resized(@piece_size, searched, now - job.started_at, @timing.piece_time)

@@ -54,6 +54,13 @@ pub fn Span.take_first(self, count: Integer) -> Span {
   Span { first: @first, last: lesser(@last, @first.add(count).add_int(-1)) }
 }
 
+// Returns the number that's `parts` quarters of the way from the first to the last, rounded down.
+pub fn Span.quartile(self, parts: Int) -> Integer {
+  require 0 <= parts <= 4
+
+  @first.add(@last.sub(@first).mul_int(parts).shr(2))
+}
+
 pub fn Span.overlap(self, other: Span) -> Span? {
   Span.of(greater(@first, other.first), lesser(@last, other.last))
 }
