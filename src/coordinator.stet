@@ -15,6 +15,7 @@ type Coordinator {
   schedule: Schedule,
   crew: Crew,
   saved_at: MonotonicTime,
+  has_started_a_worker: Bool = false,
   is_stopping: Bool = false,
 }
 
@@ -54,7 +55,15 @@ fn Coordinator.direct_workers(edit self) {
   now = Clock.monotonic()
   while @schedule.jobs.size < @wanted_workers() {
     (id, piece) = @schedule.assign(@journal.ledger, now) else break
-    @crew.start(id, piece)
+    @crew.start(id, piece) catch e {
+      // At first it's likely to be a mistake, and later a passing fault that's worth waiting out.
+      if not @has_started_a_worker { fail e }
+      Log.line("{e}")
+      @schedule.withdraw(id, now)
+      break
+    }
+
+    @has_started_a_worker = true
   }
 
   for id in @schedule.take_recalls(@wanted_workers(), now) { @crew.recall(id) }
@@ -97,7 +106,11 @@ fn Coordinator.finish(edit self, id: JobId, how: Str, now: MonotonicTime) {
     }
   }
 
-  @schedule.finish(id, now)
+  was_held = @schedule.is_held(now)
+  @schedule.finish(id, @journal.ledger, now)
+  if @schedule.is_held(now) and not was_held {
+    Log.line("workers fail even on a number that was searched before, so the search is waiting")
+  }
 }
 
 fn Coordinator.log_worker(self, id: JobId, news: Str) {

@@ -1,4 +1,5 @@
 // Whole searches, by the real main, on a simulated machine.
+import exec { Script }
 import server/scenarios { power_loss, run_command, set_disk_fault, start_command, wait }
 import ./scenes { Worker, audit_lines, expect_sound_audit, with_machine }
 
@@ -90,5 +91,38 @@ test "a straggler that ignores the signal is killed, and others finish its piece
     expect result.stderr.contains("ignored SIGTERM and was killed, leaving")
     expect audit_lines("searched: ") == ["80 to 140"]
     expect_sound_audit()
+  })
+}
+
+test "numbers that crash or hang workers are reported, and all the rest is searched"
+    with scenarios {
+  with_machine(() => {
+    init("1 100", :cursed)
+    result = run_command("run hunt --workers 3 --piece-time 2s --patience 5s --grace 1s")
+    expect result.exit_code == 3 and result.stderr.contains("gave up on 13")
+    expect audit_lines("searched: ") == ["1 to 12", "14 to 40", "58 to 76", "78 to 100"]
+    expect audit_lines("UNSEARCHED (kept killing workers): ") == ["13", "41 to 57", "77"]
+    expect_sound_audit()
+
+    // She mends the worker, and asks for another try.
+    Exec.register("cursed", Script { steps: [:stdout("done 13\n")] }, ["13"])
+    expect run_command("run hunt").exit_code == 3 and audit_lines("searched: ")[0] == "1 to 12"
+    _ = run_command("run hunt --retry --piece-time 2s --patience 5s --grace 1s")
+    expect audit_lines("UNSEARCHED (kept killing workers): ") == ["41 to 57", "77"]
+  })
+}
+
+test "a worker that goes missing for a while is waited for" with scenarios {
+  with_machine(() => {
+    init("1 100", :steady)
+    coordinator = start_command("run hunt --workers 2 --piece-time 1s")
+    wait(1s)
+    Exec.only_scripts = true
+    wait(10s)
+    expect coordinator.stderr().contains("can't start the worker")
+
+    Exec.only_scripts = false
+    expect coordinator.wait_for_exit(1m) == 0
+    expect audit_lines("searched: ") == ["1 to 100"]
   })
 }

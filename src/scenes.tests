@@ -17,6 +17,8 @@ pub table Worker {
   quiet
   // It ignores signals, and the numbers above 100 take it twenty times as long.
   deaf
+  // It crashes at 13 and from 41 to 57, and hangs at 77.
+  cursed
   // It garbles a finding if its piece has more than three numbers, and then claims the whole piece.
   garbling
 }
@@ -47,6 +49,8 @@ fn work(worker: Worker, first: Int, last: Int, signals: sockets.SignalQueue) {
       return io.write_stdout("done {n - 1}\n")
     }
 
+    if worker is :cursed and (n == 13 or 41 <= n <= 57) { tasks.quit(70) }
+    if worker is :cursed and n == 77 { _ = tasks.sleep(forever) }
     if worker is :frail and n == first + 5 {
       return io.write_stdout("found {n} unconfirmed\ndone {last}")
     }

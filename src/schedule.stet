@@ -1,10 +1,11 @@
 // Decides who searches what. None of this is saved: whatever the ledger has to do, and no worker
 // has, is free. So a mistake here can waste time, but it can't leave a gap unnoticed.
 import big { Integer }
-import ./ledger { Ledger }
+import ./ledger { Ledger, Stretch }
 import ./protocol { Message, Progress }
 import ./records { Change }
 import ./span { Span, greater, is_below }
+import ./suspects { Suspect }
 
 pub data Timing {
   // How long a piece is meant to take.
@@ -22,6 +23,8 @@ pub data Job {
   // When it last confirmed a number, or else when it started.
   advanced_at: MonotonicTime,
   recall: Recall? = none,
+  // If there is one, the piece is a single number that puts it to the test.
+  suspect: Suspect?,
 }
 
 // Why a worker was told to report and surrender the rest of its piece.
@@ -34,6 +37,10 @@ pub type Schedule {
   pub readonly piece_size: Integer,
   // No piece goes past one of these numbers, which is how a remainder is split in two.
   cuts: List<Integer> = [],
+  // The suspects that are waiting for a worker.
+  suspects: List<Suspect> = [],
+  // While workers fail through no fault of their pieces, none is started before this time.
+  held_until: MonotonicTime? = none,
   // What has ended since `take_changes` was last called.
   changes: List<Change> = [],
 }
@@ -48,24 +55,62 @@ pub fn Schedule.new(timing: Timing) -> Schedule {
   Schedule { timing, piece_size: Integer.from_int(1) }
 }
 
-// Hands out the lowest piece that's free. Record `take_changes` first, or work may be repeated.
+pub fn Schedule.is_held(self, now: MonotonicTime) -> Bool {
+  @held_until is some(until) and now < until
+}
+
+// Hands out a suspect's next trial, or else the lowest piece that's free. Record `take_changes`
+// first, or work may be repeated.
 pub fn Schedule.assign(edit self, ledger: Ledger, now: MonotonicTime) -> (JobId, Span)? {
-  piece = try @free_piece(ledger)
-  @cuts.retain(cut => not is_below(cut, piece.first))
+  if @is_held(now) { return none }
+
+  suspect = @suspects.pop()
+  piece = if suspect is some(tried) {
+    Span.single(tried.next_trial(ledger))
+  } else {
+    free = try @free_piece(ledger)
+    @cuts.retain(cut => not is_below(cut, free.first))
+    free
+  }
+
   @last_id += 1
-  @jobs[@last_id] = Job { progress: Progress.new(piece), started_at: now, advanced_at: now }
+  @jobs[@last_id] = Job {
+    progress: Progress.new(piece),
+    started_at: now,
+    advanced_at: now,
+    suspect,
+  }
+
   (@last_id, piece)
 }
 
 fn Schedule.free_piece(self, ledger: Ledger) -> Span? {
-  taken = @jobs.map((_, job) => job.progress.piece)
-  for stretch in ledger.stretches {
+  require @suspects.is_empty()  // Their spans would have to count as taken.
+
+  taken = @jobs.map((_, job) => copy (job.suspect?.span else job.progress.piece))
+  for at, stretch in ledger.stretches {
     if stretch.state is :to_do and first_untaken(stretch.span, taken) is some(free) {
-      return up_to_cut(free.take_first(@piece_size), @cuts)
+      // Pieces keep doubling inside a deadly run, so that even a vast one is soon crossed.
+      size = greater(@piece_size, given_up_at_end(ledger.stretches[..at]))
+      return up_to_cut(free.take_first(size), @cuts)
     }
   }
 
   none
+}
+
+// Returns how many numbers are given up after the last that's searched.
+fn given_up_at_end(stretches: [Stretch]) -> Integer {
+  var count = Integer.from_int(0)
+  for stretch in reverse stretches {
+    match stretch.state {
+      :searched => break
+      :given_up => count = count.add(stretch.span.size())
+      :to_do => {}
+    }
+  }
+
+  count
 }
 
 fn up_to_cut(span: Span, cuts: [Integer]) -> Span {
@@ -110,7 +155,7 @@ pub fn Schedule.take_recalls(edit self, wanted: Size, now: MonotonicTime) -> Lis
   working.sort()
 
   // Split one piece at a time for idle workers, and the oldest first, since one may be enough.
-  var has_idle = @jobs.size < wanted and working.size == @jobs.size
+  var has_idle = @jobs.size < wanted and working.size == @jobs.size and not @is_held(now)
   var recalled = List<JobId>()
   for rank, id in working {
     edit job = @jobs[id]
@@ -137,18 +182,47 @@ fn Job.is_overdue(self, timing: Timing, has_idle: Bool, now: MonotonicTime) -> B
     >= if has_idle { timing.piece_time } else { timing.piece_time * straggler_factor }
 }
 
-// The job's worker is gone. What it didn't confirm is free again.
-pub fn Schedule.finish(edit self, id: JobId, now: MonotonicTime) {
+// The job's worker is gone. What it didn't confirm is free again, unless it's under suspicion.
+pub fn Schedule.finish(edit self, id: JobId, ledger: Ledger, now: MonotonicTime) {
   var job = @jobs.swap_remove(id) else panic("a job finishes only once")
   if job.progress.take_report() is some(report) { @changes.push(:searched(report)) }
 
-  if job.progress.remainder() is some(rest) and job.recall is not some(:not_wanted) {
-    @cuts.push(rest.quartile(2))
+  searched = job.progress.confirmed_count()
+  is_excused = job.recall is some(:not_wanted)
+  if job.suspect is some(suspect) {
+    if is_excused and searched.is_zero() { return @suspects.push(suspect) }
+    return @judge(suspect, not searched.is_zero(), ledger, now)
   }
 
-  searched = job.progress.confirmed_count()
   @piece_size = resized(@piece_size, searched, now - job.started_at, @timing.piece_time)
+  if job.progress.remainder() is some(rest) and not is_excused {
+    if searched.is_zero() { @suspects.push(Suspect.new(rest)) } else { @split(rest) }
+  }
 }
+
+// The job's worker couldn't be started, which is no fault of its piece.
+pub fn Schedule.withdraw(edit self, id: JobId, now: MonotonicTime) {
+  job = @jobs.swap_remove(id) else panic("a job finishes only once")
+  if job.suspect is some(suspect) { @suspects.push(suspect) }
+  @hold(now)
+}
+
+fn Schedule.judge(edit self, suspect: Suspect, survived: Bool, ledger: Ledger, now: MonotonicTime) {
+  match suspect.judge(survived, ledger) {
+    :undecided(next) => @suspects.push(next)
+    :worker_is_broken(next) => {
+      @suspects.push(next)
+      @hold(now)
+    }
+    :split => @split(suspect.span)
+    :dismissed => {}
+    :deadly => @changes.push(:given_up(suspect.span))
+  }
+}
+
+fn Schedule.split(edit self, span: Span) { @cuts.push(span.quartile(2)) }
+
+fn Schedule.hold(edit self, now: MonotonicTime) { @held_until = now + @timing.piece_time }
 
 // Returns what the journal should record, which includes the progress of the running jobs.
 pub fn Schedule.take_changes(edit self) -> List<Change> {

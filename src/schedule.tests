@@ -1,3 +1,4 @@
+import random
 import ./helpers { between, number, summary }
 
 // A schedule with a ledger for its journal, and a clock that only the test moves.
@@ -19,7 +20,7 @@ fn Desk.assign(edit self) -> (JobId, Span) {
 // The job's worker confirms its piece through `last`, and exits.
 fn Desk.finish_at(edit self, id: JobId, last: Integer) {
   @schedule.hear(id, :done(last), @now)
-  @schedule.finish(id, @now)
+  @schedule.finish(id, @ledger, @now)
   @save()
 }
 
@@ -100,4 +101,107 @@ test "the newest workers go when fewer are wanted" {
   ids = List.filled_by(3, _ => desk.assign().0)
   expect desk.recalls_after(0s, wanted: 1) == ids[1..]
   expect desk.recalls_after(0s, wanted: 0) == ids[..1]
+}
+
+// Runs the search with workers that die at the first number of `deadly` that they reach, and
+// returns how many it took. They end in an order that `seed` chooses, and only some report before
+// they die.
+fn Desk.search_all(edit self, deadly: [Span], workers: Size, seed: u64) -> Int {
+  var rng = random.new(seed), count = 0
+  while @ledger.has_any(:to_do) {
+    while @schedule.jobs.size < workers and @schedule.assign(@ledger, @now) is some((_, piece)) {
+      expect @schedule.jobs.count(
+        (_, job) => job.progress.piece.overlap(piece) is not none and job.suspect is none
+      ) <= 1
+      count += 1
+    }
+
+    id = copy (rng.choice(@schedule.jobs.keys()) else panic("with work left, someone has a job"))
+    piece = @schedule.jobs[id].progress.piece
+    var last = piece.last
+    for hit in deadly.filter_map(run => run.overlap(piece)) {
+      last = span.lesser(last, hit.first.add_int(-1))
+    }
+
+    if last != piece.last and rng.below(2) == 0 { last = piece.first.add_int(-1) }
+    @finish_at(id, last)
+  }
+
+  count
+}
+
+fn Desk.given_up(self) -> List<Span> {
+  @ledger.stretches.filter(stretch => stretch.state is :given_up).map(stretch => stretch.span)
+}
+
+type Position = Int where 0 <= it <= 3000
+type Workers = Int where 1 <= it <= 6
+
+test "an unbroken run of deadly numbers is given up exactly" (
+  a: Position,
+  b: Position,
+  workers: Workers,
+  seed: u64,
+) {
+  var desk = Desk.new(between(0, 3000))
+  deadly = between(min(a, b), max(a, b))
+  _ = desk.search_all([deadly], workers, seed)
+  expect desk.given_up() == [deadly]
+}
+
+test "no deadly number counts as searched, and what's given up begins and ends with one" (
+  positions: List<u8>,
+  workers: Workers,
+  seed: u64,
+) {
+  var desk = Desk.new(between(0, 255))
+  _ = desk.search_all(positions.map(n => between(n, n)), workers, seed)
+  given_up = desk.given_up()
+  expect positions.all(n => given_up.any(run => run.has(number(n))))
+  expect given_up.all(run => [run.first, run.last].all(end => positions.any(n => number(n) == end)))
+}
+
+test "if every even number is deadly, every odd one is searched" {
+  var desk = Desk.new(between(1, 200))
+  evens = List.filled_by(100, i => between(2 * i + 2, 2 * i + 2))
+  _ = desk.search_all(evens, 4, seed: 1)
+  expect desk.given_up() == evens
+}
+
+test "a vast deadly run takes few workers to cross" {
+  power = number(10).pow(30)
+  range = Span.of(number(0), power.mul_int(5)) else panic("it isn't empty")
+  deadly = Span.of(number(each(0, 1000)), power) else panic("it isn't empty")
+  var desk = Desk.new(range)
+  expect desk.search_all([deadly], each(1, 4), seed: 1) < 3000
+  expect desk.given_up() == [deadly]
+}
+
+test "while every worker dies, whatever it's given, nothing is given up" {
+  var desk = Desk.new(between(1, 1000))
+  _ = desk.search_a_piece(1ms)
+  for _ in 0..100 {
+    if desk.schedule.assign(desk.ledger, desk.now) is some((id, piece)) {
+      desk.finish_at(id, piece.first.add_int(-1))
+    } else {
+      desk.now += 16s
+    }
+  }
+
+  desk.now += 16s
+  _ = desk.search_all([], 2, seed: 1)
+  expect summary(desk.ledger) == "1 to 1000 searched"
+}
+
+test "workers that are sent away don't count against their pieces" {
+  var desk = Desk.new(between(1, 9))
+  (first, _) = desk.assign()
+  desk.finish_at(first, number(0))
+  for _ in 0..20 {
+    (id, _) = desk.assign()
+    expect desk.recalls_after(0s, wanted: 0) == [id]
+    desk.finish_at(id, number(0))
+  }
+
+  expect summary(desk.ledger) == "1 to 9 to_do"
 }

@@ -1,0 +1,62 @@
+// Finds out whether a span really kills workers, by giving them one number of it at a time.
+//
+// If any sample survives, the span is split and its halves are handed out as usual. A half that
+// kills a worker becomes a suspect in turn, and that's how the culprits get narrowed down.
+import big { Integer }
+import ./ledger { Ledger }
+import ./span { Span, lesser }
+
+// A piece whose worker ended without confirming any of it.
+pub type Suspect { pub readonly span: Span, stage: Stage }
+
+type Stage =
+  | sampling(deaths: Int)
+  // Every sample died. Before the span is blamed, the worker has to manage a number that it has
+  // searched before, or a passing fault of the machine would get the whole range given up.
+  | control
+  // The control died too, so the samples showed nothing.
+  | awaiting_repair
+
+pub type Verdict = undecided(Suspect) | worker_is_broken(Suspect) | split | dismissed | deadly
+
+pub fn Suspect.new(span: Span) -> Suspect { Suspect { span, stage: :sampling(0) } }
+
+// Both ends are samples, so an unbroken run of deadly numbers is found exactly. Two are neighbors,
+// so that they can't all be even. In a short span, the same numbers come up more than once.
+fn samples(span: Span) -> List<Integer> {
+  middle = span.quartile(2)
+  [
+    middle,
+    span.last,
+    span.first,
+    lesser(middle.add_int(1), span.last),
+    span.quartile(1),
+    span.quartile(3),
+  ]
+}
+
+fn control_number(ledger: Ledger) -> Integer? {
+  copy ledger.stretches.first_where(stretch => stretch.state is :searched)?.span.first
+}
+
+// Returns the number that a worker should be given next.
+pub fn Suspect.next_trial(self, ledger: Ledger) -> Integer {
+  match @stage {
+    :sampling(deaths) => copy samples(@span)[deaths]
+    :control | :awaiting_repair =>
+      control_number(ledger) else panic("what's searched stays searched")
+  }
+}
+
+pub fn Suspect.judge(self, survived: Bool, ledger: Ledger) -> Verdict {
+  match @stage {
+    :sampling(_) if survived => :split
+    :sampling(deaths) if deaths + 1 < samples(@span).size => :undecided(@at(:sampling(deaths + 1)))
+    :sampling(_) => if control_number(ledger) is none { :deadly } else { :undecided(@at(:control)) }
+    :control if survived => :deadly
+    :awaiting_repair if survived => :dismissed
+    :control | :awaiting_repair => :worker_is_broken(@at(:awaiting_repair))
+  }
+}
+
+fn Suspect.at(self, stage: Stage) -> Suspect { Suspect { span: @span, stage } }
