@@ -6,4 +6,6 @@ limits src/main.stet
   may edit args
   // The worker is whatever command she gave to `init`.
   may run anything
+  may connect to $1
+  may listen on $1
   only src/crew may use exec.any_program, system.any_path

@@ -1,54 +1,95 @@
-// The daemon's loop, which owns the journal, the schedule and the workers.
+// The daemon's loop, which owns the journal, the schedule, the workers and the control socket.
+import error
+import io
 import sockets
 import system { unquoted_line }
 import tasks
+import unix { Process }
+import ./controls { Controls, Workers }
 import ./crew { Crew }
 import ./journal { Journal }
+import ./ledger { Ledger }
 import ./records { Change }
+import ./remote { ClientId, Request }
 import ./schedule { JobId, Schedule, Timing }
+import ./status
 
-pub data Options { workers: Size, timing: Timing, grace: Duration, retries: Bool }
+pub data Options { workers: Workers?, timing: Timing, grace: Duration, retries: Bool }
 
 type Coordinator {
-  options: Options,
+  folder: Path,
+  timing: Timing,
+  controls: Controls,
   journal: Journal,
   schedule: Schedule,
   crew: Crew,
+  server: remote.Server,
   saved_at: MonotonicTime,
   has_started_a_worker: Bool = false,
   is_stopping: Bool = false,
+  // The clients that asked for a stop, and are waiting to hear that it's over.
+  stoppers: List<ClientId> = [],
 }
 
 // A crash loses about this much of the progress that workers have reported.
 const save_interval = 1s
 
-// Searches until nothing is left to do, or until a signal comes, and returns the journal. The
-// caller has to hold the folder's lock.
-pub fn run(folder: Path, options: Options, signals: sockets.SignalQueue) -> Journal {
-  opened = Journal.open(folder, reopens: options.retries)
-  var coordinator = Coordinator {
-    options,
-    crew: Crew.new(opened.search, options.grace),
-    journal: opened,
-    schedule: Schedule.new(options.timing),
-    saved_at: Clock.monotonic(),
+// Searches until nothing is left to do, or until it's told to stop.
+pub fn run(folder: Path, options: Options, signals: sockets.SignalQueue) -> Ledger {
+  // The system releases the lock however this process ends, so it's never left stale.
+  lock = io.lock("{folder}/lock", 0s) catch io.Error { reason: :busy, .. } {
+    fail error.other("another coordinator is working in {folder.display()}")
   }
 
+  var coordinator = Coordinator.open(folder, options)
   while not coordinator.is_finished() {
     coordinator.direct_workers()
     coordinator.wait(signals)
     coordinator.hear_workers()
+    for (client, request) in coordinator.server.take_requests() {
+      coordinator.obey(client, request)
+    }
   }
 
-  take coordinator.journal
+  // Whoever hears that it has stopped can start another at once.
+  _ = take lock
+  for client in coordinator.stoppers { coordinator.server.reply(client, "stopped\n") }
+  coordinator.server.finish()
+  coordinator.journal.ledger
+}
+
+fn Coordinator.open(folder: Path, options: Options) -> Coordinator {
+  opened = Journal.open(folder, reopens: options.retries)
+  var chosen = controls.load(folder)
+  if options.workers is some(count) {
+    chosen.workers = count
+    chosen.save(folder)
+  }
+
+  if chosen.is_paused {
+    Log.line("the search is still paused, until `nogaps resume`")
+  }
+
+  Coordinator {
+    folder,
+    timing: options.timing,
+    controls: chosen,
+    crew: Crew.new(opened.search, options.grace),
+    journal: opened,
+    schedule: Schedule.new(options.timing),
+    server: remote.Server.listen(folder),
+    saved_at: Clock.monotonic(),
+  }
 }
 
 fn Coordinator.is_finished(self) -> Bool {
   @schedule.jobs.is_empty() and (@is_stopping or not @journal.ledger.has_any(:to_do))
 }
 
+fn Coordinator.worker_count(self) -> Size { @controls.workers else Process.cpu_count() }
+
 fn Coordinator.wanted_workers(self) -> Size {
-  if @is_stopping { 0 } else { @options.workers }
+  if @is_stopping or @controls.is_paused { 0 } else { @worker_count() }
 }
 
 fn Coordinator.direct_workers(edit self) {
@@ -70,9 +111,47 @@ fn Coordinator.direct_workers(edit self) {
 }
 
 fn Coordinator.wait(edit self, signals: sockets.SignalQueue) {
-  tick = min(save_interval, @options.timing.piece_time / 4)
-  (_, signal) = tasks.race(() => @crew.wait(), () => signals.next(wait: tick))
+  tick = min(save_interval, @timing.piece_time / 4)
+  (_, signal) = tasks.race(
+    () => tasks.cancel_when_with(edit @crew, () => @server.wait(), (edit crew) => crew.wait()),
+    () => signals.next(wait: tick),
+  )
   if signal is not none { @is_stopping = true }
+}
+
+fn Coordinator.obey(edit self, client: ClientId, request: Request) {
+  match request {
+    :status => @server.reply(client, @status())
+    :pause => @adjust(client, Controls { ..@controls, is_paused: true }, "paused")
+    :resume => @adjust(client, Controls { ..@controls, is_paused: false }, "resumed")
+    :workers(count) => @adjust(client, Controls { ..@controls, workers: count }, "workers: {count}")
+    :stop => {
+      @is_stopping = true
+      @stoppers.push(client)
+    }
+  }
+}
+
+fn Coordinator.adjust(edit self, client: ClientId, chosen: Controls, news: Str) {
+  chosen.save(@folder)
+  @controls = chosen
+  Log.line(unquoted_line(news))
+  @server.reply(client, "{news}\n")
+}
+
+fn Coordinator.status(self) -> Text {
+  now = Clock.monotonic()
+  activity: status.Activity = if @is_stopping {
+    :stopping
+  } else if @controls.is_paused {
+    :paused
+  } else if @schedule.is_held(now) {
+    :held
+  } else {
+    :running
+  }
+
+  status.report(activity, @worker_count(), @schedule, @journal.ledger, now)
 }
 
 fn Coordinator.hear_workers(edit self) {

@@ -6,11 +6,12 @@ import cli
 import error
 import io
 import sockets
-import unix { Process }
 import ./audit
+import ./controls { Workers }
 import ./coordinator
 import ./journal
 import ./records { Search }
+import ./remote
 import ./sample
 import ./schedule
 import ./span { Span }
@@ -21,20 +22,30 @@ type Nogaps =
   | init(folder: cli.File, first: Number, last: Number, worker: records.CommandLine)
   // search until the range is done, carrying on from where any earlier run got to
   | run(folder: cli.File, Run)
+  // show the coordinator's progress
+  | status(folder: cli.File)
+  // have the workers report and exit, and start no more
+  | pause(folder: cli.File)
+  // carry on after a pause
+  | resume(folder: cli.File)
+  // change the number of workers
+  | workers(folder: cli.File, count: Workers)
+  // save the workers' progress, and end the coordinator
+  | stop(folder: cli.File)
   // account for the entire range, from the journal alone
   | audit(folder: cli.File)
   // be a worker that hunts for a counterexample to the Collatz conjecture
   | sample(first: Number, last: Number, Sample)
 
 data Run {
-  workers: Workers?,           // how many workers to run. The default is one for each CPU
+  // how many workers to run. It's remembered, and at first it's one for each CPU
+  workers: Workers?,
   piece_time: Interval = 30s,  // how long a piece should take
   grace: Interval = 10s,       // how long a worker has to answer SIGTERM before it's killed
   patience: Interval = 10m,    // how long a single number may take before its worker is stopped
   retry: Bool,                 // try again what was given up
 }
 
-type Workers = Size where it > 0, "has to be at least 1"
 type Interval = Duration where it >= 1ms, "has to be at least 1ms"
 
 data Sample {
@@ -85,26 +96,26 @@ fn run_search(folder: Path, flags: Run) -> Exit {
   // Whoever can write the journal chooses the command that runs, so this checks whose folder it is.
   io.make_private_folders(folder)
 
-  // The system releases the lock however this process ends, so it's never left stale.
-  _lock = io.lock("{folder}/lock", 0s) catch io.Error { reason: :busy, .. } {
-    fail error.other("another coordinator is working in {folder.display()}")
-  }
-
   options = coordinator.Options {
-    workers: flags.workers else Process.cpu_count(),
+    workers: flags.workers,
     timing: schedule.Timing { piece_time: flags.piece_time, patience: flags.patience },
     grace: flags.grace,
     retries: flags.retry,
   }
 
   ledger = sockets.receive_signals([:term, :int, :hup], signals => {
-    coordinator.run(folder, options, signals).ledger
+    coordinator.run(folder, options, signals)
   })
 
   io.write_stdout("{audit.totals(ledger)}{audit.verdict(ledger)}\n")
 
   // Being asked to stop is no failure, but running out of work with numbers unsearched is.
   if ledger.is_complete() or ledger.has_any(:to_do) { :ok } else { :incomplete }
+}
+
+fn ask(folder: Path, request: remote.Request) -> Exit {
+  io.write_stdout(remote.ask(folder, request))
+  :ok
 }
 
 fn print_audit(folder: Path) -> Exit {
@@ -128,6 +139,11 @@ fn run_command_line() -> Exit {
   match cli.read<Nogaps>("nogaps") {
     :init(folder, first, last, worker) => init(folder.path(), span_between(first, last), worker)
     :run(folder, flags) => run_search(folder.path(), flags)
+    :status(folder) => ask(folder.path(), :status)
+    :pause(folder) => ask(folder.path(), :pause)
+    :resume(folder) => ask(folder.path(), :resume)
+    :workers(folder, count) => ask(folder.path(), :workers(count))
+    :stop(folder) => ask(folder.path(), :stop)
     :audit(folder) => print_audit(folder.path())
     :sample(first, last, options) => run_sample(span_between(first, last), options)
   }
