@@ -2,10 +2,13 @@ stet 55 sha384:26ddffcae810c9e652173bd82c143449b901fbec22662ef3d37be99e9c436ea6b
 
 // All that this program may access. If its code needs more, stet check says what to add.
 limits src/main.stet
-  may read .
+  // Workers start in the folder where `init` ran, which counts as reading it, and may be anywhere.
+  may read anything
   may edit args
-  // The worker is whatever command she gave to `init`.
-  may run anything
+  // The control socket is in the search's folder.
   may connect to $1
   may listen on $1
-  only src/crew may use exec.any_program, system.any_path
+  // The worker is whatever command she gave to `init`.
+  may run anything
+  only src/crew, src/background may use exec.any_program
+  only src/crew may use system.any_path

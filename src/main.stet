@@ -7,6 +7,7 @@ import error
 import io
 import sockets
 import ./audit
+import ./background
 import ./controls { Workers }
 import ./coordinator
 import ./journal
@@ -22,6 +23,8 @@ type Nogaps =
   | init(folder: cli.File, first: Number, last: Number, worker: records.CommandLine)
   // search until the range is done, carrying on from where any earlier run got to
   | run(folder: cli.File, Run)
+  // run in the background, with the log in FOLDER/log
+  | start(folder: cli.File, Run)
   // show the coordinator's progress
   | status(folder: cli.File)
   // have the workers report and exit, and start no more
@@ -68,20 +71,19 @@ Number is FromText {
   fn read(text: Str) -> Number? { Number { value: try span.parse_number(text) } }
 }
 
-table Exit   | code: u8 {
-  ok         | 0
-  failed     | 1
-  incomplete | 3
-}
+// A wrong command line exits with 2.
+const exit_ok: u8 = 0
+const exit_failed: u8 = 1
+const exit_incomplete: u8 = 3
 
-fn init(folder: Path, range: Span, command: records.CommandLine) -> Exit {
+fn init(folder: Path, range: Span, command: records.CommandLine) -> u8 {
   io.make_private_folders(folder)
   search = Search { range, command, folder: io.real_path(".") }
   journal.create(folder, search) catch io.Error { reason: :exists, .. } {
     fail error.other("{folder.display()} already has a search")
   }
 
-  :ok
+  exit_ok
 }
 
 fn require_search(folder: Path) {
@@ -90,7 +92,7 @@ fn require_search(folder: Path) {
   }
 }
 
-fn run_search(folder: Path, flags: Run) -> Exit {
+fn run_search(folder: Path, flags: Run) -> u8 {
   require_search(folder)
 
   // Whoever can write the journal chooses the command that runs, so this checks whose folder it is.
@@ -110,35 +112,54 @@ fn run_search(folder: Path, flags: Run) -> Exit {
   io.write_stdout("{audit.totals(ledger)}{audit.verdict(ledger)}\n")
 
   // Being asked to stop is no failure, but running out of work with numbers unsearched is.
-  if ledger.is_complete() or ledger.has_any(:to_do) { :ok } else { :incomplete }
+  if ledger.is_complete() or ledger.has_any(:to_do) { exit_ok } else { exit_incomplete }
 }
 
-fn ask(folder: Path, request: remote.Request) -> Exit {
+fn start_search(folder: Path) -> u8 {
+  require_search(folder)
+
+  // The daemon gets this command line, with `run` in place of `start`.
+  var arguments = Env.args().map(argument => "{argument}")
+  arguments[arguments.find("start") else panic("this is the start command")] = "run"
+  match background.start(folder, arguments) {
+    :running(pid) => {
+      io.write_stdout("started as process {pid}\n")
+      exit_ok
+    }
+    :ended(code, log) => {
+      if code == exit_failed { io.print_error(log.trim_end()) } else { io.write_stdout(log) }
+      code
+    }
+  }
+}
+
+fn ask(folder: Path, request: remote.Request) -> u8 {
   io.write_stdout(remote.ask(folder, request))
-  :ok
+  exit_ok
 }
 
-fn print_audit(folder: Path) -> Exit {
+fn print_audit(folder: Path) -> u8 {
   require_search(folder)
   contents = journal.read(folder)
   io.write_stdout(audit.report(contents))
-  if not contents.damaged_lines.is_empty() { return :failed }
-  if contents.ledger.is_complete() { :ok } else { :incomplete }
+  if not contents.damaged_lines.is_empty() { return exit_failed }
+  if contents.ledger.is_complete() { exit_ok } else { exit_incomplete }
 }
 
-fn run_sample(piece: Span, options: Sample) -> Exit {
+fn run_sample(piece: Span, options: Sample) -> u8 {
   sockets.receive_signals([:term], signals => sample.work(piece, options.steps, signals))
-  :ok
+  exit_ok
 }
 
 fn span_between(first: Number, last: Number) -> Span {
   Span.of(first.value, last.value) else fail cli.invalid("nogaps", "FIRST is above LAST")
 }
 
-fn run_command_line() -> Exit {
+fn run_command_line() -> u8 {
   match cli.read<Nogaps>("nogaps") {
     :init(folder, first, last, worker) => init(folder.path(), span_between(first, last), worker)
     :run(folder, flags) => run_search(folder.path(), flags)
+    :start(folder, _) => start_search(folder.path())
     :status(folder) => ask(folder.path(), :status)
     :pause(folder) => ask(folder.path(), :pause)
     :resume(folder) => ask(folder.path(), :resume)
@@ -150,13 +171,7 @@ fn run_command_line() -> Exit {
 }
 
 fn main() -> u8 {
-  exit = run_command_line() catch e {
-    return if e is cli.Error(usage) {
-      cli.report(usage)
-    } else {
-      io.report(Exit.failed.code, "nogaps: {e}")
-    }
+  run_command_line() catch e {
+    if e is cli.Error(usage) { cli.report(usage) } else { io.report(exit_failed, "nogaps: {e}") }
   }
-
-  exit.code
 }

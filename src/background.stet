@@ -1,0 +1,50 @@
+// Starts the coordinator as a daemon: another copy of this program, in a session of its own.
+import error
+import exec
+import io
+import tasks
+import unix { Process }
+import ./remote
+
+pub type Outcome =
+  | running(pid: Int)
+  // It ended before it answered, because it failed or because the search was short.
+  | ended(code: u8, log: Text)
+
+// Runs this program with `arguments`, and waits until it answers in `folder`.
+pub fn start(folder: Path, arguments: [Text]) -> Outcome {
+  if answers(folder) {
+    fail error.other("another coordinator is working in {folder.display()}")
+  }
+
+  log: Path = "{folder}/log"
+  log_start = io.stat(log)?.size else 0
+  :ok(program) = Process.program_path() else fail error.other("can't find this program's file")
+  options = exec.Start {
+    output: :file(log, :append),
+    error: :file(log, :append),
+    group: :new_session,
+  }
+
+  :started(daemon) = exec.start_detached(exec.any_program(program, arguments), options)
+    else fail error.other("can't start {program} with its output in {log.display()}")
+
+  // The socket opens once the journal has been read, which takes longer the more it holds.
+  while not answers(folder) {
+    if Exec.has_ended(daemon) {
+      var written = List<u8>()
+      io.open(log).read_with(at: log_start, chunk => written.extend(chunk))
+      :exited(code) = exec.wait_for_end(daemon) else fail error.other("the coordinator was killed")
+      return :ended(u8(code), written.utf8_lossy())
+    }
+
+    if tasks.sleep(20ms) is not :woke { fail NoAnswer {} }
+  }
+
+  :running(Exec.pid(daemon))
+}
+
+fn answers(folder: Path) -> Bool {
+  _ = remote.ask(folder, :status) catch _ { return false }
+  true
+}

@@ -1,0 +1,81 @@
+#!/bin/sh
+# Runs the built program, $PROGRAM, as a daemon with real workers, signals and a socket. It starts in
+# an empty folder.
+set -eu
+
+# wait_for TEST...: waits up to thirty seconds for the test to pass.
+wait_for() {
+  for _ in $(seq 300); do
+    if "$@"; then return; fi
+    sleep 0.1
+  done
+  echo "still not true: $*"
+  exit 1
+}
+
+expect_exit() {
+  expected=$1
+  shift
+  code=0
+  "$@" > out 2> err || code=$?
+  [ "$code" = "$expected" ] || { echo "$*: exit code $code, not $expected: $(cat err)"; exit 1; }
+}
+
+status_has() { "$PROGRAM" status "$1" | grep -q "$2"; }
+is_gone() { ! grep -qs '^State:.[^Z]' "/proc/$1/status"; }
+trap 'for each in sample stubborn; do "$PROGRAM" stop $each > /dev/null 2>&1 || true; done' EXIT
+
+# The sample search, over a range that it will never finish, and whose numbers are 6,001 digits long.
+first=1$(printf '%06000d' 0)
+"$PROGRAM" init sample "$first" "${first}000" -- "$PROGRAM" sample
+expect_exit 0 "$PROGRAM" start sample --workers 2
+expect_exit 1 "$PROGRAM" start sample
+expect_exit 1 "$PROGRAM" run sample
+grep -q 'another coordinator' err
+wait_for status_has sample "^Incomplete: searched $first to "
+"$PROGRAM" workers sample 1
+wait_for status_has sample '^workers: 1 of 1'
+"$PROGRAM" pause sample
+wait_for status_has sample '^workers: 0 of 1'
+"$PROGRAM" resume sample
+wait_for status_has sample '^workers: 1 of 1'
+"$PROGRAM" stop sample
+expect_exit 1 "$PROGRAM" status sample
+expect_exit 3 "$PROGRAM" audit sample
+
+# A daemon that can't get going says why.
+"$PROGRAM" init typo 1 9 ./missing
+expect_exit 1 "$PROGRAM" start typo
+grep -q "can't start the worker" err
+
+# This worker ignores SIGTERM, and has a child. It runs where `init` did, wherever `start` does.
+cat > stubborn.sh <<'END'
+#!/bin/sh
+trap '' TERM
+sleep 100 &
+echo "$$ $! $(nice)" > ids.new
+mv ids.new ids
+wait
+END
+chmod +x stubborn.sh
+"$PROGRAM" init stubborn 1 9 ./stubborn.sh
+daemon=$(cd stubborn && "$PROGRAM" start . --workers 1 --grace 200ms | tr -dc 0-9)
+wait_for test -e ids
+read -r worker child niceness < ids
+test "$niceness" = 19
+
+"$PROGRAM" pause stubborn
+wait_for is_gone "$worker"
+wait_for is_gone "$child"
+wait_for grep -q 'ignored SIGTERM and was killed, leaving 1' stubborn/log
+
+# Nothing outlives the coordinator, and neither its lock nor its socket is in the next one's way.
+rm ids
+"$PROGRAM" resume stubborn
+wait_for test -e ids
+read -r worker child niceness < ids
+kill -KILL "$daemon"
+wait_for is_gone "$worker"
+wait_for is_gone "$child"
+expect_exit 0 "$PROGRAM" start stubborn --grace 200ms
+"$PROGRAM" stop stubborn
