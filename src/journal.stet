@@ -11,6 +11,8 @@ pub type Journal {
   slack: Size,
   size: Size = 0,
   compacted_size: Size = 0,
+  // Tells whether the file is still the one that was last written here.
+  bookmark: io.Bookmark? = none,
 }
 
 pub data Damaged { lines: List<Int> }
@@ -19,6 +21,12 @@ pub Damaged is Shown {
   fn text(self) -> LogLine {
     "these lines of the journal are damaged: {@lines}. Restore them from a backup, or delete them to have their numbers searched again"
   }
+}
+
+pub data Replaced {}
+
+pub Replaced is Shown {
+  fn text(self) -> LogLine { "something else has changed the journal during this run" }
 }
 
 fn path_in(folder: Path) -> Path { "{folder}/journal" }
@@ -72,16 +80,19 @@ pub fn Journal.record(edit self, changes: [Change]) {
 }
 
 fn Journal.append(edit self, line: Str) {
-  // If someone has removed, cut or added to the journal, the ledger is all that can be trusted.
-  if io.stat(@path)?.size != @size {
-    Log.line("the journal was changed by something else, so it's being written afresh")
+  if not io.exists(@path) {
+    Log.line("the journal has been removed, so it's being written afresh")
     @compact()
   }
 
-  var file = io.open_appender(@path)
+  // Another file may be another search's, in which these numbers mustn't count as searched.
+  var file = io.open_appender(@path, @bookmark.take())
+  if file.change is not :same { fail Replaced {} }
+
   file.add(line)
   file.sync()
   @size += line.size
+  @bookmark = file.into_bookmark()
 }
 
 // Replaces the journal with a short one that says the same. A crash leaves one or the other.
@@ -89,4 +100,5 @@ fn Journal.compact(edit self) {
   snapshot = records.snapshot(@search, @ledger)
   io.save(@path, snapshot)
   (@size, @compacted_size) = (snapshot.size, snapshot.size)
+  @bookmark = io.open_appender(@path).into_bookmark()
 }

@@ -60,6 +60,17 @@ test "a journal that's removed during a run is written again" {
   expect read("hunt").ledger.found_numbers() == [number(1), number(2)]
 }
 
+test "a run doesn't write in a new search that has taken its folder" {
+  create_search()
+  var journal = Journal.open("hunt")
+  io.remove_tree("hunt")
+  io.make_folders("hunt")
+  create("hunt", Search { range: between(1, 1000), command: ["differ"], folder: "/" })
+
+  expect record_number(edit journal, 1) fails Replaced {}
+  expect summary(read("hunt").ledger) == "1 to 1000 to_do"
+}
+
 test "a damaged journal is refused, and left as it is" {
   create_search()
   var journal = Journal.open("hunt")
