@@ -4,7 +4,7 @@ import error
 import io
 import json { Json }
 
-pub type Workers = Size where it > 0, "has to be at least 1"
+pub type Workers = Int where it >= 1
 
 // Until she chooses a number of workers, there's one for each CPU.
 pub data Controls { workers: Workers? = none, is_paused: Bool = false }

@@ -86,9 +86,9 @@ fn Coordinator.is_finished(self) -> Bool {
   @schedule.jobs.is_empty() and (@is_stopping or not @journal.ledger.has_any(:to_do))
 }
 
-fn Coordinator.worker_count(self) -> Size { @controls.workers else Process.cpu_count() }
+fn Coordinator.worker_count(self) -> Int { @controls.workers else Process.cpu_count() }
 
-fn Coordinator.wanted_workers(self) -> Size {
+fn Coordinator.wanted_workers(self) -> Int {
   if @is_stopping or @controls.is_paused { 0 } else { @worker_count() }
 }
 

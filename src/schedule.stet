@@ -150,7 +150,7 @@ pub fn Schedule.hear(edit self, id: JobId, message: Message, now: MonotonicTime)
 // Returns the jobs whose workers should be told to surrender now, given how many are wanted. Call
 // it after assigning all that can be, so that any shortage of jobs means that there are idle
 // workers.
-pub fn Schedule.take_recalls(edit self, wanted: Size, now: MonotonicTime) -> List<JobId> {
+pub fn Schedule.take_recalls(edit self, wanted: Int, now: MonotonicTime) -> List<JobId> {
   var working = @jobs.filter_map((id, job) => if job.recall is none { id } else { none })
   working.sort()
 

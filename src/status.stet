@@ -12,7 +12,7 @@ pub table Activity | text: Str {
 
 pub fn report(
   activity: Activity,
-  workers: Size,
+  workers: Int,
   schedule: Schedule,
   ledger: Ledger,
   now: MonotonicTime,
