@@ -126,3 +126,16 @@ test "a worker that goes missing for a while is waited for" with scenarios {
     expect audit_lines("searched: ") == ["1 to 100"]
   })
 }
+
+test "while the worker is broken, the search waits and says so, and gives nothing up"
+    with scenarios {
+  with_machine(() => {
+    init("1 1000", :steady)
+    _ = start_command("run hunt --workers 2 --piece-time 2s")
+    wait(1s)
+    Exec.register("steady", Script { code: 127 })
+    wait(30s)
+    expect run_command("status hunt").stdout.starts_with("state: waiting")
+    expect audit_lines("UNSEARCHED (kept killing workers)") == []
+  })
+}

@@ -33,6 +33,15 @@ expect_exit 1 "$PROGRAM" start sample
 expect_exit 1 "$PROGRAM" run sample
 grep -q 'another coordinator' err
 wait_for status_has sample "^Incomplete: searched $first to "
+python3 - <<'END'
+import socket
+for request in [b"dance\n", b"x" * 1000, b"stop"]:  # The last has no newline.
+    with socket.socket(socket.AF_UNIX) as client:
+        client.connect("sample/socket")
+        client.sendall(request)
+        client.shutdown(socket.SHUT_WR)
+        assert client.recv(100).startswith(b"error: "), request
+END
 "$PROGRAM" workers sample 1
 wait_for status_has sample '^workers: 1 of 1'
 "$PROGRAM" pause sample
@@ -47,6 +56,11 @@ expect_exit 3 "$PROGRAM" audit sample
 "$PROGRAM" init typo 1 9 ./missing
 expect_exit 1 "$PROGRAM" start typo
 grep -q "can't start the worker" err
+
+# A worker that never ends its line is cut off.
+"$PROGRAM" init endless 1 1 -- sh -c 'cat /dev/zero' sh
+expect_exit 3 "$PROGRAM" run endless
+grep -q 'printed a line of over 1 MiB' err
 
 # This worker ignores SIGTERM, and has a child. It runs where `init` did, wherever `start` does.
 cat > stubborn.sh <<'END'
