@@ -16,3 +16,24 @@
 5. Work that a dead, stuck or interrupted worker didn't confirm is handed out again.
 6. A range that keeps killing workers is reported as unsearched, and the rest still gets searched.
 7. Only one coordinator works in a folder, and no worker outlives it.
+
+## Other rules
+- A number has one finding, and keeps the first note that was recorded for it.
+- A finding that no `done` covers isn't recorded, but it's logged when its worker ends.
+- A finding that comes after its `done` is recorded, and the log warns of the worker's mistake.
+- A worker that prints any other line, one of over 1 MiB, or a number outside its piece is stopped,
+  and nothing more that it says is believed. A last line with no newline is ignored.
+- A worker's exit code doesn't matter. Only its `done` lines do.
+- Workers run in the folder where `init` ran. A search's range and command can't be changed.
+- Progress is saved about once a second, and whenever a worker ends.
+- A pause and the worker count outlast a restart. The other options apply to one run.
+- SIGTERM, SIGINT and SIGHUP stop the coordinator as `stop` does. It also exits when nothing is left
+  to do.
+- If a run's first worker can't be started, the run fails. Later on, it tries again each piece time.
+- Until some number is searched, a broken worker can't be told from a deadly range, so it gets the
+  whole range given up. `--retry` undoes that.
+- If the journal can't be written, or something else changes it, the coordinator exits with an
+  error. A journal that's merely removed during a run is written again.
+- Only the coordinator's own user may use the socket. It takes one line: `status`, `pause`, `resume`,
+  `workers N` or `stop`. A folder whose relative path is over 90 bytes has to be named absolutely.
+- All findings are kept in memory, which peaks at about 450 MB for each million.

@@ -1,3 +1,103 @@
 # nogaps
-Divides a huge integer search among worker processes, and keeps an auditable record of exactly which
-ranges were searched.
+Divides a huge integer search among worker processes, survives kills and restarts, and keeps an
+auditable record of exactly which ranges were searched. It runs on Linux.
+
+Build it with `stet release -o out/nogaps`, and put out/ on your PATH. Then try the sample search,
+which finds the numbers whose Collatz sequence hasn't fallen below them after 500 steps:
+
+    nogaps init hunt 1 1000000000000000000000000 -- nogaps sample
+    nogaps start hunt
+    nogaps status hunt
+    nogaps workers hunt 2
+    nogaps pause hunt
+    nogaps resume hunt
+    nogaps stop hunt
+    nogaps audit hunt
+
+The range includes both ends, which may be negative and of any size. `start` runs the coordinator as
+a daemon that logs to hunt/log, and `run` keeps it in the foreground. After a stop, a kill or a power
+cut, either one carries on from the journal. They take these options:
+
+| Option | Default | Meaning |
+|-|-|-|
+| `--workers N` | one for each CPU | How many workers run at once |
+| `--piece-time` | 30s | How long a piece should take. Keep it well above your worker's start-up time |
+| `--grace` | 10s | How long a worker has to answer SIGTERM before it's killed |
+| `--patience` | 10m | How long a single number may take. Raise it if yours can take longer |
+| `--retry` | | Try again what was given up, as after mending the worker |
+
+The audit needs only the journal, and can run at any time. It prints:
+
+    range: 1 to 100
+    worker: ./search
+
+    searched: 1 to 40
+    UNSEARCHED (kept killing workers): 41
+    searched: 42 to 60
+    UNSEARCHED (still to do): 61 to 100
+
+    found: 9 an optional note
+    findings: 1
+    numbers: 100 = 59 searched + 1 given up + 40 to do
+    Incomplete: searched 1 to 40 with no gaps, but not 41.
+
+`audit` exits with 0 if the whole range is searched, and with 3 if not. `run` exits with 0 if it
+finished or was asked to stop, and with 3 if all that's left was given up. An error, including a
+damaged journal, is 1, and a wrong command line is 2.
+
+## Writing a worker
+Your command is started once for each piece, at niceness 19, with the piece's first and last numbers
+as two more arguments. It prints lines of two kinds, and sends anything else to standard error:
+
+- `found N NOTE`: N is a finding. The note is optional.
+- `done N`: the piece is searched through N, and every finding up to N has been printed. Print it
+  every second or so, and at the end. Nothing counts until a `done` covers it.
+
+On SIGTERM, it should print its last `done` and exit, which surrenders the rest of the piece.
+
+```python
+import signal, sys
+first, last = map(int, sys.argv[-2:])
+signals = []
+signal.signal(signal.SIGTERM, lambda *_: signals.append(1))
+for n in range(first, last + 1):
+    if n > 1 and pow(2, n - 1, n * n) == 1:
+        print("found", n, "meets Wieferich's condition")
+    if signals or n == last or n % 100_000 == 0:
+        print("done", n, flush=True)
+        if signals:
+            break
+```
+
+A worker that takes three piece times, or one while others are idle, is sent SIGTERM, and its
+remainder is split in two. If a worker ends without confirming anything, six samples from its piece
+are tried one at a time. If any survives, the piece is halved and handed out again. If all six die,
+though the worker still manages a number that it has searched before, the piece is given up. If it
+can't manage that either, the fault isn't the range's, so the search waits and keeps trying.
+
+## The journal
+hunt/journal is text, so you can check it with tools of your own, as test/chaos.py does. Each line
+is a CRC-32 in hex, a space and a JSON record. The first describes the search. A later one, such as
+this, holds completions along with their findings, and is synced before it counts:
+
+    {"changes":[{"searched":{"span":{"first":"1","last":"10"},"found":{"7":"seven"}}}]}
+
+At each start, and whenever it has doubled and grown by 1 MiB, the journal is atomically replaced by
+one with a line for each stretch. An unfinished last line is dropped. Damage before that is named by
+the audit, and stops the coordinator from starting. You can delete any line but the first, and its
+numbers are searched again.
+
+## What's proved
+- The ledger, which the audit prints, has each number of the range in exactly one stretch.
+- A report makes exactly its own numbers searched, however late or repeated it is. It loses no
+  finding, and a number that's found again keeps its one note. Giving up and retrying never change
+  what's searched or found.
+- A span that the ledger calls searched from the start, or a range that it calls complete, has no gap.
+- Only a worker's `done` confirms numbers, and only within its piece. A report covers only confirmed
+  numbers, and has every finding that was held for them.
+- In recording a change, the ledger is updated only after the journal's sync has succeeded.
+
+All the rest is only tested: parsing the workers' lines, the journal's format, recovery and
+compaction, the audit's text, sizing, splitting, narrowing, the lock, the socket and the sample
+search. The tests run the real program on a simulated machine with kills, power cuts and failing
+disks, and the scripts in test/ use real processes and signals.
