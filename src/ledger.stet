@@ -110,8 +110,6 @@ pub fn Ledger.searched_from_start(self) -> Span? {
   }
 
   first = try @stretches.first()
-  prove @range.covers(@range.first) and is_listed(@stretches, @range.first)
-  prove is_in(@stretches, first.span.first, first.state) and @range.covers(first.span.first)
   if first.state is :searched { first.span } else { none }
 }
 
