@@ -106,21 +106,19 @@ fn Server.admit(edit self, take connection: net.Conn) {
 
 fn Server.read(edit self, id: ClientId, take bytes: List<u8>) -> Request? {
   edit reader = @readers.get(id) else return none
-  request = (if reader.next_from_buffer(edit bytes, false) {
-    parse(reader.line())
-  } else {
-    return none
-  }) catch _ {
-    none
-  }
-
-  if request is none {
+  has_line = reader.next_from_buffer(edit bytes, false) catch _ {
     @refuse(id)
-  } else {
-    _ = @readers.swap_remove(id)
-    @clients.pause(id, true)  // So it doesn't time out while it waits for a slow stop.
+    return none
   }
 
+  if not has_line { return none }
+  request = parse(reader.line()) else {
+    @refuse(id)
+    return none
+  }
+
+  _ = @readers.swap_remove(id)
+  @clients.pause(id, true)  // So it doesn't time out while it waits for a slow stop.
   request
 }
 
