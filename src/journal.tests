@@ -32,6 +32,46 @@ test "whenever the power fails, what counted is kept, along with its findings" {
   expect ledger.found_numbers() == List.filled_by(kept, i => number(i + 1))
 }
 
+test "a line that a killed run didn't sync outlasts a power cut, once it has been read" {
+  create_search()
+  io.open_to_write("hunt/journal").add(records.line_for([:searched(report(1, 5))]))
+  expect_reading_lasts("1 to 5 searched, 6 to 1000 to_do")
+}
+
+test "a new journal whose name wasn't synced outlasts a power cut, once it has been read" {
+  create_search()
+  newer = io.read_text("hunt/journal") + records.line_for([:searched(report(1, 5))])
+  io.save("hunt/newer", newer)
+  io.rename("hunt/newer", "hunt/journal", durable: false)
+  expect_reading_lasts("1 to 5 searched, 6 to 1000 to_do")
+}
+
+fn expect_reading_lasts(stretches: Str) {
+  expect summary(read("hunt").ledger) == stretches
+  Disk.restart(each(0..10))
+  expect summary(read("hunt").ledger) == stretches
+}
+
+test "a change whose sync fails doesn't count, in this run or the next" {
+  create_search()
+  var journal = Journal.open("hunt")
+  Disk.failing_syncs = 1
+  expect record_number(edit journal, 1) fails io.Error { .. }
+  expect summary(journal.ledger) == "1 to 1000 to_do"
+  expect summary(Journal.open("hunt").ledger) == "1 to 1000 to_do"
+}
+
+test "a run after a torn write adds lines that can be read" {
+  create_search()
+  io.open_to_write("hunt/journal").add(records.line_for([:searched(report(1, 5))])[..20])
+  var journal = Journal.open("hunt")
+  for n in 7..=8 { record_number(edit journal, n) }
+
+  contents = read("hunt")
+  expect summary(contents.ledger) == "1 to 6 to_do, 7 to 8 searched, 9 to 1000 to_do"
+  expect contents.damaged_lines == [] and not contents.is_torn
+}
+
 test "a change that can't be saved doesn't count" {
   create_search()
   var journal = Journal.open("hunt")
