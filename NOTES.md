@@ -34,6 +34,8 @@
   whole range given up. `--retry` undoes that.
 - If the journal can't be written, or something else changes it, the coordinator exits with an
   error. A journal that's merely removed during a run is written again.
+- The journal names the command that runs, so `run` and `start` refuse a folder that's another
+  user's, or that any user can write in. Other access, such as her group's, only gets a warning.
 - Only the coordinator's own user may use the socket. It takes one line: `status`, `pause`, `resume`,
   `workers N` or `stop`. A folder whose relative path is over 90 bytes has to be named absolutely.
 - All findings are kept in memory, which peaks at about 450 MB for each million.

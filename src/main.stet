@@ -4,8 +4,10 @@
 import big { Integer }
 import cli
 import error
+import file_details
 import io
 import sockets
+import unix { Process }
 import ./audit
 import ./background
 import ./controls { Workers }
@@ -92,11 +94,23 @@ fn require_search(folder: Path) {
   }
 }
 
-fn run_search(folder: Path, flags: Run) -> u8 {
-  require_search(folder)
+const writable_by_all = 0o002
 
-  // Whoever can write the journal chooses the command that runs, so this checks whose folder it is.
+// Whoever can write the journal chooses the command that runs, so this checks whose folder it is.
+fn require_own_search(folder: Path) {
+  require_search(folder)
+  details = file_details.metadata(folder, follow: true) else fail io.error(folder, :missing)
+  if details.user != Process.user() { fail error.other("{folder.display()} is another user's") }
+  if (details.mode & writable_by_all) != 0 {
+    fail error.other("{folder.display()} can be changed by any user, so run chmod 700 on it")
+  }
+
+  // This refuses a link that another user has put in /tmp, and warns if others have any access.
   io.make_private_folders(folder)
+}
+
+fn run_search(folder: Path, flags: Run) -> u8 {
+  require_own_search(folder)
 
   options = coordinator.Options {
     workers: flags.workers,
@@ -116,7 +130,7 @@ fn run_search(folder: Path, flags: Run) -> u8 {
 }
 
 fn start_search(folder: Path) -> u8 {
-  require_search(folder)
+  require_own_search(folder)
 
   // The daemon gets this command line, with `run` in place of `start`.
   var arguments = Env.args().map(argument => "{argument}")

@@ -1,7 +1,7 @@
 // The control socket, between real mains on a simulated machine.
 import tasks
-import server/scenarios { CommandResult, run_command, start_command, wait }
-import ./scenes { audit_lines, expect_sound_audit, with_machine }
+import server/scenarios { CommandResult, main_host, run_command, start_command, wait }
+import ./scenes { audit_lines, expect_sound_audit, stranger_id, with_machine }
 
 fn status_has(text: Str) -> Bool { run_command("status hunt").stdout.contains(text) }
 
@@ -66,6 +66,31 @@ test "a stop is answered even if it takes a long grace" with scenarios {
     _ = start_command("run hunt --workers 1 --grace 50s --piece-time 10m")
     wait(1m)
     expect run_command("stop hunt") == CommandResult { stdout: "stopped\n" }
+  })
+}
+
+test "a coordinator neither answers nor obeys another user" with scenarios {
+  with_machine(() => {
+    main_host().edit_disk((edit disk) => disk.user = stranger_id)
+    _ = run_command("init hunt 1 100 steady")
+    coordinator = start_command("run hunt --workers 1", program: "stranger")
+    wait(1s)
+    result = run_command(each("status hunt", "pause hunt", "stop hunt"))
+    expect result.exit_code == 1 and result.stdout == ""
+
+    expect coordinator.wait_for_exit(1m) == 0
+    expect audit_lines("searched: ") == ["1 to 100"]
+  })
+}
+
+test "a client neither asks nor believes another user's coordinator" with scenarios {
+  with_machine(() => {
+    _ = run_command("init hunt 1 100000 steady")
+    _ = start_command("run hunt")
+    wait(1s)
+    expect run_command("pause hunt", program: "stranger")
+      == CommandResult { exit_code: 1, stderr: "nogaps: the coordinator is another user's\n" }
+    expect status_has("state: running\n")
   })
 }
 

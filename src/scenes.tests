@@ -2,6 +2,7 @@
 import io
 import sockets
 import tasks
+import unix { Process }
 import server/scenarios { run_command }
 import ./main
 
@@ -24,7 +25,28 @@ pub table Worker {
 }
 
 pub fn with_machine(scene: fn()) {
-  scenarios.run(main.main, autostart: false, other_programs: run_worker, scene)
+  scenarios.run(main.main, autostart: false, other_programs: run_program, scene)
+}
+
+// The program `stranger` is main, as it would be if another user ran it.
+fn run_program(name: Str) -> u8 {
+  if name == "stranger" {
+    with Process = Stranger {} { main.main() }
+  } else {
+    run_worker(name)
+  }
+}
+
+pub const stranger_id = 1000
+
+// Each socket's peer is root on this machine, so to the stranger it's always another user.
+type Stranger {}
+
+Stranger is Process {
+  fn user(self) -> Int { stranger_id }
+
+  forward pid, group, identity, groups, is_alive, resource_limit, priority, host_name, program_name
+  forward program_path, system, uname, cpu_count, cpus, resource_usage, read_clock
 }
 
 fn run_worker(name: Str) -> u8 {
