@@ -71,15 +71,29 @@ pub fn Journal.open(folder: Path, reopens: Bool = false, slack: Size = 1 << 20) 
 
 // Saves the changes, all or none.
 pub fn Journal.record(edit self, changes: [Change]) {
-  // Nothing counts until it's on disk.
-  claim before records.apply(_, _) { io.Appender.sync returned _ }
+  // Nothing counts until the line for these very changes has been added, and then synced.
+  claim before records.apply(_, _) {
+    any records.line_for(saved) returned line {
+      identical(saved, changes) and was_synced(old @path, line)
+    }
+  }
+
+  claim never uses Ledger.add_report except [records.apply]
+  claim never uses Ledger.give_up except [records.apply]
 
   @append(records.line_for(changes))
   for change in changes { records.apply(edit @ledger, change) }
   if @size > 2 * @compacted_size + @slack { @compact() }
 }
 
+// Whether a sync of this file has succeeded when `line`, and nothing else, had been added to it.
+spec fn was_synced(path: Path, line: [u8]) -> Bool {
+  any io.Appender.sync(file) returned _ { file.file.name == path.display() and file.added == line }
+}
+
 fn Journal.append(edit self, line: Str) {
+  claim if succeeds { was_synced(old @path, line) }
+
   if not io.exists(@path) {
     Log.line("the journal has been removed, so it's being written afresh")
     @compact()
