@@ -9,6 +9,10 @@ import ./span { Span, is_below, parse_number }
 
 pub type Message = found(Integer, Text) | done(Integer)
 
+spec fn Message.note_for(self, n: Integer) -> Text? {
+  if self is :found(number, note) and number == n { note } else { none }
+}
+
 // Nothing that a worker says after one of these can be trusted, since the line that it garbled may
 // have been a finding.
 pub table Breach | message: Str {
@@ -69,9 +73,18 @@ pub fn Progress.hear(edit self, message: Message) {
         or (succeeds and message is :done(last) and @piece.covers(n) and n.value() <= last.value()))
   }
 
-  // A finding is held, and none that was held is dropped.
-  claim if succeeds and message is :found(n, _) { @held.has(n) }
-  claim every n, note in old @held { @held.get(n) == note }
+  // A finding is held with its note. None that was held is dropped or changed, and none is made up.
+  claim every n: Integer {
+    @held.get(n) == ((old @held).get(n) else if succeeds { message.note_for(n) } else { none })
+  }
+
+  // Only a number outside the piece is refused, and that changes nothing.
+  claim succeeds == match message {
+    :found(n, _) => @piece.covers(n)
+    :done(last) => @piece.first.value() - 1 <= last.value() <= @piece.last.value()
+  }
+
+  claim if fails { identical(self, old self) }
   claim @piece == old @piece
 
   match message {
