@@ -1,7 +1,9 @@
 // The audit's report, which is made from the journal alone.
+import big { Integer }
 import printf
 import ./ledger { Ledger, State }
 import ./records { Contents }
+import ./span { in_words }
 
 table label(state: State) -> Str {
   :searched => "searched"
@@ -41,8 +43,29 @@ pub fn totals(ledger: Ledger) -> Text {
 
 // States how far she has looked.
 pub fn verdict(ledger: Ledger) -> Text {
+  spec first = ledger.range.first.value()
+  claim if ledger.has_no_gap() {
+    result == "Complete: searched " + in_words(first, ledger.range.last.value()) + " with no gaps."
+  }
+
+  claim every gap: Integer {
+    if ledger.has_first_gap(gap) { result == stopping_at(first, gap.value()) }
+  }
+
   reach =
     ledger.searched_from_start() else return "Incomplete: {ledger.range.first} isn't searched."
   if ledger.is_complete() { return "Complete: searched {reach} with no gaps." }
   "Incomplete: searched {reach} with no gaps, but not {reach.last.add_int(1)}."
+}
+
+spec fn stopping_at(first: Int, gap: Int) -> [u8] {
+  if gap == first {
+    return "Incomplete: " + signed_decimal(gap) + " isn't searched."
+  }
+
+  "Incomplete: searched "
+    + in_words(first, gap - 1)
+    + " with no gaps, but not "
+    + signed_decimal(gap)
+    + "."
 }

@@ -20,6 +20,23 @@ pub type Ledger {
   // Each number of the range is in exactly one stretch, and no other number is in any.
   claim are_in_order(@stretches)
   claim every n: Integer { @range.covers(n) == is_listed(@stretches, n) }
+  // Each stretch is as long as it can be.
+  claim run_on_from(@stretches, @range.first.value())
+  claim end_of(@stretches, @range.first.value()) == @range.last.value() + 1
+
+// The number after the last stretch, or `start` if there's none.
+spec fn end_of(stretches: [Stretch], start: Int) -> Int {
+  if stretches.is_empty() { start } else { stretches[stretches.size - 1].span.last.value() + 1 }
+}
+
+// Each stretch begins right after the one before it, and is in another state.
+spec fn run_on_from(stretches: [Stretch], start: Int) -> Bool {
+  (stretches.is_empty() or stretches[0].span.first.value() == start)
+    and every i in 1..stretches.size {
+      stretches[i].span.first.value() == stretches[i - 1].span.last.value() + 1
+        and stretches[i].state != stretches[i - 1].state
+    }
+}
 
 spec fn are_in_order(stretches: [Stretch]) -> Bool {
   every j in 0..stretches.size {
@@ -35,6 +52,15 @@ spec fn is_in(stretches: [Stretch], n: Integer, state: State) -> Bool {
 
 spec fn is_listed(stretches: [Stretch], n: Integer) -> Bool {
   is_in(stretches, n, :to_do) or is_in(stretches, n, :searched) or is_in(stretches, n, :given_up)
+}
+
+proof fn has_one_state(stretches: [Stretch]) {
+  require are_in_order(stretches)
+  claim every stretch in stretches {
+    every n: Integer, state: State {
+      if stretch.span.covers(n) { is_in(stretches, n, state) == (stretch.state == state) }
+    }
+  }
 }
 
 pub spec fn Ledger.says(self, n: Integer, state: State) -> Bool { is_in(@stretches, n, state) }
@@ -109,17 +135,46 @@ pub fn Ledger.searched_from_start(self) -> Span? {
     }
   }
 
-  first = try @stretches.first()
-  if first.state is :searched { first.span } else { none }
-}
+  claim if result is some(reach) { reach.last.value() <= @range.last.value() }
 
-pub fn Ledger.is_complete(self) -> Bool {
-  claim if result {
+  // It stops only where a number isn't searched, or where the range ends.
+  claim (result is not none) == @says(@range.first, :searched)
+  claim if result is some(reach) {
     every n: Integer {
-      if @range.covers(n) { @says(n, :searched) }
+      if n.value() == reach.last.value() + 1 { not @says(n, :searched) }
     }
   }
 
+  proof has_one_state(@stretches)
+  first = try @stretches.first()
+  prove if @stretches.get(1) is some(next) {
+    next.state != first.state and next.span.first.value() == first.span.last.value() + 1
+  }
+
+  if first.state is :searched { first.span } else { none }
+}
+
+pub spec fn Ledger.has_no_gap(self) -> Bool {
+  every n: Integer {
+    if @range.covers(n) { @says(n, :searched) }
+  }
+}
+
+// Whether `gap` is the lowest number of the range that isn't searched.
+pub spec fn Ledger.has_first_gap(self, gap: Integer) -> Bool {
+  @range.covers(gap) and not @says(gap, :searched) and every n: Integer {
+    if @range.first.value() <= n.value() < gap.value() { @says(n, :searched) }
+  }
+}
+
+pub fn Ledger.is_complete(self) -> Bool {
+  claim result == @has_no_gap()
+
+  prove every stretch in @stretches {
+    @range.covers(stretch.span.first) and @says(stretch.span.first, stretch.state)
+  }
+
+  proof has_one_state(@stretches)
   not @has_any(:to_do) and not @has_any(:given_up)
 }
 
@@ -143,8 +198,11 @@ spec fn ends_up_in(before: [Stretch], span: Span, marked: State, n: Integer, sta
 
 // Gives `marked` as their state to the numbers in `span`, apart from those already searched.
 fn mark(edit stretches: List<Stretch>, span: Span, marked: State) {
-  proved require are_in_order(stretches)
-  claim are_in_order(stretches)
+  proved require are_in_order(stretches) and not stretches.is_empty()
+  spec from = (old stretches)[0].span.first.value()
+  proved require run_on_from(stretches, from)
+  claim are_in_order(stretches) and run_on_from(stretches, from)
+  claim end_of(stretches, from) == end_of(old stretches, from)
   claim every n: Integer, state: State {
     is_in(stretches, n, state) == ends_up_in(old stretches, span, marked, n, state)
   }
@@ -155,7 +213,8 @@ fn mark(edit stretches: List<Stretch>, span: Span, marked: State) {
   start = if below is some(index) { index + 1 } else { 0 }
   rest = stretches.split_off(start)
   for at, stretch in rest {
-    invariant are_in_order(stretches)
+    invariant are_in_order(stretches) and run_on_from(stretches, from)
+    invariant end_of(stretches, from) == end_of(before[..start + at], from)
     invariant every done in stretches {
       every i in at..rest.size { done.span.last.value() < rest[i].span.first.value() }
     }
@@ -179,6 +238,12 @@ fn extend(edit stretches: List<Stretch>, span: Span, state: State) {
   proved require every stretch in stretches { stretch.span.last.value() < span.first.value() }
   claim are_in_order(stretches)
   claim every stretch in stretches { stretch.span.last.value() <= span.last.value() }
+  spec from = ((old stretches).first()?.span else span).first.value()
+  claim if run_on_from(old stretches, from) and end_of(old stretches, from) == span.first.value() {
+    run_on_from(stretches, from)
+  }
+
+  claim end_of(stretches, from) == span.last.value() + 1
   claim every n: Integer, other: State {
     is_in(stretches, n, other)
       == (is_in(old stretches, n, other) or (span.covers(n) and other == state))

@@ -8,7 +8,18 @@ pub type Span { pub readonly first: Integer, pub readonly last: Integer }
 
 pub Span is Shown {
   fn text(self) -> Text {
+    claim result == in_words(@first.value(), @last.value())
+
+    proof @first.equals_by_value(@last)
     if @is_single() { "{@first}" } else { "{@first} to {@last}" }
+  }
+}
+
+pub spec fn in_words(first: Int, last: Int) -> [u8] {
+  if first == last {
+    signed_decimal(first)
+  } else {
+    signed_decimal(first) + " to " + signed_decimal(last)
   }
 }
 
