@@ -36,6 +36,18 @@ pub fn report(contents: Contents) -> Text {
 }
 
 pub fn totals(ledger: Ledger) -> Text {
+  spec size = signed_decimal(ledger.range.last.value() - ledger.range.first.value() + 1)
+  claim result
+    == "findings: {ledger.findings.size}\nnumbers: "
+      + size
+      + " = "
+      + signed_decimal(ledger.how_many(:searched))
+      + " searched + "
+      + signed_decimal(ledger.how_many(:given_up))
+      + " given up + "
+      + signed_decimal(ledger.how_many(:to_do))
+      + " to do\n"
+
   "findings: {ledger.findings.size}\n"
     + "numbers: {ledger.range.size()} = {ledger.count(:searched)} searched"
     + " + {ledger.count(:given_up)} given up + {ledger.count(:to_do)} to do\n"

@@ -1,4 +1,6 @@
 // What's known about each number of the range, and what was found.
+part ledger_lemmas
+
 import big { Integer }
 import ./span { Span, is_below }
 
@@ -47,20 +49,26 @@ spec fn are_in_order(stretches: [Stretch]) -> Bool {
 }
 
 spec fn is_in(stretches: [Stretch], n: Integer, state: State) -> Bool {
-  any stretch in stretches { stretch.span.covers(n) and stretch.state == state }
+  is_value_in(stretches, n.value(), state)
+}
+
+spec fn is_value_in(stretches: [Stretch], value: Int, state: State) -> Bool {
+  any stretch in stretches {
+    stretch.span.first.value() <= value <= stretch.span.last.value() and stretch.state == state
+  }
+}
+
+// Goes through the numbers in `from..until` one at a time, and counts those in this state.
+spec fn tally(stretches: [Stretch], state: State, from: Int, until: Int) -> Int {
+  decreases until - from
+
+  if until <= from { return 0 }
+  tally(stretches, state, from, until - 1)
+    + if is_value_in(stretches, until - 1, state) { 1 } else { 0 }
 }
 
 spec fn is_listed(stretches: [Stretch], n: Integer) -> Bool {
   is_in(stretches, n, :to_do) or is_in(stretches, n, :searched) or is_in(stretches, n, :given_up)
-}
-
-proof fn has_one_state(stretches: [Stretch]) {
-  require are_in_order(stretches)
-  claim every stretch in stretches {
-    every n: Integer, state: State {
-      if stretch.span.covers(n) { is_in(stretches, n, state) == (stretch.state == state) }
-    }
-  }
 }
 
 pub spec fn Ledger.says(self, n: Integer, state: State) -> Bool { is_in(@stretches, n, state) }
@@ -117,10 +125,28 @@ pub fn Ledger.reopen(edit self) {
   mark(edit @stretches, @range, :to_do)
 }
 
+pub spec fn Ledger.how_many(self, state: State) -> Int {
+  tally(@stretches, state, @range.first.value(), @range.last.value() + 1)
+}
+
+// Each number is counted in exactly one state.
+pub proof fn Ledger.counts_add_up(self) {
+  claim @how_many(:searched) + @how_many(:given_up) + @how_many(:to_do)
+    == @range.last.value() - @range.first.value() + 1
+
+  tallies_add_up(@stretches, @range.first.value(), @stretches.size)
+}
+
 // Returns how many numbers are in this state.
 pub fn Ledger.count(self, state: State) -> Integer {
+  claim result.value() == @how_many(state)
+
+  spec from = @range.first.value()
   var total = Integer.from_int(0)
-  for stretch in @stretches {
+  for at, stretch in @stretches {
+    invariant total.value() == tally(@stretches, state, from, end_of(@stretches[..at], from))
+
+    proof tally_of_stretch(@stretches, state, from, at, stretch.span.last.value() + 1)
     if stretch.state == state { total = total.add(stretch.span.size()) }
   }
 
