@@ -30,6 +30,7 @@ type Coordinator {
   // The clients that asked for a stop, and are waiting to hear that it's over.
   stoppers: List<ClientId> = [],
 }
+  claim @schedule.range == @journal.ledger.range
 
 // A crash loses about this much of the progress that workers have reported.
 const save_interval = 1s
@@ -75,8 +76,8 @@ fn Coordinator.open(folder: Path, options: Options) -> Coordinator {
     timing: options.timing,
     controls: chosen,
     crew: Crew.new(opened.search, options.grace),
+    schedule: Schedule.new(opened.ledger.range, options.timing),
     journal: opened,
-    schedule: Schedule.new(options.timing),
     server: remote.Server.listen(folder),
     saved_at: Clock.monotonic(),
   }

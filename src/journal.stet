@@ -14,6 +14,8 @@ pub type Journal {
   // Tells whether the file is still the one that was last written here.
   bookmark: io.Bookmark? = none,
 }
+  claim @ledger.range == @search.range
+  claim every method { @ledger.range == old @ledger.range }
 
 pub data Damaged { lines: List<Int> }
 
@@ -71,6 +73,9 @@ pub fn Journal.open(folder: Path, reopens: Bool = false, slack: Size = 1 << 20) 
 
 // Saves the changes, all or none.
 pub fn Journal.record(edit self, changes: [Change]) {
+  // The journal's reader would take any other change for damage.
+  proved require every change in changes { change.fits(@ledger.range) }
+
   // Nothing counts until the line for these very changes has been added, and then synced.
   claim before records.apply(_, _) {
     any records.line_for(saved) returned line {

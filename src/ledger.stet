@@ -14,6 +14,11 @@ pub type Findings = Map<Integer, Text>
 // A worker's word that it searched a span, along with what it found there.
 pub data Report { span: Span, findings: Findings }
 
+// Whether the report speaks only of numbers in `range`, and finds only what it has searched.
+pub spec fn Report.fits(self, range: Span) -> Bool {
+  @span.is_within(range) and every n, _ in @findings { @span.covers(n) }
+}
+
 pub type Ledger {
   pub readonly range: Span,
   pub readonly stretches: List<Stretch>,
@@ -25,6 +30,8 @@ pub type Ledger {
   // Each stretch is as long as it can be.
   claim run_on_from(@stretches, @range.first.value())
   claim end_of(@stretches, @range.first.value()) == @range.last.value() + 1
+  // Each finding is on a searched number. Compaction would drop any other.
+  claim every n, _ in @findings { is_in(@stretches, n, :searched) }
 
 // The number after the last stretch, or `start` if there's none.
 spec fn end_of(stretches: [Stretch], start: Int) -> Int {
@@ -84,6 +91,8 @@ pub fn Ledger.new(range: Span) -> Ledger {
 
 // Reports may come in any order, overlap and repeat.
 pub fn Ledger.add_report(edit self, report: Report) {
+  proved require report.fits(@range)
+
   // Exactly the reported numbers become searched, so a report can't hide a gap.
   claim every n: Integer {
     @says(n, :searched)

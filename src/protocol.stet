@@ -118,6 +118,7 @@ pub fn Progress.take_report(edit self) -> Report? {
     }
   }
 
+  claim if result is some(report) { report.fits(@piece) }
   claim if result is none { identical(self, old self) }
   claim @piece == old @piece and @next == old @next
 

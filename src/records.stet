@@ -14,6 +14,13 @@ pub type CommandLine = List<Text> where it.size > 0
 
 pub type Change = searched(Report) | given_up(Span)
 
+pub spec fn Change.fits(self, range: Span) -> Bool {
+  match self {
+    :searched(report) => report.fits(range)
+    :given_up(span) => span.is_within(range)
+  }
+}
+
 // All that a journal says. `damaged_lines` counts from 1, and those lines were left out. A crash in
 // the middle of a write leaves a torn end, which isn't damage, since nothing had counted on it.
 pub data Contents { search: Search, ledger: Ledger, damaged_lines: List<Int>, is_torn: Bool }
@@ -37,6 +44,9 @@ data SavedReport { span: SavedSpan, found: Map<Text, Text> }
 Record is Json { is_saved = true }
 
 pub fn apply(edit ledger: Ledger, change: Change) {
+  proved require change.fits(ledger.range)
+  claim ledger.range == old ledger.range
+
   match change {
     :searched(report) => ledger.add_report(report)
     :given_up(span) => ledger.give_up(span)
@@ -74,6 +84,8 @@ pub fn snapshot(search: Search, ledger: Ledger) -> Text {
 }
 
 pub fn read(journal: [u8]) -> Contents {
+  claim if succeeds { result.ledger.range == result.search.range }
+
   (first_line, some(after_first)) = journal.cut('\n') else fail NotAJournal {}
   search = read_search(first_line) else fail NotAJournal {}
   var ledger = Ledger.new(search.range), damaged_lines = List<Int>(), unreadable = List<Int>()
@@ -124,6 +136,10 @@ fn read_search(line: [u8]) -> Search? {
 }
 
 fn read_changes(payload: [u8], range: Span) -> List<Change>? {
+  claim if result is some(changes) {
+    every change in changes { change.fits(range) }
+  }
+
   match try decode(payload) {
     :search(_) => none
     :end_of_snapshot => []
@@ -136,6 +152,8 @@ fn read_changes(payload: [u8], range: Span) -> List<Change>? {
 }
 
 fn read_change(saved: SavedChange, range: Span) -> Change? {
+  claim if result is some(change) { change.fits(range) }
+
   match saved {
     :given_up(span) => :given_up(try read_span_within(span, range))
     :searched(report) => {

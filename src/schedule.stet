@@ -43,6 +43,17 @@ pub type Schedule {
   held_until: MonotonicTime? = none,
   // What has ended since `take_changes` was last called.
   changes: List<Change> = [],
+  pub readonly range: ProofOnly<Span>,
+}
+  // Nothing outside the range is handed out or reported.
+  claim every _, job in @jobs { job.is_within(@range) }
+  claim every suspect in @suspects { suspect.span.is_within(@range) }
+  claim every change in @changes { change.fits(@range) }
+  claim every method { @range == old @range }
+
+spec fn Job.is_within(self, range: Span) -> Bool {
+  @progress.piece.is_within(range)
+    and if @suspect is some(suspect) { suspect.span.is_within(range) }
 }
 
 // A piece may be this many times as large as the one that it was measured from.
@@ -51,8 +62,8 @@ const max_growth = 16
 // A worker is a straggler once it has taken this many piece times, or just one if others are idle.
 const straggler_factor = 3
 
-pub fn Schedule.new(timing: Timing) -> Schedule {
-  Schedule { timing, piece_size: Integer.from_int(1) }
+pub fn Schedule.new(range: Span, timing: Timing) -> Schedule {
+  Schedule { range: proof_only(range), timing, piece_size: Integer.from_int(1) }
 }
 
 pub fn Schedule.is_held(self, now: MonotonicTime) -> Bool {
@@ -62,6 +73,8 @@ pub fn Schedule.is_held(self, now: MonotonicTime) -> Bool {
 // Hands out a suspect's next trial, or else the lowest piece that's free. Record `take_changes`
 // first, or work may be repeated.
 pub fn Schedule.assign(edit self, ledger: Ledger, now: MonotonicTime) -> (JobId, Span)? {
+  proved require ledger.range == @range
+
   if @is_held(now) { return none }
 
   suspect = @suspects.pop()
@@ -86,6 +99,7 @@ pub fn Schedule.assign(edit self, ledger: Ledger, now: MonotonicTime) -> (JobId,
 
 fn Schedule.free_piece(self, ledger: Ledger) -> Span? {
   require @suspects.is_empty()  // Their spans would have to count as taken.
+  claim if result is some(piece) { piece.is_within(ledger.range) }
 
   taken = @jobs.map((_, job) => copy (job.suspect?.span else job.progress.piece))
   for at, stretch in ledger.stretches {
@@ -114,6 +128,8 @@ fn given_up_at_end(stretches: [Stretch]) -> Integer {
 }
 
 fn up_to_cut(span: Span, cuts: [Integer]) -> Span {
+  claim result.is_within(span)
+
   var piece = span
   for cut in cuts {
     if piece.below(cut.add_int(1)) is some(part) { piece = part }
@@ -124,6 +140,8 @@ fn up_to_cut(span: Span, cuts: [Integer]) -> Span {
 
 // Returns the lowest unbroken part of `span` that's outside all of `taken`.
 fn first_untaken(span: Span, taken: [Span]) -> Span? {
+  claim if result is some(part) { part.is_within(span) }
+
   var free = span
   while taken.first_where(other => other.has(free.first)) is some(other) {
     free = try free.above(other.last)
@@ -208,6 +226,8 @@ pub fn Schedule.withdraw(edit self, id: JobId, now: MonotonicTime) {
 }
 
 fn Schedule.judge(edit self, suspect: Suspect, survived: Bool, ledger: Ledger, now: MonotonicTime) {
+  proved require suspect.span.is_within(@range)
+
   match suspect.judge(survived, ledger) {
     :undecided(next) => @suspects.push(next)
     :worker_is_broken(next) => {
@@ -226,6 +246,8 @@ fn Schedule.hold(edit self, now: MonotonicTime) { @held_until = now + @timing.pi
 
 // Returns what the journal should record, which includes the progress of the running jobs.
 pub fn Schedule.take_changes(edit self) -> List<Change> {
+  claim every change in result { change.fits(@range) }
+
   for _, edit job in @jobs {
     if job.progress.take_report() is some(report) { @changes.push(:searched(report)) }
   }

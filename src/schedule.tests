@@ -6,7 +6,7 @@ type Desk { schedule: Schedule, ledger: Ledger, now: MonotonicTime }
 
 fn Desk.new(range: Span) -> Desk {
   timing = Timing { piece_time: 16s, patience: 10m }
-  Desk { schedule: Schedule.new(timing), ledger: Ledger.new(range), now: Clock.monotonic() }
+  Desk { schedule: Schedule.new(range, timing), ledger: Ledger.new(range), now: Clock.monotonic() }
 }
 
 fn Desk.save(edit self) {

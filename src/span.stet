@@ -27,6 +27,10 @@ pub spec fn Span.covers(self, number: Integer) -> Bool {
   @first.value() <= number.value() <= @last.value()
 }
 
+pub spec fn Span.is_within(self, other: Span) -> Bool {
+  other.first.value() <= @first.value() and @last.value() <= other.last.value()
+}
+
 pub fn Span.of(first: Integer, last: Integer) -> Span? {
   claim (result is not none) == (first.value() <= last.value())
   claim if result is some(span) { span.first == first and span.last == last }

@@ -24,6 +24,8 @@ pub fn Suspect.new(span: Span) -> Suspect { Suspect { span, stage: :sampling(0) 
 // Both ends are samples, so an unbroken run of deadly numbers is found exactly. Two are neighbors,
 // so that they can't all be even. In a short span, the same numbers come up more than once.
 fn samples(span: Span) -> List<Integer> {
+  claim every n in result { span.covers(n) }
+
   middle = span.quartile(2)
   [
     middle,
@@ -41,6 +43,8 @@ fn control_number(ledger: Ledger) -> Integer? {
 
 // Returns the number that a worker should be given next.
 pub fn Suspect.next_trial(self, ledger: Ledger) -> Integer {
+  claim @span.covers(result) or ledger.range.covers(result)
+
   match @stage {
     :sampling(deaths) => copy samples(@span)[deaths]
     :control | :awaiting_repair =>
@@ -49,6 +53,8 @@ pub fn Suspect.next_trial(self, ledger: Ledger) -> Integer {
 }
 
 pub fn Suspect.judge(self, survived: Bool, ledger: Ledger) -> Verdict {
+  claim if result is :undecided(next) | :worker_is_broken(next) { next.span == @span }
+
   match @stage {
     :sampling(_) if survived => :split
     :sampling(deaths) if deaths + 1 < samples(@span).size => :undecided(@at(:sampling(deaths + 1)))
