@@ -1,4 +1,5 @@
 // The daemon's loop, which owns the journal, the schedule, the workers and the control socket.
+import big { Integer }
 import error
 import io
 import sockets
@@ -9,6 +10,7 @@ import ./controls { Controls, Workers }
 import ./crew { Crew }
 import ./journal { Journal }
 import ./ledger { Ledger }
+import ./protocol
 import ./records { Change }
 import ./remote { ClientId, Request }
 import ./schedule { JobId, Schedule, Timing }
@@ -29,14 +31,33 @@ type Coordinator {
   is_stopping: Bool = false,
   // The clients that asked for a stop, and are waiting to hear that it's over.
   stoppers: List<ClientId> = [],
+  // What the journal said when this run began.
+  inherited: ProofOnly<Ledger>,
 }
   claim @schedule.range == @journal.ledger.range
+  // What had counted still does, with the same notes.
+  claim @journal.ledger.keeps(@inherited)
+  // Any other number counts as searched only if a worker that was given it said that it was done.
+  claim every n: Integer {
+    if @journal.ledger.says(n, :searched) {
+      @inherited.says(n, :searched) or @schedule.heard.confirms(n)
+    }
+  }
+  // Any other finding is one that a worker printed, with that note.
+  claim every n: Integer {
+    if @journal.ledger.findings.get(n) is some(note) {
+      @inherited.findings.get(n) == note or @schedule.heard.has_note(n, note)
+    }
+  }
+  claim every method { identical(@inherited, old @inherited) }
 
 // A crash loses about this much of the progress that workers have reported.
 const save_interval = 1s
 
 // Searches until nothing is left to do, or until it's told to stop.
 pub fn run(folder: Path, options: Options, signals: sockets.SignalQueue) -> Ledger {
+  claim never uses Schedule.hear except [Coordinator.hear_workers]
+
   // The system releases the lock however this process ends, so it's never left stale.
   lock = io.lock("{folder}/lock", 0s) catch io.Error { reason: :busy, .. } {
     fail error.other("another coordinator is working in {folder.display()}")
@@ -77,6 +98,7 @@ fn Coordinator.open(folder: Path, options: Options) -> Coordinator {
     controls: chosen,
     crew: Crew.new(opened.search, options.grace),
     schedule: Schedule.new(opened.ledger.range, options.timing),
+    inherited: proof_only(opened.ledger),
     journal: opened,
     server: remote.Server.listen(folder),
     saved_at: Clock.monotonic(),
@@ -156,6 +178,9 @@ fn Coordinator.status(self) -> Text {
 }
 
 fn Coordinator.hear_workers(edit self) {
+  // The schedule hears only what was read from a worker's output.
+  claim before Schedule.hear(message: heard) { last protocol.parse returned read and read == heard }
+
   now = Clock.monotonic()
   events = @crew.take_events((id, message) => {
     if message is :found(number, _) and @schedule.jobs[id].progress.has_confirmed(number) {

@@ -1,4 +1,5 @@
 // The journal file. The ledger that's kept here never says more than the disk does.
+import big { Integer }
 import io
 import ./ledger { Ledger }
 import ./records { Change, Contents, Search }
@@ -16,6 +17,7 @@ pub type Journal {
 }
   claim @ledger.range == @search.range
   claim every method { @ledger.range == old @ledger.range }
+  claim every method except [record] { identical(@ledger, old @ledger) }
 
 pub data Damaged { lines: List<Int> }
 
@@ -55,6 +57,16 @@ pub fn read(folder: Path) -> Contents {
 
 // The caller has to hold the folder's lock. With `reopens`, what was given up is to do again.
 pub fn Journal.open(folder: Path, reopens: Bool = false, slack: Size = 1 << 20) -> Journal {
+  // A run starts with exactly what the journal says was searched and found, even with `reopens`.
+  claim if succeeds {
+    any read(from) returned saved {
+      from == folder
+        and saved.damaged_lines.is_empty()
+        and result.ledger.keeps(saved.ledger)
+        and saved.ledger.keeps(result.ledger)
+    }
+  }
+
   var contents = read(folder)
   if not contents.damaged_lines.is_empty() { fail Damaged { lines: contents.damaged_lines } }
   if reopens { contents.ledger.reopen() }
@@ -86,9 +98,32 @@ pub fn Journal.record(edit self, changes: [Change]) {
   claim never uses Ledger.add_report except [records.apply]
   claim never uses Ledger.give_up except [records.apply]
 
+  // Even if this fails, nothing is lost, and nothing is added that the changes don't say.
+  claim @ledger.keeps(old @ledger)
+  claim adds_only(old @ledger, @ledger, changes)
+
   @append(records.line_for(changes))
-  for change in changes { records.apply(edit @ledger, change) }
+  for change in changes {
+    invariant @ledger.range == old @ledger.range and @ledger.keeps(old @ledger)
+    invariant adds_only(old @ledger, @ledger, changes)
+
+    records.apply(edit @ledger, change)
+  }
+
   if @size > 2 * @compacted_size + @slack { @compact() }
+}
+
+spec fn adds_only(before: Ledger, after: Ledger, changes: [Change]) -> Bool {
+  (every n: Integer {
+    if after.says(n, :searched) {
+      before.says(n, :searched) or any change in changes { change.searches(n) }
+    }
+  })
+    and every n: Integer {
+      if after.findings.get(n) is some(note) {
+        before.findings.get(n) == note or any change in changes { change.note_for(n) == note }
+      }
+    }
 }
 
 // Whether a sync of this file has succeeded when `line`, and nothing else, had been added to it.

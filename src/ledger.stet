@@ -80,6 +80,16 @@ spec fn is_listed(stretches: [Stretch], n: Integer) -> Bool {
 
 pub spec fn Ledger.says(self, n: Integer, state: State) -> Bool { is_in(@stretches, n, state) }
 
+// Whether all that was searched or found in `earlier` still is, with the same notes.
+pub spec fn Ledger.keeps(self, earlier: Ledger) -> Bool {
+  (every n: Integer {
+    if earlier.says(n, :searched) { @says(n, :searched) }
+  })
+    and every n: Integer {
+      if earlier.findings.get(n) is some(note) { @findings.get(n) == note }
+    }
+}
+
 pub fn Ledger.new(range: Span) -> Ledger {
   claim result.range == range and result.findings.is_empty()
   claim every n: Integer {

@@ -9,7 +9,7 @@ import ./span { Span, is_below, parse_number }
 
 pub type Message = found(Integer, Text) | done(Integer)
 
-spec fn Message.note_for(self, n: Integer) -> Text? {
+pub spec fn Message.note_for(self, n: Integer) -> Text? {
   if self is :found(number, note) and number == n { note } else { none }
 }
 
@@ -48,6 +48,7 @@ pub type Progress {
   claim every n, _ in @held { @untaken.value() <= n.value() <= @piece.last.value() }
 
 pub fn Progress.new(piece: Span) -> Progress {
+  claim result.piece == piece and result.held.is_empty()
   claim every n: Integer { not result.has_confirmed(n) }
 
   Progress { piece, next: piece.first, untaken: piece.first, held: Map() }

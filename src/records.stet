@@ -14,6 +14,14 @@ pub type CommandLine = List<Text> where it.size > 0
 
 pub type Change = searched(Report) | given_up(Span)
 
+pub spec fn Change.searches(self, n: Integer) -> Bool {
+  self is :searched(report) and report.span.covers(n)
+}
+
+pub spec fn Change.note_for(self, n: Integer) -> Text? {
+  if self is :searched(report) { report.findings.get(n) } else { none }
+}
+
 pub spec fn Change.fits(self, range: Span) -> Bool {
   match self {
     :searched(report) => report.fits(range)
@@ -46,6 +54,15 @@ Record is Json { is_saved = true }
 pub fn apply(edit ledger: Ledger, change: Change) {
   proved require change.fits(ledger.range)
   claim ledger.range == old ledger.range
+
+  // Only a report makes numbers searched, or adds findings. Giving up does neither.
+  claim every n: Integer {
+    ledger.says(n, :searched) == ((old ledger).says(n, :searched) or change.searches(n))
+  }
+
+  claim every n: Integer {
+    ledger.findings.get(n) == ((old ledger).findings.get(n) else change.note_for(n))
+  }
 
   match change {
     :searched(report) => ledger.add_report(report)

@@ -6,6 +6,7 @@ import ./protocol { Message, Progress }
 import ./records { Change }
 import ./span { Span, greater, is_below }
 import ./suspects { Suspect }
+import ./transcript { Line, Transcript }
 
 pub data Timing {
   // How long a piece is meant to take.
@@ -44,12 +45,26 @@ pub type Schedule {
   // What has ended since `take_changes` was last called.
   changes: List<Change> = [],
   pub readonly range: ProofOnly<Span>,
+  pub readonly heard: ProofOnly<Transcript> = proof_only(Transcript {}),
 }
   // Nothing outside the range is handed out or reported.
   claim every _, job in @jobs { job.is_within(@range) }
   claim every suspect in @suspects { suspect.span.is_within(@range) }
   claim every change in @changes { change.fits(@range) }
   claim every method { @range == old @range }
+  // Nothing is confirmed, held or reported that a worker didn't say.
+  claim every _, job in @jobs { job.is_supported_by(@heard) }
+  claim every change in @changes { @heard.supports(change) }
+  claim every method except [hear] { @heard == old @heard }
+
+spec fn Job.is_supported_by(self, heard: Transcript) -> Bool {
+  (every n: Integer {
+    if @progress.has_confirmed(n) { heard.confirms(n) }
+  })
+    and every n: Integer {
+      if @progress.held.get(n) is some(note) { heard.has_note(n, note) }
+    }
+}
 
 spec fn Job.is_within(self, range: Span) -> Bool {
   @progress.piece.is_within(range)
@@ -155,6 +170,12 @@ fn first_untaken(span: Span, taken: [Span]) -> Span? {
 }
 
 pub fn Schedule.hear(edit self, id: JobId, message: Message, now: MonotonicTime) {
+  claim if fails { @heard == old @heard }
+  claim if succeeds {
+    (old @jobs).get(id) is some(had)
+      and @heard.lines == old @heard.lines + [Line { id, piece: had.progress.piece, message }]
+  }
+
   edit job = @jobs[id]
   if message is :done(last)
       and job.progress.piece.has(last)
@@ -163,6 +184,9 @@ pub fn Schedule.hear(edit self, id: JobId, message: Message, now: MonotonicTime)
   }
 
   job.progress.hear(message)
+  @heard = proof_only(
+    Transcript { lines: @heard.lines + [Line { id, piece: @jobs[id].progress.piece, message }] }
+  )
 }
 
 // Returns the jobs whose workers should be told to surrender now, given how many are wanted. Call
@@ -246,7 +270,7 @@ fn Schedule.hold(edit self, now: MonotonicTime) { @held_until = now + @timing.pi
 
 // Returns what the journal should record, which includes the progress of the running jobs.
 pub fn Schedule.take_changes(edit self) -> List<Change> {
-  claim every change in result { change.fits(@range) }
+  claim every change in result { change.fits(@range) and @heard.supports(change) }
 
   for _, edit job in @jobs {
     if job.progress.take_report() is some(report) { @changes.push(:searched(report)) }

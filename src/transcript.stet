@@ -1,0 +1,35 @@
+// All that the workers have said during a run. It exists only in proofs, which hold the ledger to
+// it.
+import big { Integer }
+import ./protocol { Message }
+import ./records { Change }
+import ./schedule { JobId }
+import ./span { Span }
+
+pub spec data Transcript { lines: List<Line> = [] }
+
+// A message that was accepted from the worker that had this job and this piece.
+pub spec data Line { id: JobId, piece: Span, message: Message }
+
+pub spec fn Line.confirms(self, n: Integer) -> Bool {
+  @message is :done(last) and @piece.covers(n) and n.value() <= last.value()
+}
+
+// Whether a worker that was given `n` has said that it's done.
+pub spec fn Transcript.confirms(self, n: Integer) -> Bool {
+  any line in @lines { line.confirms(n) }
+}
+
+pub spec fn Transcript.has_note(self, n: Integer, note: Text) -> Bool {
+  any line in @lines { line.message.note_for(n) == note }
+}
+
+// Whether the workers have said all that the change says.
+pub spec fn Transcript.supports(self, change: Change) -> Bool {
+  (every n: Integer {
+    if change.searches(n) { @confirms(n) }
+  })
+    and every n: Integer {
+      if change.note_for(n) is some(note) { @has_note(n, note) }
+    }
+}
