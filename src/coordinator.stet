@@ -50,6 +50,30 @@ type Coordinator {
     }
   }
   claim every method { identical(@inherited, old @inherited) }
+  // Unless the run fails, nothing that a worker has confirmed is dropped on its way to the journal.
+  claim every method {
+    if succeeds and (old self).has_lost_nothing() { @has_lost_nothing() }
+  }
+
+spec fn Coordinator.has_saved_all(self) -> Bool {
+  (every n: Integer {
+    if @schedule.heard.confirms(n) { @journal.ledger.says(n, :searched) }
+  })
+    and every n: Integer {
+      if @schedule.heard.confirms_finding(n) { @journal.ledger.findings.has(n) }
+    }
+}
+
+spec fn Coordinator.has_lost_nothing(self) -> Bool {
+  (every n: Integer {
+    if @schedule.heard.confirms(n) { @journal.ledger.says(n, :searched) or @schedule.owes(n) }
+  })
+    and every n: Integer {
+      if @schedule.heard.confirms_finding(n) {
+        @journal.ledger.findings.has(n) or @schedule.owes_finding(n)
+      }
+    }
+}
 
 // A crash loses about this much of the progress that workers have reported.
 const save_interval = 1s
@@ -81,6 +105,8 @@ pub fn run(folder: Path, options: Options, signals: sockets.SignalQueue) -> Ledg
 }
 
 fn Coordinator.open(folder: Path, options: Options) -> Coordinator {
+  claim if succeeds { result.has_lost_nothing() }
+
   opened = Journal.open(folder, reopens: options.retries)
   var chosen = controls.load(folder)
   if options.workers is some(count) {
@@ -178,6 +204,8 @@ fn Coordinator.status(self) -> Text {
 }
 
 fn Coordinator.hear_workers(edit self) {
+  proved require @has_lost_nothing()
+
   // The schedule hears only what was read from a worker's output.
   claim before Schedule.hear(message: heard) { last protocol.parse returned read and read == heard }
 
@@ -223,6 +251,11 @@ fn Coordinator.log_worker(self, id: JobId, news: Str) {
 }
 
 fn Coordinator.save(edit self, now: MonotonicTime) {
+  proved require @has_lost_nothing()
+
+  // After a save, the journal has every number and every finding that a worker has confirmed.
+  claim if succeeds { @has_saved_all() }
+
   @saved_at = now
   changes = @schedule.take_changes()
   if changes.is_empty() { return }

@@ -101,9 +101,13 @@ pub fn Journal.record(edit self, changes: [Change]) {
   // Even if this fails, nothing is lost, and nothing is added that the changes don't say.
   claim @ledger.keeps(old @ledger)
   claim adds_only(old @ledger, @ledger, changes)
+  claim if succeeds {
+    every change in changes { change.is_in(@ledger) }
+  }
 
   @append(records.line_for(changes))
-  for change in changes {
+  for at, change in changes {
+    invariant every applied in changes[..at] { applied.is_in(@ledger) }
     invariant @ledger.range == old @ledger.range and @ledger.keeps(old @ledger)
     invariant adds_only(old @ledger, @ledger, changes)
 

@@ -56,6 +56,11 @@ pub fn Progress.new(piece: Span) -> Progress {
 
 pub fn Progress.has_confirmed(self, n: Integer) -> Bool { @piece.has(n) and is_below(n, @next) }
 
+// Whether `n` is confirmed, and the next report will cover it.
+pub spec fn Progress.owes(self, n: Integer) -> Bool {
+  @untaken.value() <= n.value() < @next.value()
+}
+
 pub fn Progress.confirmed_count(self) -> Integer { @next.sub(@piece.first) }
 
 pub fn Progress.remainder(self) -> Span? {
@@ -77,6 +82,15 @@ pub fn Progress.hear(edit self, message: Message) {
   // A finding is held with its note. None that was held is dropped or changed, and none is made up.
   claim every n: Integer {
     @held.get(n) == ((old @held).get(n) else if succeeds { message.note_for(n) } else { none })
+  }
+
+  // What's newly confirmed is owed, and so is a finding that comes after its `done`.
+  claim every n: Integer {
+    if (old self).owes(n)
+        or (@has_confirmed(n)
+          and (not (old self).has_confirmed(n) or (succeeds and message.note_for(n) is not none))) {
+      @owes(n)
+    }
   }
 
   // Only a number outside the piece is refused, and that changes nothing.
@@ -120,6 +134,10 @@ pub fn Progress.take_report(edit self) -> Report? {
   }
 
   claim if result is some(report) { report.fits(@piece) }
+  claim every n: Integer {
+    (result is some(report) and report.span.covers(n)) == (old self).owes(n) and not @owes(n)
+  }
+
   claim if result is none { identical(self, old self) }
   claim @piece == old @piece and @next == old @next
 

@@ -22,6 +22,16 @@ pub spec fn Change.note_for(self, n: Integer) -> Text? {
   if self is :searched(report) { report.findings.get(n) } else { none }
 }
 
+// Whether the ledger has all that this change searched and found.
+pub spec fn Change.is_in(self, ledger: Ledger) -> Bool {
+  (every n: Integer {
+    if @searches(n) { ledger.says(n, :searched) }
+  })
+    and every n: Integer {
+      if @note_for(n) is not none { ledger.findings.has(n) }
+    }
+}
+
 pub spec fn Change.fits(self, range: Span) -> Bool {
   match self {
     :searched(report) => report.fits(range)

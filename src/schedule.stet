@@ -56,20 +56,11 @@ pub type Schedule {
   claim every _, job in @jobs { job.is_supported_by(@heard) }
   claim every change in @changes { @heard.supports(change) }
   claim every method except [hear] { @heard == old @heard }
-
-spec fn Job.is_supported_by(self, heard: Transcript) -> Bool {
-  (every n: Integer {
-    if @progress.has_confirmed(n) { heard.confirms(n) }
-  })
-    and every n: Integer {
-      if @progress.held.get(n) is some(note) { heard.has_note(n, note) }
-    }
-}
-
-spec fn Job.is_within(self, range: Span) -> Bool {
-  @progress.piece.is_within(range)
-    and if @suspect is some(suspect) { suspect.span.is_within(range) }
-}
+  // Each job has all that its own worker has said. No id is used twice.
+  claim every id, job in @jobs { id <= @last_id and job.has_heard(@heard, id) }
+  claim every line in @heard.lines { line.id <= @last_id }
+  // What a worker confirms is owed to the journal, until `take_changes` hands it over.
+  claim every method except [take_changes] { @owes_all_since(old self) }
 
 // A piece may be this many times as large as the one that it was measured from.
 const max_growth = 16
@@ -89,6 +80,7 @@ pub fn Schedule.is_held(self, now: MonotonicTime) -> Bool {
 // first, or work may be repeated.
 pub fn Schedule.assign(edit self, ledger: Ledger, now: MonotonicTime) -> (JobId, Span)? {
   proved require ledger.range == @range
+  claim if result is some((id, _)) { @is_untouched(id) }
 
   if @is_held(now) { return none }
 
@@ -242,8 +234,14 @@ pub fn Schedule.finish(edit self, id: JobId, ledger: Ledger, now: MonotonicTime)
   }
 }
 
+pub spec fn Schedule.is_untouched(self, id: JobId) -> Bool {
+  @jobs.get(id) is some(job) and every n: Integer { not job.progress.owes(n) }
+}
+
 // The job's worker couldn't be started, which is no fault of its piece.
 pub fn Schedule.withdraw(edit self, id: JobId, now: MonotonicTime) {
+  proved require @is_untouched(id)
+
   job = @jobs.swap_remove(id) else panic("a job finishes only once")
   if job.suspect is some(suspect) { @suspects.push(suspect) }
   @hold(now)
@@ -271,9 +269,28 @@ fn Schedule.hold(edit self, now: MonotonicTime) { @held_until = now + @timing.pi
 // Returns what the journal should record, which includes the progress of the running jobs.
 pub fn Schedule.take_changes(edit self) -> List<Change> {
   claim every change in result { change.fits(@range) and @heard.supports(change) }
+  claim every n: Integer {
+    if (old self).owes(n) {
+      any change in result { change.searches(n) }
+    }
+  }
+
+  claim every n: Integer {
+    if (old self).owes_finding(n) {
+      any change in result { change.note_for(n) is not none }
+    }
+  }
 
   for _, edit job in @jobs {
+    invariant every n: Integer {
+      if (old self).owes_finding(n) { @owes_finding(n) }
+    }
+
     if job.progress.take_report() is some(report) { @changes.push(:searched(report)) }
+  }
+
+  prove every _, job in @jobs {
+    every n: Integer { not job.progress.owes(n) }
   }
 
   replace(edit @changes, [])
@@ -287,4 +304,49 @@ fn resized(size: Integer, searched: Integer, elapsed: Duration, piece_time: Dura
 
   // A short run is mostly the worker starting up, so it's no sign that the work has got slower.
   greater(division.quotient, if elapsed < piece_time { size } else { Integer.from_int(1) })
+}
+
+spec fn Job.is_within(self, range: Span) -> Bool {
+  @progress.piece.is_within(range)
+    and if @suspect is some(suspect) { suspect.span.is_within(range) }
+}
+
+spec fn Job.is_supported_by(self, heard: Transcript) -> Bool {
+  (every n: Integer {
+    if @progress.has_confirmed(n) { heard.confirms(n) }
+  })
+    and every n: Integer {
+      if @progress.held.get(n) is some(note) { heard.has_note(n, note) }
+    }
+}
+
+// A finding stays held at least until it's confirmed, so a `done` can't be reported without it.
+spec fn Job.has_heard(self, heard: Transcript, id: JobId) -> Bool {
+  (every n: Integer { @progress.has_confirmed(n) == heard.job_confirms(id, n) })
+    and every n: Integer {
+      if heard.job_finds(id, n) { @progress.held.has(n) or @progress.has_confirmed(n) }
+    }
+}
+
+// Whether the next `take_changes` will report `n` as searched.
+pub spec fn Schedule.owes(self, n: Integer) -> Bool {
+  (any change in @changes { change.searches(n) }) or any _, job in @jobs { job.progress.owes(n) }
+}
+
+pub spec fn Schedule.owes_finding(self, n: Integer) -> Bool {
+  (any change in @changes { change.note_for(n) is not none })
+    or any _, job in @jobs { job.progress.owes(n) and job.progress.held.has(n) }
+}
+
+// Whether it owes all that `earlier` did, and all that workers have confirmed since.
+pub spec fn Schedule.owes_all_since(self, earlier: Schedule) -> Bool {
+  (every n: Integer {
+    if earlier.owes(n) or (@heard.confirms(n) and not earlier.heard.confirms(n)) { @owes(n) }
+  })
+    and every n: Integer {
+      if earlier.owes_finding(n)
+          or (@heard.confirms_finding(n) and not earlier.heard.confirms_finding(n)) {
+        @owes_finding(n)
+      }
+    }
 }

@@ -24,6 +24,19 @@ pub spec fn Transcript.has_note(self, n: Integer, note: Text) -> Bool {
   any line in @lines { line.message.note_for(n) == note }
 }
 
+pub spec fn Transcript.job_confirms(self, id: JobId, n: Integer) -> Bool {
+  any line in @lines { line.id == id and line.confirms(n) }
+}
+
+pub spec fn Transcript.job_finds(self, id: JobId, n: Integer) -> Bool {
+  any line in @lines { line.id == id and line.message.note_for(n) is not none }
+}
+
+// Whether a worker has found `n` and has also said that it's done, in either order.
+pub spec fn Transcript.confirms_finding(self, n: Integer) -> Bool {
+  any line in @lines { line.confirms(n) and @job_finds(line.id, n) }
+}
+
 // Whether the workers have said all that the change says.
 pub spec fn Transcript.supports(self, change: Change) -> Bool {
   (every n: Integer {
