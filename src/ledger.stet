@@ -227,8 +227,18 @@ pub fn Ledger.has_any(self, state: State) -> Bool {
   @stretches.any(stretch => stretch.state == state)
 }
 
+pub spec fn Ledger.has_found_numbers(self, numbers: [Integer]) -> Bool {
+  numbers.size == @findings.size
+    and (every n: Integer { numbers.has(n) == @findings.has(n) })
+    and every j in 0..numbers.size {
+      every i in 0..j { numbers[i].value() <= numbers[j].value() }
+    }
+}
+
 // Returns the numbers that have a finding, from the lowest up.
 pub fn Ledger.found_numbers(self) -> List<Integer> {
+  claim @has_found_numbers(result)
+
   var numbers = @findings.keys()
   numbers.sort_with((a, b) => is_below(a, b))
   numbers

@@ -18,6 +18,8 @@ pub spec fn Change.searches(self, n: Integer) -> Bool {
   self is :searched(report) and report.span.covers(n)
 }
 
+pub spec fn Change.gives_up(self, n: Integer) -> Bool { self is :given_up(span) and span.covers(n) }
+
 pub spec fn Change.note_for(self, n: Integer) -> Text? {
   if self is :searched(report) { report.findings.get(n) } else { none }
 }
@@ -92,22 +94,56 @@ pub fn snapshot(search: Search, ledger: Ledger) -> Text {
   }
 
   var text = encode(:search(saved))
-  found = ledger.found_numbers()
-  for stretch in ledger.stretches {
-    match stretch.state {
-      :to_do => {}
-      :given_up => text.add(line_for([:given_up(stretch.span)]))
-      :searched => {
-        from = found.partition_point(number => is_below(number, stretch.span.first))
-        until = found.partition_point(number => not is_below(stretch.span.last, number))
-        findings = Map.of(found[from..until], number => (number, ledger.findings[number]))
-        text.add(line_for([:searched(Report { span: stretch.span, findings })]))
-      }
-    }
-  }
+  for change in compacted(ledger) { text.add(line_for([change])) }
 
   // With a line after it, damage to the last stretch can't be taken for a torn end.
   text + encode(:end_of_snapshot)
+}
+
+// Returns a change for each stretch that isn't to do.
+fn compacted(ledger: Ledger) -> List<Change> {
+  // Together they say exactly what the ledger does.
+  claim every n: Integer {
+    (any change in result { change.searches(n) }) == ledger.says(n, :searched)
+  }
+
+  claim every n: Integer {
+    (any change in result { change.gives_up(n) }) == ledger.says(n, :given_up)
+  }
+
+  // Each finding is in the change that covers its number, so the two are kept or lost together.
+  claim every change in result {
+    every n: Integer {
+      change.note_for(n) == if change.searches(n) { ledger.findings.get(n) } else { none }
+    }
+  }
+
+  claim every change in result { change.fits(ledger.range) }
+
+  found = ledger.found_numbers()
+  var changes = List<Change>()
+  for stretch in ledger.stretches {
+    match stretch.state {
+      :to_do => {}
+      :given_up => changes.push(:given_up(stretch.span))
+      :searched => changes.push(:searched(report_for(stretch.span, ledger, found)))
+    }
+  }
+
+  changes
+}
+
+// `found` is the ledger's `found_numbers`, which are sorted just once for all the stretches.
+fn report_for(span: Span, ledger: Ledger, found: [Integer]) -> Report {
+  proved require ledger.has_found_numbers(found)
+  claim result.span == span
+  claim every n: Integer {
+    result.findings.get(n) == if span.covers(n) { ledger.findings.get(n) } else { none }
+  }
+
+  from = found.partition_point(number => is_below(number, span.first))
+  until = found.partition_point(number => not is_below(span.last, number))
+  Report { span, findings: Map.of(found[from..until], number => (number, ledger.findings[number])) }
 }
 
 pub fn read(journal: [u8]) -> Contents {
