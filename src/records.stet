@@ -4,7 +4,7 @@
 import big { Integer }
 import crc
 import json { Json }
-import ./ledger { Ledger, Report }
+import ./ledger { Findings, Ledger, Report }
 import ./span { Span, is_below, parse_number }
 
 // What she asked for: a range, the worker's command line, and the folder that it runs in.
@@ -63,6 +63,40 @@ data SavedReport { span: SavedSpan, found: Map<Text, Text> }
 
 Record is Json { is_saved = true }
 
+spec fn SavedSpan.stands_for(self, span: Span) -> Bool {
+  @first == signed_decimal(span.first.value()) and @last == signed_decimal(span.last.value())
+}
+
+// Whether `found` has the same findings, with each number in decimal.
+spec fn spell(found: Map<Text, Text>, findings: Findings) -> Bool {
+  (every n, note in findings {
+    any digits, saved in found { digits == signed_decimal(n.value()) and saved == note }
+  })
+    and every digits, saved in found {
+      any n, note in findings { digits == signed_decimal(n.value()) and saved == note }
+    }
+}
+
+spec fn stand_for(saved: [SavedChange], changes: [Change]) -> Bool {
+  saved.size == changes.size and every i in 0..saved.size { saved[i].stands_for(changes[i]) }
+}
+
+// Whether `payload` is the JSON of a record of these changes.
+spec fn encodes(payload: [u8], changes: [Change]) -> Bool {
+  any record: Record {
+    json.spells(payload, record) and record is :changes(saved) and stand_for(saved, changes)
+  }
+}
+
+spec fn SavedChange.stands_for(self, change: Change) -> Bool {
+  match change {
+    :given_up(span) => self is :given_up(saved) and saved.stands_for(span)
+    :searched(report) => self is :searched(saved)
+      and saved.span.stands_for(report.span)
+      and spell(saved.found, report.findings)
+  }
+}
+
 pub fn apply(edit ledger: Ledger, change: Change) {
   proved require change.fits(ledger.range)
   claim ledger.range == old ledger.range
@@ -83,7 +117,19 @@ pub fn apply(edit ledger: Ledger, change: Change) {
 }
 
 // Returns one line, so that a crash keeps all of the changes or none.
-pub fn line_for(changes: [Change]) -> Text { encode(:changes(changes.map(saved_change))) }
+pub fn line_for(changes: [Change]) -> Text { with_checksum(payload_for(changes)) }
+
+fn payload_for(changes: [Change]) -> Text {
+  claim encodes(result, changes)
+
+  json.encode(Record.changes(changes.map(saved_change)))
+}
+
+// A line's JSON reads back as the changes that it was written for.
+pub proof fn changes_read_back(changes: List<Change>, range: Span) {
+  require every change in changes { change.fits(range) }
+  claim read_changes(payload_for(changes), range) == changes
+}
 
 // Returns a compacted journal: the search, and then a line for each stretch that isn't to do.
 pub fn snapshot(search: Search, ledger: Ledger) -> Text {
@@ -179,10 +225,9 @@ pub fn read(journal: [u8]) -> Contents {
 
 fn checksum(payload: [u8]) -> Text { Int(crc.crc32(0, payload)).hex(8) }
 
-fn encode(record: Record) -> Text {
-  payload = json.encode(record)
-  "{checksum(payload)} {payload}\n"
-}
+fn encode(record: Record) -> Text { with_checksum(json.encode(record)) }
+
+fn with_checksum(payload: Str) -> Text { "{checksum(payload)} {payload}\n" }
 
 fn checked_payload(line: [u8]) -> [u8]? {
   (sum, some(payload)) = line.cut(' ') else return none
@@ -190,6 +235,12 @@ fn checked_payload(line: [u8]) -> [u8]? {
 }
 
 fn decode(payload: [u8]) -> Record? {
+  claim every changes: List<Change> {
+    if encodes(payload, changes) {
+      result is some(:changes(saved)) and stand_for(saved, changes)
+    }
+  }
+
   json.decode_saved<Record>(payload) catch _ { none }
 }
 
@@ -199,6 +250,12 @@ fn read_search(line: [u8]) -> Search? {
 }
 
 fn read_changes(payload: [u8], range: Span) -> List<Change>? {
+  claim every written: List<Change> {
+    if encodes(payload, written) and every change in written { change.fits(range) } {
+      result == written
+    }
+  }
+
   claim if result is some(changes) {
     every change in changes { change.fits(range) }
   }
@@ -208,29 +265,68 @@ fn read_changes(payload: [u8], range: Span) -> List<Change>? {
     :end_of_snapshot => []
     :changes(saved) => {
       var changes = List<Change>()
-      for each in saved { changes.push(try read_change(each, range)) }
+      for at, each in saved {
+        invariant changes.size == at and every change in changes { change.fits(range) }
+        invariant every written: List<Change> {
+          if stand_for(saved, written) and every change in written { change.fits(range) } {
+            every i in 0..at { changes[i] == written[i] }
+          }
+        }
+
+        changes.push(try read_change(each, range))
+      }
+
       changes
     }
   }
 }
 
 fn read_change(saved: SavedChange, range: Span) -> Change? {
+  claim every change: Change {
+    if saved.stands_for(change) and change.fits(range) { result == change }
+  }
+
   claim if result is some(change) { change.fits(range) }
 
   match saved {
     :given_up(span) => :given_up(try read_span_within(span, range))
     :searched(report) => {
       searched = try read_span_within(report.span, range)
-      var findings = Map<Integer, Text>()
-      for digits, note in report.found {
-        number = try parse_number(digits)
-        if not searched.has(number) { return none }
-        findings[number] = note
-      }
-
-      :searched(Report { span: searched, findings })
+      :searched(Report { span: searched, findings: try read_findings(report.found, searched) })
     }
   }
+}
+
+fn read_findings(found: Map<Text, Text>, searched: Span) -> Findings? {
+  claim if result is some(findings) {
+    every n, _ in findings { searched.covers(n) }
+  }
+
+  claim every written: Findings {
+    if spell(found, written) and every n, _ in written { searched.covers(n) } { result == written }
+  }
+
+  var findings = Map<Integer, Text>()
+  for digits, note in found {
+    invariant every n, _ in findings { searched.covers(n) }
+    invariant every written: Findings {
+      if spell(found, written) {
+        every n, kept in findings { written.get(n) == kept }
+      }
+    }
+
+    invariant every done, _ in found {
+      _rest.has(done) or every n: Integer {
+        if done == signed_decimal(n.value()) { findings.has(n) }
+      }
+    }
+
+    number = try parse_number(digits)
+    if not searched.has(number) { return none }
+    findings[number] = note
+  }
+
+  findings
 }
 
 fn read_span_within(saved: SavedSpan, range: Span) -> Span? {
@@ -239,17 +335,50 @@ fn read_span_within(saved: SavedSpan, range: Span) -> Span? {
 }
 
 fn read_span(saved: SavedSpan) -> Span? {
+  claim every span: Span {
+    if saved.stands_for(span) { result == span }
+  }
+
   Span.of(try parse_number(saved.first), try parse_number(saved.last))
 }
 
 fn saved_change(change: Change) -> SavedChange {
+  claim result.stands_for(change)
+
   match change {
     :given_up(span) => :given_up(saved_span(span))
-    :searched(report) => {
-      found = Map.of_pairs(report.findings.map((number, note) => ("{number}", note)))
-      :searched(SavedReport { span: saved_span(report.span), found })
-    }
+    :searched(report) => :searched(SavedReport {
+      span: saved_span(report.span),
+      found: saved_findings(report.findings),
+    })
   }
+}
+
+fn saved_findings(findings: Findings) -> Map<Text, Text> {
+  claim spell(result, findings)
+
+  prove every a: Integer, b: Integer {
+    if signed_decimal(a.value()) == signed_decimal(b.value()) { a == b }
+  } by {
+    distinct_ints_print_differently(a.value(), b.value())
+    a.equals_by_value(b)
+  }
+
+  var found = Map<Text, Text>()
+  for number, note in findings {
+    invariant every n, kept in findings {
+      _rest.has(n)
+        or any digits, saved in found { digits == signed_decimal(n.value()) and saved == kept }
+    }
+
+    invariant every digits, saved in found {
+      any n, kept in findings { digits == signed_decimal(n.value()) and saved == kept }
+    }
+
+    found["{number}"] = note
+  }
+
+  found
 }
 
 fn saved_span(span: Span) -> SavedSpan { SavedSpan { first: "{span.first}", last: "{span.last}" } }

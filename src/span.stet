@@ -100,4 +100,10 @@ pub fn greater(a: Integer, b: Integer) -> Integer {
 }
 
 // Reads a decimal integer, however many digits it has.
-pub fn parse_number(text: Str) -> Integer? { Integer.parse_decimal(text, system.no_limit) }
+pub fn parse_number(text: Str) -> Integer? {
+  claim every n: Integer {
+    if text == signed_decimal(n.value()) { result == n }
+  }
+
+  Integer.parse_decimal(text, system.no_limit)
+}
