@@ -12,6 +12,9 @@ table label(state: State) -> Str {
 }
 
 pub fn report(contents: Contents) -> Text {
+  claim result.contains(totals(contents.ledger))
+  claim result.ends_with(verdict(contents.ledger) + "\n")
+
   ledger = contents.ledger
   var text = "range: {ledger.range}\n"
   text.add("worker: {printf.replace_control_chars(contents.search.command.join(" "))}\n\n")

@@ -153,6 +153,16 @@ fn ask(folder: Path, request: remote.Request) -> u8 {
 }
 
 fn print_audit(folder: Path) -> u8 {
+  // It prints the report on what it read, and exits with 0 only for a sound journal with no gap.
+  claim if succeeds {
+    any journal.read(from) returned contents {
+      from == folder
+        and io.printed() == audit.report(contents).bytes
+        and (result == exit_ok)
+          == (contents.ledger.has_no_gap() and contents.damaged_lines.is_empty())
+    }
+  }
+
   require_search(folder)
   contents = journal.read(folder)
   io.write_stdout(audit.report(contents))

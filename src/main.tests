@@ -64,6 +64,27 @@ test "the audit succeeds only if all is searched and the journal is sound" with 
   })
 }
 
+test "the audit mentions an unfinished write, which is no error" with scenarios {
+  with_machine(() => {
+    _ = run_command("init hunt 1 9 worker")
+    add_to_journal(records.line_for([:searched(report(1, 9))]).trim_end())
+    torn = run_command("audit hunt")
+    expect torn.exit_code == 3
+    expect torn.stdout.ends_with(
+      "unfinished write, which counts for nothing.\nIncomplete: 1 isn't searched.\n"
+    )
+  })
+}
+
+test "a note can't forge or overwrite a line of the audit" with scenarios {
+  with_machine(() => {
+    _ = run_command("init hunt 1 9 worker")
+    control = each("\n", "\r", "\u{1b}")
+    add_to_journal(records.line_for([:searched(report(1, 1, [(1, "{control}searched: 2 to 9")]))]))
+    expect not run_command("audit hunt").stdout.contains("{control}searched: 2 to 9")
+  })
+}
+
 test "init refuses a bad range, and never replaces a search" with scenarios {
   with_machine(() => {
     for bad in ["2 1 worker", "1 1e9 worker", "1 2"] {
