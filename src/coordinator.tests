@@ -112,6 +112,15 @@ test "numbers that crash or hang workers are reported, and all the rest is searc
   })
 }
 
+test "a slow number is searched if it takes less than the patience" with scenarios {
+  with_machine(() => {
+    Exec.register("worker", Script { steps: [:sleep(9m), :stdout("done 7\n")] })
+    _ = run_command("init hunt 7 7 worker")
+    (options, code) = each(("", 0), ("--patience 8m", 3))
+    expect start_command("run hunt {options}").wait_for_exit(2h) == code
+  })
+}
+
 test "a worker that goes missing for a while is waited for" with scenarios {
   with_machine(() => {
     init("1 100", :steady)
@@ -120,6 +129,7 @@ test "a worker that goes missing for a while is waited for" with scenarios {
     Exec.only_scripts = true
     wait(10s)
     expect coordinator.stderr().contains("can't start the worker")
+    expect coordinator.stderr().count("can't start the worker") <= 10  // Once a piece time.
 
     Exec.only_scripts = false
     expect coordinator.wait_for_exit(1m) == 0
@@ -131,11 +141,12 @@ test "while the worker is broken, the search waits and says so, and gives nothin
     with scenarios {
   with_machine(() => {
     init("1 1000", :steady)
-    _ = start_command("run hunt --workers 2 --piece-time 2s")
+    coordinator = start_command("run hunt --workers 2 --piece-time 2s")
     wait(1s)
     Exec.register("steady", Script { code: 127 })
     wait(30s)
     expect run_command("status hunt").stdout.starts_with("state: waiting")
+    expect coordinator.stderr().contains("so the search is waiting")
     expect audit_lines("UNSEARCHED (kept killing workers)") == []
   })
 }

@@ -1,4 +1,5 @@
 import system { FakeDisk, FakeLog }
+import tasks
 import ./helpers { between, number, report, small, summary }
 
 with Fs, Disk, FileInfo, FileControl = FakeDisk.new(), Log = FakeLog.new()
@@ -50,6 +51,27 @@ fn expect_reading_lasts(stretches: Str) {
   expect summary(read("hunt").ledger) == stretches
   Disk.restart(each(0..10))
   expect summary(read("hunt").ledger) == stretches
+}
+
+// Adds a line, and a second later cuts it off, as a failed sync does.
+fn add_and_take_back() {
+  var turn = io.open_appender("hunt/journal")
+  turn.add(records.line_for([:searched(report(1, 5))]))
+  _ = tasks.sleep(1s)
+  turn.cut_to(turn.synced_size)
+}
+
+test "a reader doesn't count a line that its writer may still take back" {
+  create_search()
+  (_, contents) = tasks.all(
+    () => add_and_take_back(),
+    () => {
+      _ = tasks.sleep(500ms)
+      read("hunt")
+    },
+  )
+
+  expect summary(contents.ledger) == "1 to 1000 to_do"
 }
 
 test "a change whose sync fails doesn't count, in this run or the next" {

@@ -79,4 +79,6 @@ test "a record that makes no sense is damage, even with a good checksum" {
   for nonsense in [report(90, 101), report(60, 70, [(71, "")])] {
     expect read(sample_journal() + line_for([:searched(nonsense)])).damaged_lines == [5]
   }
+
+  expect read(sample_journal() + line_for([:given_up(between(90, 101))])).damaged_lines == [5]
 }

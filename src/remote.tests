@@ -1,6 +1,7 @@
 // The control socket, between real mains on a simulated machine.
+import exec { Script }
 import tasks
-import server/scenarios { CommandResult, main_host, run_command, start_command, wait }
+import server/scenarios { CommandResult, main_host, run_command, start_command, wait, write_file }
 import ./scenes { audit_lines, expect_sound_audit, stranger_id, with_machine }
 
 fn status_has(text: Str) -> Bool { run_command("status hunt").stdout.contains(text) }
@@ -57,6 +58,44 @@ test "a pause and a worker count outlast a kill" with scenarios {
     _ = start_command("run hunt")
     wait(1s)
     expect status_has("state: paused\n") and status_has("workers: 0 of 7\n")
+  })
+}
+
+test "a worker count from the command line is remembered too" with scenarios {
+  with_machine(() => {
+    _ = run_command("init hunt 1 100000 steady")
+    _ = start_command("run hunt --workers 7")
+    wait(1s)
+    _ = run_command("stop hunt")
+
+    _ = start_command("run hunt")
+    wait(1s)
+    expect status_has("workers: 7 of 7\n")
+  })
+}
+
+test "a run doesn't guess whether she had paused, if that can't be read" with scenarios {
+  with_machine(() => {
+    _ = run_command("init hunt 1 9 steady")
+    write_file("hunt/controls.json", `{"is_paused":tr`)
+    result = run_command("run hunt")
+    expect result.exit_code == 1 and result.stderr.contains("controls.json is damaged")
+  })
+}
+
+test "a stop is answered once the grace is over, and another run can then start" with scenarios {
+  with_machine(() => {
+    Exec.register("worker", Script { steps: [:sleep(1h)], ignores_signals: true })
+    _ = run_command("init hunt 1 9 worker")
+    _ = start_command("run hunt --grace 5s")
+    wait(1s)
+    asked_at = Clock.monotonic()
+    expect run_command("stop hunt") == CommandResult { stdout: "stopped\n" }
+    expect 5s <= Clock.monotonic() - asked_at < 6s
+
+    _ = start_command("run hunt")
+    wait(1s)
+    expect status_has("state: running\n")
   })
 }
 

@@ -193,6 +193,15 @@ test "while every worker dies, whatever it's given, nothing is given up" {
   expect summary(desk.ledger) == "1 to 1000 searched"
 }
 
+test "a piece whose worker was sent away is handed out again whole" {
+  var desk = Desk.new(between(1, 17))
+  _ = desk.search_a_piece(1ms)
+  (id, piece) = desk.assign()
+  expect desk.recalls_after(0s, wanted: 0) == [id]
+  desk.finish_at(id, number(1))
+  expect desk.assign().1 == piece
+}
+
 test "workers that are sent away don't count against their pieces" {
   var desk = Desk.new(between(1, 9))
   (first, _) = desk.assign()

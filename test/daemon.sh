@@ -92,4 +92,13 @@ kill -KILL "$daemon"
 wait_for is_gone "$worker"
 wait_for is_gone "$child"
 expect_exit 0 "$PROGRAM" start stubborn --grace 200ms
+
+# Once a stop is answered, another run can start, even while the last lingers for an idle client.
+python3 - <<'END'
+import os, socket, subprocess
+with socket.socket(socket.AF_UNIX) as idle:
+    idle.connect("stubborn/socket")
+    for command in ["stop stubborn", "start stubborn --grace 200ms"]:
+        subprocess.run([os.environ["PROGRAM"], *command.split()], check=True)
+END
 "$PROGRAM" stop stubborn
