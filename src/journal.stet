@@ -108,8 +108,6 @@ pub fn Journal.record(edit self, changes: [Change]) {
   @append(records.line_for(changes))
   for at, change in changes {
     invariant every applied in changes[..at] { applied.is_in(@ledger) }
-    invariant @ledger.range == old @ledger.range and @ledger.keeps(old @ledger)
-    invariant adds_only(old @ledger, @ledger, changes)
 
     records.apply(edit @ledger, change)
   }

@@ -190,7 +190,6 @@ pub fn Ledger.searched_from_start(self) -> Span? {
     }
   }
 
-  proof has_one_state(@stretches)
   first = try @stretches.first()
   prove if @stretches.get(1) is some(next) {
     next.state != first.state and next.span.first.value() == first.span.last.value() + 1

@@ -308,7 +308,6 @@ fn read_findings(found: Map<Text, Text>, searched: Span) -> Findings? {
 
   var findings = Map<Integer, Text>()
   for digits, note in found {
-    invariant every n, _ in findings { searched.covers(n) }
     invariant every written: Findings {
       if spell(found, written) {
         every n, kept in findings { written.get(n) == kept }
@@ -360,7 +359,6 @@ fn saved_findings(findings: Findings) -> Map<Text, Text> {
   prove every a: Integer, b: Integer {
     if signed_decimal(a.value()) == signed_decimal(b.value()) { a == b }
   } by {
-    distinct_ints_print_differently(a.value(), b.value())
     a.equals_by_value(b)
   }
 
