@@ -106,6 +106,12 @@ pub fn run(folder: Path, options: Options, signals: sockets.SignalQueue) -> Ledg
 
 fn Coordinator.open(folder: Path, options: Options) -> Coordinator {
   claim if succeeds { result.has_lost_nothing() }
+  claim if succeeds {
+    result.schedule.heard.lines.is_empty()
+      and any Journal.open(from) returned read {
+        from == folder and identical(result.inherited, read.ledger)
+      }
+  }
 
   opened = Journal.open(folder, reopens: options.retries)
   var chosen = controls.load(folder)
@@ -211,6 +217,9 @@ fn Coordinator.hear_workers(edit self) {
 
   now = Clock.monotonic()
   events = @crew.take_events((id, message) => {
+    // This is written out because it makes the proof much quicker.
+    invariant @has_lost_nothing()
+
     if message is :found(number, _) and @schedule.jobs[id].progress.has_confirmed(number) {
       Log.line("a worker printed `found {number}` after its `done`, so a crash could lose findings")
     }
