@@ -6,6 +6,8 @@
   have each killed a worker. That's exact for one deadly number and for an unbroken run of them.
   Where they're merely dense, harmless numbers between them may be reported as unsearched too.
 - **Is a worker believed?** Yes. Nothing is searched twice to compare the answers.
+- **May her group share a folder?** Yes, with a warning, since `mkdir` often makes such a folder.
+  But anyone in the group can then change the worker's command, or the record of what was searched.
 
 ## Rules that must always hold
 1. The audit accounts for every number of my range exactly once: searched, given up or still to do.
@@ -27,6 +29,7 @@
 - Workers run in the folder where `init` ran. A search's range and command can't be changed.
 - Progress is saved about once a second, and whenever a worker ends.
 - A pause and the worker count outlast a restart. The other options apply to one run.
+- If the pause and the worker count can't be read from controls.json, a run refuses to start.
 - SIGTERM, SIGINT and SIGHUP stop the coordinator as `stop` does. It also exits when nothing is left
   to do.
 - If a run's first worker can't be started, the run fails. Later on, it tries again each piece time.

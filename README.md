@@ -88,16 +88,47 @@ the audit, and stops the coordinator from starting. You can delete any line but 
 numbers are searched again.
 
 ## What's proved
-- The ledger, which the audit prints, has each number of the range in exactly one stretch.
+`stet prove --list-claims` has the exact claims. A worker is believed, so none of them says that its
+answers are right.
+
+**From a worker to the ledger,** which is the coordinator's record of what counts:
+- A number becomes searched only if a worker that was given it said `done` for it, and a finding is
+  recorded only if a worker printed it, with that note. Giving up on a span never makes it searched.
+- Unless the run fails, each save puts in the ledger all that workers have confirmed so far, along
+  with each finding that they've printed for those numbers.
+- A change counts only after its own line has been added to the journal, and a sync has then
+  succeeded. No change speaks of a number outside the range.
+- A run starts with exactly the searched numbers and findings that were read from the journal, even
+  with `--retry`. They stay, with the same notes, for the whole run.
+
+These start from the messages that the schedule accepts, each of which came from the parser. Reading
+and parsing every line, telling whose it is, ignoring a worker after a bad line, and when saves
+happen are only tested.
+
+**The ledger:**
+- Each number of the range is in exactly one stretch, and each finding is on a searched number.
 - A report makes exactly its own numbers searched, however late or repeated it is. It loses no
   finding, and a number that's found again keeps its one note. Giving up and retrying never change
   what's searched or found.
-- A span that the ledger calls searched from the start, or a range that it calls complete, has no gap.
-- Only a worker's `done` confirms numbers, and only within its piece. A report covers only confirmed
-  numbers, and has every finding that was held for them.
-- In recording a change, the ledger is updated only after the journal's sync has succeeded.
 
-All the rest is only tested: parsing the workers' lines, the journal's format, recovery and
-compaction, the audit's text, sizing, splitting, narrowing, the lock, the socket and the sample
-search. The tests run the real program on a simulated machine with kills, power cuts and failing
-disks, and the scripts in test/ use real processes and signals.
+**The journal:**
+- The changes that compaction makes say exactly what the ledger does, with each finding in the same
+  change as its number.
+- The JSON that's written for some changes reads back as those changes.
+
+Joining those into a file and reading it back are only tested: its lines, checksums and first
+record, torn ends and damage. So is what a crash or a power cut leaves on the disk.
+
+**The audit,** given the ledger that it read from the journal:
+- Its last line says "Complete" exactly when every number is searched. Otherwise it names the lowest
+  number that isn't, and all that it calls searched is.
+- Each count in the `numbers:` line is what you'd get by going through the range one number at a
+  time, and the three add up to its size.
+- It exits with 0 only if every number is searched and no line was found damaged.
+
+Its lists of stretches and of findings are only tested.
+
+All the rest is only tested too: that unconfirmed work is handed out again and the search ends,
+sizing, splitting, narrowing, the lock, who may use the folder and the socket, the log and the
+sample search. The tests run the real program on a simulated machine with kills, power cuts, failing
+disks and a second user, and the scripts in test/ use real processes and signals.
