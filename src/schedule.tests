@@ -193,6 +193,20 @@ test "while every worker dies, whatever it's given, nothing is given up" {
   expect summary(desk.ledger) == "1 to 1000 searched"
 }
 
+test "a piece isn't blamed if the worker is mended just after its last sample died" {
+  var desk = Desk.new(between(1, 17))
+  _ = desk.search_a_piece(1ms)
+
+  // The piece dies, and then its six samples.
+  for _ in 0..7 {
+    (id, piece) = desk.assign()
+    desk.finish_at(id, piece.first.add_int(-1))
+  }
+
+  _ = desk.search_all([], 1, seed: 1)
+  expect summary(desk.ledger) == "1 to 17 searched"
+}
+
 test "a piece whose worker was sent away is handed out again whole" {
   var desk = Desk.new(between(1, 17))
   _ = desk.search_a_piece(1ms)
