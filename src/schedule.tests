@@ -103,12 +103,22 @@ test "the newest workers go when fewer are wanted" {
   expect desk.recalls_after(0s, wanted: 0) == ids[..1]
 }
 
+// A passing fault of the machine. It begins once `after` workers have ended, and kills `victims`.
+data Fault { after: u8, victims: u8 }
+
 // Runs the search with workers that die at the first number of `deadly` that they reach, and
 // returns how many it took. They end in an order that `seed` chooses, and only some report before
-// they die.
-fn Desk.search_all(edit self, deadly: [Span], workers: Size, seed: u64) -> Int {
-  var rng = random.new(seed), count = 0
+// they die. During `fault`, they die whatever they're given.
+fn Desk.search_all(
+  edit self,
+  deadly: [Span],
+  workers: Size,
+  seed: u64,
+  fault: Fault? = none,
+) -> Int {
+  var rng = random.new(seed), count = 0, ended = 0
   while @ledger.has_any(:to_do) {
+    if @schedule.jobs.is_empty() and @schedule.is_held(@now) { @now += 16s }
     while @schedule.jobs.size < workers and @schedule.assign(@ledger, @now) is some((_, piece)) {
       expect @schedule.jobs.count(
         (_, job) => job.progress.piece.overlap(piece) is not none and job.suspect is none
@@ -124,7 +134,12 @@ fn Desk.search_all(edit self, deadly: [Span], workers: Size, seed: u64) -> Int {
     }
 
     if last != piece.last and rng.below(2) == 0 { last = piece.first.add_int(-1) }
+    if fault is some(passing) and 0 <= ended - passing.after < passing.victims {
+      last = piece.first.add_int(-1)
+    }
+
     @finish_at(id, last)
+    ended += 1
   }
 
   count
@@ -147,6 +162,20 @@ test "an unbroken run of deadly numbers is given up exactly" (
   deadly = between(min(a, b), max(a, b))
   _ = desk.search_all([deadly], workers, seed)
   expect desk.given_up() == [deadly]
+}
+
+test "whenever a fault of the machine begins and ends, only deadly numbers are given up" (
+  run: (Position, Position)?,
+  fault: Fault,
+  workers: Workers,
+  seed: u64,
+) {
+  // Once a number is searched, a broken worker can be told from a deadly range.
+  var desk = Desk.new(between(-1, 3000))
+  _ = desk.search_a_piece(1ms)
+  deadly: List<Span> = if run is some((a, b)) { [between(min(a, b), max(a, b))] } else { [] }
+  _ = desk.search_all(deadly, workers, seed, fault)
+  expect desk.given_up() == deadly
 }
 
 test "no deadly number counts as searched, and what's given up begins and ends with one" (
