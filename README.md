@@ -72,8 +72,9 @@ for n in range(first, last + 1):
 A worker that takes three piece times, or one while others are idle, is sent SIGTERM, and its
 remainder is split in two. If a worker ends without confirming anything, six samples from its piece
 are tried one at a time. If any survives, the piece is halved and handed out again. If all six die,
-though the worker still manages a number that it has searched before, the piece is given up. If it
-can't manage that either, the fault isn't the range's, so the search waits and keeps trying.
+the worker is given a number that it has searched before. If it manages that, and both ends of the
+piece then die again, the piece is given up. If it can't, the fault isn't the range's, so the search
+waits and keeps trying.
 
 ## The journal
 hunt/journal is text, so you can check it with tools of your own, as test/chaos.py does. Each line

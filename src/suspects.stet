@@ -16,6 +16,10 @@ type Stage =
   | control
   // The control died too, so the samples showed nothing.
   | awaiting_repair
+  // The control survived, but a fault may have ended just before it. So both ends have to die
+  // again, since no one fault can kill them both times and spare the control.
+  | retrying_first
+  | retrying_last
 
 pub type Verdict = undecided(Suspect) | worker_is_broken(Suspect) | split | dismissed | deadly
 
@@ -47,6 +51,8 @@ pub fn Suspect.next_trial(self, ledger: Ledger) -> Integer {
 
   match @stage {
     :sampling(deaths) => copy samples(@span)[deaths]
+    :retrying_first => copy @span.first
+    :retrying_last => copy @span.last
     :control | :awaiting_repair =>
       control_number(ledger) else panic("what's searched stays searched")
   }
@@ -56,12 +62,14 @@ pub fn Suspect.judge(self, survived: Bool, ledger: Ledger) -> Verdict {
   claim if result is :undecided(next) | :worker_is_broken(next) { next.span == @span }
 
   match @stage {
-    :sampling(_) if survived => :split
+    :sampling(_) | :retrying_first | :retrying_last if survived => :split
     :sampling(deaths) if deaths + 1 < samples(@span).size => :undecided(@at(:sampling(deaths + 1)))
     :sampling(_) => if control_number(ledger) is none { :deadly } else { :undecided(@at(:control)) }
-    :control if survived => :deadly
+    :control if survived => :undecided(@at(:retrying_first))
     :awaiting_repair if survived => :dismissed
     :control | :awaiting_repair => :worker_is_broken(@at(:awaiting_repair))
+    :retrying_first => if @span.is_single() { :deadly } else { :undecided(@at(:retrying_last)) }
+    :retrying_last => :deadly
   }
 }
 
