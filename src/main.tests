@@ -76,6 +76,22 @@ test "the audit mentions an unfinished write, which is no error" with scenarios 
   })
 }
 
+test "a compacted journal that's cut short is named as damaged, and left as it is" with scenarios {
+  with_machine(() => {
+    _ = run_command("init hunt 1 9 worker")
+    add_to_journal(records.line_for([:searched(report(1, 9, [(7, "seven")]))]))
+    expect run_command("run hunt").exit_code == 0
+    whole = read_file("hunt/journal") else panic("there's a search")
+    cut = whole.first_bytes(whole.size - 30)
+    write_file("hunt/journal", cut)
+
+    audited = run_command("audit hunt")
+    expect audited.exit_code == 1 and audited.stdout.contains("DAMAGED: line 2")
+    expect run_command("run hunt").exit_code == 1
+    expect read_file("hunt/journal") == cut
+  })
+}
+
 test "a note can't forge or overwrite a line of the audit" with scenarios {
   with_machine(() => {
     _ = run_command("init hunt 1 9 worker")

@@ -75,6 +75,11 @@ test "damage to a compacted journal's last stretch isn't taken for a torn end" {
   expect read(compacted.replace("fifty", "nifty")).damaged_lines == [4]
 }
 
+test "two damaged lines at the end aren't taken for one torn write" {
+  contents = read(sample_journal().replace("seven", "sever").replace("fifty", "nifty"))
+  expect contents.damaged_lines == [3] and contents.is_torn
+}
+
 test "a record that makes no sense is damage, even with a good checksum" {
   for nonsense in [report(90, 101), report(60, 70, [(71, "")])] {
     expect read(sample_journal() + line_for([:searched(nonsense)])).damaged_lines == [5]
