@@ -80,6 +80,51 @@ test "two damaged lines at the end aren't taken for one torn write" {
   expect contents.damaged_lines == [3] and contents.is_torn
 }
 
+// Each line has a stretch of its own, so the loss of any line shows.
+fn stretch_line(index: Int) -> Text { line_for([:searched(report(2 * index, 2 * index))]) }
+
+type LineCount = Int where 0 <= it <= 4
+
+fn compacted_journal(stretches: LineCount) -> Text {
+  contents = read(empty_journal(between(0, 99)) + List.filled_by(stretches, stretch_line).join(""))
+  snapshot(contents.search, contents.ledger)
+}
+
+test "a snapshot is never torn, so a line of it that's cut or wiped is damage" (
+  stretches: LineCount,
+  is_wiped: Bool,
+) {
+  journal = compacted_journal(stretches)
+  for size in journal.lines()[0].size + 1..journal.size {
+    // Whole lines may be deleted.
+    if not is_wiped and journal[size - 1] == '\n' { continue }
+
+    zeros = "\0".repeat(if is_wiped { journal.size - size } else { 0 })
+    expect read(journal[..size] + zeros).damaged_lines == [journal[..size].count("\n") + 1]
+  }
+}
+
+test "whichever lines are changed, each is named unless a crash could have torn it" (
+  stretches: LineCount,
+  added: LineCount,
+  changed: Set<LineCount>,
+) {
+  journal = compacted_journal(stretches) + List.filled_by(added, i => stretch_line(9 + i)).join("")
+  var lines = journal.lines().map(line => "{line}\n"), expected = List<Int>()
+
+  // Only a line that's known to come after the snapshot can have been torn.
+  may_be_torn = added > 0 and not changed.has(added)
+  for index in 1..lines.size {
+    from_end = lines.size - 1 - index
+    if changed.any(chosen => chosen == from_end) {
+      lines[index] = lines[index].replace("s", "z")
+      if from_end > 0 or not may_be_torn { expected.push(index + 1) }
+    }
+  }
+
+  expect read(lines.join("")).damaged_lines == expected
+}
+
 test "a record that makes no sense is damage, even with a good checksum" {
   for nonsense in [report(90, 101), report(60, 70, [(71, "")])] {
     expect read(sample_journal() + line_for([:searched(nonsense)])).damaged_lines == [5]
