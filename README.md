@@ -84,9 +84,9 @@ this, holds completions along with their findings, and is synced before it count
     {"changes":[{"searched":{"span":{"first":"1","last":"10"},"found":{"7":"seven"}}}]}
 
 At each start, and whenever it has doubled and grown by 1 MiB, the journal is atomically replaced by
-one with a line for each stretch. An unfinished last line is dropped. Damage before that is named by
-the audit, and stops the coordinator from starting. You can delete any line but the first, and its
-numbers are searched again.
+one with a line for each stretch. If the last line that was added since then can't be read, it's
+taken for an unfinished write, and dropped. Other damage is named by the audit, and stops the
+coordinator from starting. You can delete any line but the first, and its numbers are searched again.
 
 ## What's proved
 `stet prove --list-claims` has the exact claims. A worker is believed, so none of them says that its

@@ -142,7 +142,7 @@ pub fn snapshot(search: Search, ledger: Ledger) -> Text {
   var text = encode(:search(saved))
   for change in compacted(ledger) { text.add(line_for([change])) }
 
-  // With a line after it, damage to the last stretch can't be taken for a torn end.
+  // Damage up to this line can't be taken for a torn end.
   text + encode(:end_of_snapshot)
 }
 
@@ -198,16 +198,19 @@ pub fn read(journal: [u8]) -> Contents {
   (first_line, some(after_first)) = journal.cut('\n') else fail NotAJournal {}
   search = read_search(first_line) else fail NotAJournal {}
   var ledger = Ledger.new(search.range), damaged_lines = List<Int>(), unreadable = List<Int>()
-  var rest = after_first, line_number = 1
-  while rest.cut('\n') is (line, some(after)) {
-    (rest, line_number) = (after, line_number + 1)
-    payload = checked_payload(line) else {
+  var rest = after_first, line_number = 1, is_past_snapshot = false
+  while not rest.is_empty() {
+    (line, after) = rest.cut('\n')
+    (rest, line_number) = (after else "", line_number + 1)
+
+    // Each line is synced before the next is begun, so no crash can explain those before this.
+    if has_checksum(line) { damaged_lines.append(replace(edit unreadable, [])) }
+    payload = (if after is none { none } else { checked_payload(line) }) else {
       unreadable.push(line_number)
       continue
     }
 
-    // Each line is synced before the next is written, so no crash can explain those before this.
-    damaged_lines.append(replace(edit unreadable, []))
+    if payload == json.encode(Record.end_of_snapshot).bytes { is_past_snapshot = true }
     if read_changes(payload, search.range) is some(changes) {
       for change in changes { apply(edit ledger, change) }
     } else {
@@ -215,19 +218,25 @@ pub fn read(journal: [u8]) -> Contents {
     }
   }
 
-  Contents {
-    search,
-    ledger,
-    damaged_lines,
-    is_torn: not (unreadable.is_empty() and rest.is_empty()),
-  }
+  // A snapshot is saved whole or not at all, so only a line that was added to it can be torn.
+  if not is_past_snapshot { damaged_lines.append(replace(edit unreadable, [])) }
+
+  Contents { search, ledger, damaged_lines, is_torn: not unreadable.is_empty() }
 }
 
-fn checksum(payload: [u8]) -> Text { Int(crc.crc32(0, payload)).hex(8) }
+const checksum_digits = 8
+
+fn checksum(payload: [u8]) -> Text { Int(crc.crc32(0, payload)).hex(checksum_digits) }
 
 fn encode(record: Record) -> Text { with_checksum(json.encode(record)) }
 
 fn with_checksum(payload: Str) -> Text { "{checksum(payload)} {payload}\n" }
+
+// Whether the line begins as a record does, even if its checksum is wrong.
+fn has_checksum(line: [u8]) -> Bool {
+  (sum, payload) = line.cut(' ')
+  payload is not none and sum.size == checksum_digits and sum.parse_digits(16) is not none
+}
 
 fn checked_payload(line: [u8]) -> [u8]? {
   (sum, some(payload)) = line.cut(' ') else return none
