@@ -1,6 +1,7 @@
 // Whole searches, by the real main, on a simulated machine.
 import exec { Script }
-import server/scenarios { power_loss, run_command, set_disk_fault, start_command, wait }
+import io
+import server/scenarios { main_host, power_loss, run_command, set_disk_fault, start_command, wait }
 import ./scenes { Worker, audit_lines, expect_sound_audit, with_machine }
 
 fn init(range: Str, worker: Worker) {
@@ -67,6 +68,23 @@ test "a full disk ends the run with an error, and loses nothing that had counted
     expect audit_lines("searched: ") != []
     expect run_command("run hunt").exit_code == 0
     expect_sound_audit()
+  })
+}
+
+fn remove(path: Path) { main_host().run_function(() => io.remove(path)) }
+
+test "a journal that's removed during a pause is written again" with scenarios {
+  with_machine(() => {
+    init("1 1000", :steady)
+    _ = start_command("run hunt --workers 1")
+    wait(3s)
+    _ = run_command("pause hunt")
+    wait(1s)
+    counted = audit_lines("searched: ")
+
+    remove("hunt/journal")
+    expect run_command("stop hunt").exit_code == 0
+    expect counted != [] and audit_lines("searched: ") == counted
   })
 }
 
