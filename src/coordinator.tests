@@ -1,7 +1,9 @@
 // Whole searches, by the real main, on a simulated machine.
 import exec { Script }
 import io
-import server/scenarios { main_host, power_loss, run_command, set_disk_fault, start_command, wait }
+import server/scenarios {
+  main_host, read_file, write_file, power_loss, run_command, set_disk_fault, start_command, wait,
+}
 import ./scenes { Worker, audit_lines, expect_sound_audit, with_machine }
 
 fn init(range: Str, worker: Worker) {
@@ -85,6 +87,40 @@ test "a journal that's removed during a pause is written again" with scenarios {
     remove("hunt/journal")
     expect run_command("stop hunt").exit_code == 0
     expect counted != [] and audit_lines("searched: ") == counted
+  })
+}
+
+test "whenever the journal is removed or replaced, a run that ends well has left all that it says"
+    with scenarios {
+  with_machine(() => {
+    init("1 1000", :steady)
+    backup = read_file("hunt/journal") else panic("there's a search")
+    coordinator = start_command("run hunt --workers 1 --piece-time 2s")
+    wait(3s)
+    match each("searching", "paused", "stuck") {
+      "paused" => _ = run_command("pause hunt")
+      "stuck" => Exec.register("steady", Script { steps: [:sleep(1h)] })
+      else => {}
+    }
+
+    wait(5s)
+    is_removed = each(true, false)
+    if is_removed { remove("hunt/journal") } else { write_file("hunt/journal", backup) }
+
+    // Once it has had time to notice, even a kill loses nothing.
+    if each(false, true) {
+      wait(3s)
+      expect (audit_lines("searched: ") != []) == is_removed
+    }
+
+    coordinator.signal(:term)
+    expect coordinator.wait_for_exit(1m) == if is_removed { 0 } else { 1 }
+    if is_removed {
+      expect run_command("audit hunt").stdout.ends_with(coordinator.stdout())
+    } else {
+      expect coordinator.stderr().contains("something else has changed the journal")
+      expect read_file("hunt/journal") == backup
+    }
   })
 }
 
