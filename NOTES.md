@@ -36,7 +36,7 @@
 - Until some number is searched, a broken worker can't be told from a deadly range, so it gets the
   whole range given up. `--retry` undoes that.
 - If the journal can't be written, or something else changes it, the coordinator exits with an
-  error. A journal that's merely removed during a run is written again.
+  error. A journal that's merely removed during a run is written again, even during a pause.
 - The journal names the command that runs, so `run` and `start` refuse a folder that's another
   user's, or that any user can write in. Other access, such as her group's, only gets a warning.
 - Only the coordinator's own user may use the socket. It takes one line: `status`, `pause`, `resume`,

@@ -97,6 +97,9 @@ pub fn run(folder: Path, options: Options, signals: sockets.SignalQueue) -> Ledg
     }
   }
 
+  // The ledger is about to go, so this is the last chance to write a removed journal again.
+  coordinator.journal.check()
+
   // Whoever hears that it has stopped can start another at once.
   _ = take lock
   for client in coordinator.stoppers { coordinator.server.reply(client, "stopped\n") }
@@ -267,7 +270,7 @@ fn Coordinator.save(edit self, now: MonotonicTime) {
 
   @saved_at = now
   changes = @schedule.take_changes()
-  if changes.is_empty() { return }
+  if changes.is_empty() { return @journal.check() }
 
   news = changes.flat_map(change => @news_in(change))
   @journal.record(changes)

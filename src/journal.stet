@@ -136,19 +136,26 @@ spec fn was_synced(path: Path, line: [u8]) -> Bool {
 fn Journal.append(edit self, line: Str) {
   claim if succeeds { was_synced(old @path, line) }
 
+  var file = @take_turn()
+  file.add(line)
+  file.sync()
+  @size += line.size
+  @bookmark = file.into_bookmark()
+}
+
+// Writes the journal again if it has been removed, and fails if something else has changed it.
+pub fn Journal.check(edit self) { @bookmark = @take_turn().into_bookmark() }
+
+fn Journal.take_turn(edit self) -> io.Appender {
   if not io.exists(@path) {
     Log.line("the journal has been removed, so it's being written afresh")
     @compact()
   }
 
   // Another file may be another search's, in which these numbers mustn't count as searched.
-  var file = io.open_appender(@path, @bookmark.take())
+  file = io.open_appender(@path, @bookmark.take())
   if file.change is not :same { fail Replaced {} }
-
-  file.add(line)
-  file.sync()
-  @size += line.size
-  @bookmark = file.into_bookmark()
+  file
 }
 
 // Replaces the journal with a short one that says the same. A crash leaves one or the other.
