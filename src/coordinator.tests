@@ -10,6 +10,8 @@ fn init(range: Str, worker: Worker) {
   expect run_command("init hunt {range} {worker.name}").exit_code == 0
 }
 
+fn remove(path: Path) { main_host().run_function(() => io.remove(path)) }
+
 test "the whole range is searched, by workers of low priority" with scenarios {
   with_machine(() => {
     init("-20 60", each(Worker.steady, :echoing, :frail, :quiet, :garbling))
@@ -28,6 +30,17 @@ test "only one coordinator works in a folder" with scenarios {
     wait(1s)
     second = run_command("run hunt")
     expect second.exit_code == 1 and second.stderr.contains("another coordinator")
+  })
+}
+
+test "a second run doesn't end the first, if she took its lock for a stale one" with scenarios {
+  with_machine(() => {
+    init("1 100", :steady)
+    first = start_command("run hunt --workers 1")
+    wait(1s)
+    remove("hunt/lock")
+    expect run_command("run hunt").exit_code == 1
+    expect first.wait_for_exit(1m) == 0
   })
 }
 
@@ -72,8 +85,6 @@ test "a full disk ends the run with an error, and loses nothing that had counted
     expect_sound_audit()
   })
 }
-
-fn remove(path: Path) { main_host().run_function(() => io.remove(path)) }
 
 test "a journal that's removed during a pause is written again" with scenarios {
   with_machine(() => {
