@@ -44,6 +44,23 @@ test "a second run doesn't end the first, if she took its lock for a stale one" 
   })
 }
 
+test "whichever of a coordinator's files are removed, no other gets into its folder"
+    with scenarios {
+  with_machine(() => {
+    init("1 30", :steady)
+    first = start_command("run hunt --workers 1")
+    wait(1s)
+    for name in main_host().run_function(() => io.list_names("hunt")) {
+      if name != "journal" and each(false, true) { remove("hunt/{name}") }
+    }
+
+    second = run_command("run hunt")
+    expect second.exit_code == 1 and second.stderr.contains("another coordinator")
+    expect first.wait_for_exit(1m) == 0
+    expect audit_lines("searched: ") == ["1 to 30"]
+  })
+}
+
 test "a worker that can't be started ends the run, and nothing is given up" with scenarios {
   with_machine(() => {
     Exec.only_scripts = true
