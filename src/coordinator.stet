@@ -82,10 +82,9 @@ const save_interval = 1s
 pub fn run(folder: Path, options: Options, signals: sockets.SignalQueue) -> Ledger {
   claim never uses Schedule.hear except [Coordinator.hear_workers]
 
-  // The system releases the lock however this process ends, so it's never left stale.
-  lock = io.lock("{folder}/lock", 0s) catch io.Error { reason: :busy, .. } {
-    fail error.other("another coordinator is working in {folder.display()}")
-  }
+  // A file's lock is lost if the file is removed, and on a network disk a folder's may not keep out
+  // other machines, so it takes both.
+  locks = (lock(folder, "{folder}/"), lock(folder, "{folder}/lock"))
 
   var coordinator = Coordinator.open(folder, options)
   while not coordinator.is_finished() {
@@ -101,10 +100,17 @@ pub fn run(folder: Path, options: Options, signals: sockets.SignalQueue) -> Ledg
   coordinator.journal.check()
 
   // Whoever hears that it has stopped can start another at once.
-  _ = take lock
+  _ = take locks
   for client in coordinator.stoppers { coordinator.server.reply(client, "stopped\n") }
   coordinator.server.finish()
   coordinator.journal.ledger
+}
+
+// The system releases the lock however this process ends, so it's never left stale.
+fn lock(folder: Path, path: Path) -> io.Lock {
+  io.lock(path, 0s) catch io.Error { reason: :busy, .. } {
+    fail error.other("another coordinator is working in {folder.display()}")
+  }
 }
 
 fn Coordinator.open(folder: Path, options: Options) -> Coordinator {
