@@ -52,6 +52,18 @@ wait_for status_has sample '^workers: 1 of 1'
 expect_exit 1 "$PROGRAM" status sample
 expect_exit 3 "$PROGRAM" audit sample
 
+# Of two starts at once, one wins, and the other says that it didn't.
+python3 - <<'END'
+import os, subprocess
+program = os.environ["PROGRAM"]
+for _ in range(5):
+    starts = [subprocess.Popen([program, "start", "sample"], stdout=subprocess.PIPE) for _ in range(2)]
+    codes = [start.wait() for start in starts]
+    assert sorted(codes) == [0, 1], codes
+    os.kill(int(starts[codes.index(0)].stdout.read().split()[-1]), 0)
+    subprocess.run([program, "stop", "sample"], check=True)
+END
+
 # A daemon that can't get going says why.
 "$PROGRAM" init typo 1 9 ./missing
 expect_exit 1 "$PROGRAM" start typo
