@@ -2,6 +2,7 @@
 import error
 import exec
 import io
+import sockets { Sockets }
 import tasks
 import unix { Process }
 import ./remote
@@ -13,6 +14,11 @@ pub type Outcome =
 
 // Runs this program with `arguments`, and waits until it answers in `folder`.
 pub fn start(folder: Path, arguments: [Text]) -> Outcome {
+  // The process that it names is one that was found listening.
+  claim if succeeds and result is :running(pid) {
+    any Sockets.peer_credentials(_) returned :known(peer) { peer.process == pid }
+  }
+
   if answers(folder) {
     fail error.other("another coordinator is working in {folder.display()}")
   }
