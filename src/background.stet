@@ -15,11 +15,11 @@ pub type Outcome =
 // Runs this program with `arguments`, and waits until it answers in `folder`.
 pub fn start(folder: Path, arguments: [Text]) -> Outcome {
   // The process that it names is one that was found listening.
-  claim if succeeds and result is :running(pid) {
-    any Sockets.peer_credentials(_) returned :known(peer) { peer.process == pid }
+  claim if succeeds and result is :running(named) {
+    any Sockets.peer_credentials(_) returned :known(peer) { peer.process == named }
   }
 
-  if answers(folder) {
+  if answering_pid(folder) is not none {
     fail error.other("another coordinator is working in {folder.display()}")
   }
 
@@ -35,8 +35,10 @@ pub fn start(folder: Path, arguments: [Text]) -> Outcome {
   :started(daemon) = exec.start_detached(exec.any_program(program, arguments), options)
     else fail error.other("can't start {program} with its output in {log.display()}")
 
-  // The socket opens once the journal has been read, which takes longer the more it holds.
-  while not answers(folder) {
+  // The socket opens once the journal has been read, which takes longer the more it holds. If
+  // another coordinator answers, it won a race for the lock, and this one is about to end.
+  pid = Exec.pid(daemon)
+  while answering_pid(folder) != pid {
     if Exec.has_ended(daemon) {
       var written = List<u8>()
       io.open(log).read_with(at: log_start, chunk => written.extend(chunk))
@@ -47,10 +49,10 @@ pub fn start(folder: Path, arguments: [Text]) -> Outcome {
     if tasks.sleep(20ms) is not :woke { fail NoAnswer {} }
   }
 
-  :running(Exec.pid(daemon))
+  :running(pid)
 }
 
-fn answers(folder: Path) -> Bool {
-  _ = remote.ask(folder, :status) catch _ { return false }
-  true
+fn answering_pid(folder: Path) -> Int? {
+  reply = remote.ask(folder, :status) catch _ { return none }
+  reply.pid
 }

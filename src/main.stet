@@ -148,7 +148,7 @@ fn start_search(folder: Path) -> u8 {
 }
 
 fn ask(folder: Path, request: remote.Request) -> u8 {
-  io.write_stdout(remote.ask(folder, request))
+  io.write_stdout(remote.ask(folder, request).text)
   exit_ok
 }
 

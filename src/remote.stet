@@ -36,23 +36,28 @@ fn parse(line: [u8]) -> Request? {
 
 fn socket_in(folder: Path) -> Path { "{folder}/socket" }
 
-fn is_same_user(connection: net.Conn) -> Bool {
-  Sockets.peer_credentials(connection) is :known(peer) and peer.user == Process.user()
+// Returns the process at the other end, unless it's another user's.
+fn own_peer(connection: net.Conn) -> Int? {
+  :known(peer) = Sockets.peer_credentials(connection) else return none
+  if peer.user == Process.user() { peer.process } else { none }
 }
 
+// What a coordinator said, and which process it is.
+pub data Reply { text: Text, pid: Int }
+
 // Sends a request to the coordinator that's working in `folder`, and returns its reply.
-pub fn ask(folder: Path, request: Request) -> Text {
+pub fn ask(folder: Path, request: Request) -> Reply {
   connection = net.connect_at(socket_in(folder)) catch e {
     fail error.other("no coordinator answers in {folder.display()}: {e}")
   }
 
-  if not is_same_user(connection) { fail error.other("the coordinator is another user's") }
+  pid = own_peer(connection) else fail error.other("the coordinator is another user's")
   connection.add("{request.line()}\n")
 
   var reply = List<u8>()
   while connection.next() is some(chunk) { reply.append(chunk) }
   if not reply.ends_with("\n") { fail error.other("the coordinator ended without answering") }
-  reply.utf8_lossy()
+  Reply { text: reply.utf8_lossy(), pid }
 }
 
 pub type Server {
@@ -97,7 +102,7 @@ pub fn Server.take_requests(edit self) -> List<(ClientId, Request)> {
 }
 
 fn Server.admit(edit self, take connection: net.Conn) {
-  if not is_same_user(connection) { return }
+  if own_peer(connection) is none { return }
   @last_id += 1
   if @clients.add(@last_id, connection) {
     @readers[@last_id] = streams.LineReader.new_fail_fast(max_request_bytes)
