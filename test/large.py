@@ -1,0 +1,36 @@
+#!/usr/bin/env python3
+"""Has the built program, $PROGRAM, audit a journal of very many stretches, as one is partway through
+a `--retry` of many scattered numbers. It starts in an empty folder."""
+import json
+import os
+import subprocess
+import zlib
+
+GAPS = 40_000
+SECONDS = 30  # It takes about one.
+
+
+def line(record):
+    payload = json.dumps(record).encode()
+    return b"%08x %s\n" % (zlib.crc32(payload), payload)
+
+
+def searched(first, last):
+    span = {"first": str(first), "last": str(last)}
+    return line({"changes": [{"searched": {"span": span, "found": {}}}]})
+
+
+def check_audit(folder, gaps):
+    """Every tenth number starts as a gap, and they're filled in the order of `gaps`."""
+    last = 10 * GAPS - 1
+    subprocess.run([os.environ["PROGRAM"], "init", folder, "0", str(last), "worker"], check=True)
+    with open(f"{folder}/journal", "ab") as journal:
+        journal.writelines(searched(10 * gap, 10 * gap + 8) for gap in range(GAPS))
+        journal.writelines(searched(10 * gap + 9, 10 * gap + 9) for gap in gaps)
+
+    audit = [os.environ["PROGRAM"], "audit", folder]
+    report = subprocess.run(audit, capture_output=True, text=True, timeout=SECONDS).stdout
+    assert report.endswith(f"Complete: searched 0 to {last} with no gaps.\n"), report[-200:]
+
+
+check_audit("upward", range(GAPS))
