@@ -1,8 +1,10 @@
 #!/usr/bin/env python3
-"""Has the built program, $PROGRAM, audit a journal of very many stretches, as one is partway through
-a `--retry` of many scattered numbers. It starts in an empty folder."""
+"""Has the built program, $PROGRAM, audit a journal of very many stretches, such as a `--retry` of
+many scattered numbers leaves. That has to be quick wherever each change falls. It starts in an empty
+folder."""
 import json
 import os
+import random
 import subprocess
 import zlib
 
@@ -34,3 +36,5 @@ def check_audit(folder, gaps):
 
 
 check_audit("upward", range(GAPS))
+check_audit("downward", reversed(range(GAPS)))
+check_audit("scattered", random.Random(1).sample(range(GAPS), GAPS))
