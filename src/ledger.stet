@@ -261,29 +261,60 @@ fn mark(edit stretches: List<Stretch>, span: Span, marked: State) {
     is_in(stretches, n, state) == ends_up_in(old stretches, span, marked, n, state)
   }
 
-  // A search moves upward, so nearly all of a long list lies below the span and is left alone.
-  below = stretches.find_last_where(stretch => is_below(stretch.span.last, span.first))
-  spec before = stretches
-  start = if below is some(index) { index + 1 } else { 0 }
-  rest = stretches.split_off(start)
-  for at, stretch in rest {
+  // The list may be long, so this rebuilds only what the span meets, and a neighbor on each side
+  // that it may be joined to.
+  below = stretches.partition_point(stretch => is_below(stretch.span.last, span.first))
+  above = stretches.partition_point(stretch => not is_below(span.last, stretch.span.first))
+  (start, end) = (max(below - 1, 0), min(above + 1, stretches.size))
+  rebuilt = with_mark(stretches[start..end], span, marked)
+  proof splice_runs_on(stretches, start, end, rebuilt, from)
+  proof splice_marks(stretches, start, end, rebuilt, span, marked)
+  stretches.replace_range(start, end, rebuilt)
+}
+
+fn with_mark(before: [Stretch], span: Span, marked: State) -> List<Stretch> {
+  proved require are_in_order(before) and not before.is_empty()
+  spec from = before[0].span.first.value()
+  proved require run_on_from(before, from)
+  claim are_in_order(result) and run_on_from(result, from)
+  claim end_of(result, from) == end_of(before, from)
+  claim every n: Integer, state: State {
+    is_in(result, n, state) == ends_up_in(before, span, marked, n, state)
+  }
+
+  // An end that's outside the span keeps its state, so it still differs from its neighbor.
+  claim not result.is_empty()
+  claim if not span.covers(before[0].span.first) { result[0].state == before[0].state }
+  claim if not span.covers(before[before.size - 1].span.last) {
+    result[result.size - 1].state == before[before.size - 1].state
+  }
+
+  var stretches = List<Stretch>()
+  for at, stretch in before {
     invariant are_in_order(stretches) and run_on_from(stretches, from)
-    invariant end_of(stretches, from) == end_of(before[..start + at], from)
-    invariant every done in stretches {
-      every i in at..rest.size { done.span.last.value() < rest[i].span.first.value() }
-    }
-
+    invariant end_of(stretches, from) == end_of(before[..at], from)
+    invariant every done in stretches { done.span.last.value() < end_of(before[..at], from) }
     invariant every n: Integer, state: State {
-      is_in(stretches, n, state) == ends_up_in(before[..start + at], span, marked, n, state)
+      is_in(stretches, n, state) == ends_up_in(before[..at], span, marked, n, state)
     }
 
+    prove stretch.span.first.value() == end_of(before[..at], from)
     if stretch.span.below(span.first) is some(part) { extend(edit stretches, part, stretch.state) }
     if stretch.span.overlap(span) is some(part) {
       extend(edit stretches, part, if stretch.state is :searched { :searched } else { marked })
     }
 
+    prove every done in stretches {
+      done.span.last.value() < max(stretch.span.first.value(), span.last.value() + 1)
+    }
+
     if stretch.span.above(span.last) is some(part) { extend(edit stretches, part, stretch.state) }
   }
+
+  proof keeps_state(before, 0, stretches, 0, before[0].span.first, span, marked)
+  spec last = before[before.size - 1].span.last
+  proof keeps_state(before, before.size - 1, stretches, stretches.size - 1, last, span, marked)
+  stretches
 }
 
 // Adds a stretch at the end, and joins it to a neighbor that's in the same state.

@@ -10,6 +10,82 @@ proof fn has_one_state(stretches: [Stretch]) {
   }
 }
 
+// If `n` is outside the span, the stretch that has it is in the same state before and after.
+proof fn keeps_state(
+  before: [Stretch],
+  was_at: Int,
+  after: [Stretch],
+  at: Int,
+  n: Integer,
+  span: Span,
+  marked: State,
+) {
+  require are_in_order(before) and 0 <= was_at < before.size and before[was_at].span.covers(n)
+  require 0 <= at < after.size and after[at].span.covers(n)
+  require is_in(after, n, after[at].state) == ends_up_in(before, span, marked, n, after[at].state)
+  claim span.covers(n) or after[at].state == before[was_at].state
+
+  has_one_state(before)
+}
+
+// Putting `rebuilt` in place of `before[start..end]` keeps the stretches in order.
+proof fn splice_runs_on(before: [Stretch], start: Int, end: Int, rebuilt: [Stretch], from: Int) {
+  require are_in_order(before) and run_on_from(before, from) and 0 <= start < end <= before.size
+  require are_in_order(rebuilt) and not rebuilt.is_empty()
+  require run_on_from(rebuilt, before[start].span.first.value())
+  require end_of(rebuilt, from) == end_of(before[..end], from)
+  require start == 0 or rebuilt[0].state == before[start].state
+  require end == before.size or rebuilt[rebuilt.size - 1].state == before[end - 1].state
+
+  spec after = before[..start] + rebuilt + before[end..]
+  claim run_on_from(after, from)
+  claim are_in_order(after)
+  claim end_of(after, from) == end_of(before, from)
+
+  prove run_on_from(after, from)
+  running_on_is_in_order(after, from, after.size)
+}
+
+proof fn running_on_is_in_order(stretches: [Stretch], from: Int, size: Int) {
+  require run_on_from(stretches, from) and 0 <= size <= stretches.size
+  claim are_in_order(stretches[..size])
+
+  if size > 0 { running_on_is_in_order(stretches, from, size - 1) }
+}
+
+// If the span meets no other stretch, marking `before[start..end]` marks the whole list.
+proof fn splice_marks(
+  before: [Stretch],
+  start: Int,
+  end: Int,
+  rebuilt: [Stretch],
+  span: Span,
+  marked: State,
+) {
+  require 0 <= start <= end <= before.size
+  require every stretch in before[..start] { stretch.span.last.value() < span.first.value() }
+  require every stretch in before[end..] { span.last.value() < stretch.span.first.value() }
+  require every n: Integer, state: State {
+    is_in(rebuilt, n, state) == ends_up_in(before[start..end], span, marked, n, state)
+  }
+
+  claim every n: Integer, state: State {
+    is_in(before[..start] + rebuilt + before[end..], n, state)
+      == ends_up_in(before, span, marked, n, state)
+  }
+
+  prove before == before[..start] + before[start..end] + before[end..]
+
+  is_in_parts(before[..start], before[start..end], before[end..])
+  is_in_parts(before[..start], rebuilt, before[end..])
+}
+
+proof fn is_in_parts(a: [Stretch], b: [Stretch], c: [Stretch]) {
+  claim every n: Integer, state: State {
+    is_in(a + b + c, n, state) == (is_in(a, n, state) or is_in(b, n, state) or is_in(c, n, state))
+  }
+}
+
 proof fn tally_of_stretch(stretches: [Stretch], state: State, from: Int, at: Int, until: Int) {
   require are_in_order(stretches) and 0 <= at < stretches.size
 
