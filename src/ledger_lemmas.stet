@@ -24,8 +24,6 @@ proof fn keeps_state(
   require 0 <= at < after.size and after[at].span.covers(n)
   require is_in(after, n, after[at].state) == ends_up_in(before, span, marked, n, after[at].state)
   claim span.covers(n) or after[at].state == before[was_at].state
-
-  has_one_state(before)
 }
 
 // Putting `rebuilt` in place of `before[start..end]` keeps the stretches in order.
@@ -42,7 +40,6 @@ proof fn splice_runs_on(before: [Stretch], start: Int, end: Int, rebuilt: [Stret
   claim are_in_order(after)
   claim end_of(after, from) == end_of(before, from)
 
-  prove run_on_from(after, from)
   running_on_is_in_order(after, from, after.size)
 }
 
@@ -72,17 +69,6 @@ proof fn splice_marks(
   claim every n: Integer, state: State {
     is_in(before[..start] + rebuilt + before[end..], n, state)
       == ends_up_in(before, span, marked, n, state)
-  }
-
-  prove before == before[..start] + before[start..end] + before[end..]
-
-  is_in_parts(before[..start], before[start..end], before[end..])
-  is_in_parts(before[..start], rebuilt, before[end..])
-}
-
-proof fn is_in_parts(a: [Stretch], b: [Stretch], c: [Stretch]) {
-  claim every n: Integer, state: State {
-    is_in(a + b + c, n, state) == (is_in(a, n, state) or is_in(b, n, state) or is_in(c, n, state))
   }
 }
 
