@@ -83,6 +83,15 @@ test "a change whose sync fails doesn't count, in this run or the next" {
   expect summary(Journal.open("hunt").ledger) == "1 to 1000 to_do"
 }
 
+test "a line whose sync fails isn't read as searched, even if it can't be cut off" {
+  create_search()
+  var journal = Journal.open("hunt")
+  Disk.failing_syncs = 1
+  Disk.truncate_and_reopen.answer_next(:failed(:other))
+  expect record_number(edit journal, 1) fails io.Error { .. }
+  expect_reading_lasts("1 to 1000 to_do")
+}
+
 test "a run after a torn write adds lines that can be read" {
   create_search()
   io.open_to_write("hunt/journal").add(records.line_for([:searched(report(1, 5))])[..20])
