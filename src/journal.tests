@@ -92,6 +92,18 @@ test "a line whose sync fails isn't read as searched, even if it can't be cut of
   expect_reading_lasts("1 to 1000 to_do")
 }
 
+test "whichever two changes to the disk fail, what's read afterward outlasts a power cut" {
+  create_search()
+  var journal = Journal.open("hunt", slack: 0)
+  Disk.failing_changes = [each(0..20), each(0..6)]
+  for n in 1..=6 {
+    record_number(edit journal, n) catch _ { break }
+  }
+
+  Disk.failing_changes = []
+  expect_reading_lasts(summary(read("hunt").ledger))
+}
+
 test "a run after a torn write adds lines that can be read" {
   create_search()
   io.open_to_write("hunt/journal").add(records.line_for([:searched(report(1, 5))])[..20])
