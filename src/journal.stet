@@ -138,7 +138,16 @@ fn Journal.append(edit self, line: Str) {
 
   var file = @take_turn()
   file.add(line)
-  file.sync()
+  file.sync() catch e {
+    // If the line couldn't be cut off either, it still reads back, though no sync will save it. So
+    // try a fresh copy, unless the file is no longer this run's.
+    if e.reason is not :changed {
+      @compact() catch _ {}
+    }
+
+    fail e
+  }
+
   @size += line.size
   @bookmark = file.into_bookmark()
 }
