@@ -56,8 +56,9 @@ expect_exit 3 "$PROGRAM" audit sample
 python3 - <<'END'
 import os, subprocess
 program = os.environ["PROGRAM"]
+command = [program, "start", "sample"]
 for _ in range(5):
-    starts = [subprocess.Popen([program, "start", "sample"], stdout=subprocess.PIPE) for _ in range(2)]
+    starts = [subprocess.Popen(command, stdout=subprocess.PIPE) for _ in range(2)]
     codes = [start.wait() for start in starts]
     assert sorted(codes) == [0, 1], codes
     os.kill(int(starts[codes.index(0)].stdout.read().split()[-1]), 0)

@@ -1,7 +1,7 @@
 #!/usr/bin/env python3
 """Has the built program, $PROGRAM, audit a journal of very many stretches, such as a `--retry` of
-many scattered numbers leaves. That has to be quick wherever each change falls. It starts in an empty
-folder."""
+many scattered numbers leaves. That has to be quick wherever each change falls. It starts in an
+empty folder."""
 import json
 import os
 import random
