@@ -4,10 +4,23 @@
 - **How narrow is "narrowed down"?** Trying every number of a deadly range alone could take longer
   than the search. So a stretch is given up whole once samples from both its ends and its inside
   have each killed a worker. That's exact for one deadly number and for an unbroken run of them.
-  Where they're merely dense, harmless numbers between them may be reported as unsearched too.
+  Harmless numbers between dense deadly ones, or between two runs, may be reported as unsearched.
 - **Is a worker believed?** Yes. Nothing is searched twice to compare the answers.
 - **May her group share a folder?** Yes, with a warning, since `mkdir` often makes such a folder.
   But anyone in the group can then change the worker's command, or the record of what was searched.
+  So can any user who can reach a journal that she has made writable by all.
+- **Should the audit list a finding that no `done` covers?** It doesn't. So if a counterexample
+  kills its worker right after `found`, the audit has that number as unsearched, and only the log
+  has the finding.
+- **Should a `found` after its `done` be refused?** It's recorded, with a warning in the log. But a
+  crash between the two lines leaves the number searched, and loses its finding.
+- **Should a worker that has never worked end the run?** Until some number is searched, it can't be
+  told from a deadly range, so it gets the whole range given up. `--retry` undoes that.
+- **Is the lowest searched number a fair test of the worker?** It's the only one used. If it takes
+  longer than this run's patience, the first deadly number keeps the search waiting.
+- **Should the audit write to the disk?** It doesn't, so it can't tell if a line is only in memory.
+  That takes a failed sync, after which the coordinator is killed, or can neither cut the line off
+  nor write the journal afresh. A power cut then puts that line's numbers back to do.
 
 ## Rules that must always hold
 1. The audit accounts for every number of my range exactly once: searched, given up or still to do.
@@ -21,8 +34,6 @@
 
 ## Other rules
 - A number has one finding, and keeps the first note that was recorded for it.
-- A finding that no `done` covers isn't recorded, but it's logged when its worker ends.
-- A finding that comes after its `done` is recorded, and the log warns of the worker's mistake.
 - A worker that prints any other line, one of over 1 MiB, or a number outside its piece is stopped,
   and nothing more that it says is believed. A last line with no newline is ignored.
 - A worker's exit code doesn't matter. Only its `done` lines do.
@@ -33,8 +44,7 @@
 - SIGTERM, SIGINT and SIGHUP stop the coordinator as `stop` does. It also exits when nothing is left
   to do.
 - If a run's first worker can't be started, the run fails. Later on, it tries again each piece time.
-- Until some number is searched, a broken worker can't be told from a deadly range, so it gets the
-  whole range given up. `--retry` undoes that.
+- The worker count has no limit, but one that uses up the open files allowed can end the run.
 - If the journal can't be written, or something else changes it, the coordinator exits with an
   error. A journal that's merely removed during a run is written again, even during a pause.
 - The journal names the command that runs, so `run` and `start` refuse a folder that's another

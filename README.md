@@ -86,7 +86,8 @@ this, holds completions along with their findings, and is synced before it count
 At each start, and whenever it has doubled and grown by 1 MiB, the journal is atomically replaced by
 one with a line for each stretch. If the last line that was added since then can't be read, it's
 taken for an unfinished write, and dropped. Other damage is named by the audit, and stops the
-coordinator from starting. You can delete any line but the first, and its numbers are searched again.
+coordinator from starting. Whole lines that are missing aren't noticed, so you can delete any but
+the first, and its numbers are searched again.
 
 ## What's proved
 `stet prove --list-claims` has the exact claims. A worker is believed, so none of them says that its
@@ -128,6 +129,8 @@ record, torn ends and damage. So is what a crash or a power cut leaves on the di
 - It exits with 0 only if every number is searched and no line was found damaged.
 
 Its lists of stretches and of findings are only tested.
+
+**Starting:** the process that `start` names is one that it found listening on a socket.
 
 All the rest is only tested too: that unconfirmed work is handed out again and the search ends,
 sizing, splitting, narrowing, the lock, who may use the folder and the socket, the log and the
