@@ -1,0 +1,73 @@
+#!/bin/sh
+# Runs the built program, $PROGRAM, on 1 to 100 with real workers that die in various ways. It starts
+# in an empty folder.
+set -eu
+
+new_search() {
+  rm -rf h
+  "$PROGRAM" init h 1 100 sh w.sh
+}
+
+# worker LINES: has the worker run LINES for each number, $n, before it confirms that number.
+worker() {
+  cat > w.sh <<END
+n=\$1
+while [ \$n -le \$2 ]; do
+  $1
+  echo "done \$n"
+  n=\$((n+1))
+done
+END
+}
+
+# expect CODE ARGUMENT...: runs the program, which has to print just what this is given as input.
+expect() {
+  expected=$1
+  shift
+  code=0
+  timeout 60 "$PROGRAM" "$@" < /dev/null > out 2> err || code=$?
+  [ "$code" = "$expected" ] || { echo "$*: exit code $code, not $expected: $(tail err)"; exit 1; }
+  diff - out
+}
+
+# A counterexample that kills its worker is listed until its number is searched.
+new_search
+worker 'if [ $n = 7 ]; then echo "found 7 seven"; fi
+  if [ $n = 41 ]; then echo "found 41 a counterexample"; exit 1; fi'
+expect 3 run h --workers 1 <<'END'
+findings: 1
+numbers: 100 = 99 searched + 1 given up + 0 to do
+Incomplete: searched 1 to 40 with no gaps, but not 41.
+END
+expect 3 audit h <<'END'
+range: 1 to 100
+worker: sh w.sh
+
+searched: 1 to 40
+UNSEARCHED (kept killing workers): 41
+searched: 42 to 100
+
+found: 7 seven
+unconfirmed: 41 a counterexample
+findings: 1
+numbers: 100 = 99 searched + 1 given up + 0 to do
+Incomplete: searched 1 to 40 with no gaps, but not 41.
+END
+worker 'if [ $n = 41 ]; then echo "found 41 checked"; fi'
+expect 0 run h --retry <<'END'
+findings: 2
+numbers: 100 = 100 searched + 0 given up + 0 to do
+Complete: searched 1 to 100 with no gaps.
+END
+expect 0 audit h <<'END'
+range: 1 to 100
+worker: sh w.sh
+
+searched: 1 to 100
+
+found: 7 seven
+found: 41 checked
+findings: 2
+numbers: 100 = 100 searched + 0 given up + 0 to do
+Complete: searched 1 to 100 with no gaps.
+END
