@@ -85,3 +85,86 @@ test "a `done` is saved within two seconds, while its worker is still running" {
     expect audit_lines("searched: ") == ["7"] and audit_lines("found: ") == ["7"]
   })
 }
+
+// One run, in which a worker prints these lines and then ends in this way.
+data Visit { lines: List<Said>, ending: Ending, retries: Bool }
+type Said = found(Number, has_note: Bool) | done(Number) | garbled
+type Ending = dies | obeys_sigterm | ignores_sigterm
+type Number = Int where 1 <= it <= 12
+type Visits = List<Visit> where it.size <= 3
+
+// What the audit should say, worked out from the workers' lines alone.
+type Model {
+  searched_through: Int = 0,
+  found: Map<Int, Text> = Map(),
+  unconfirmed: Map<Int, Text> = Map(),
+}
+
+// Returns what a worker prints whose piece begins after `searched_through`.
+fn Model.play(edit self, lines: [Said], name: Str) -> Text {
+  var output = "", notes = Map<Int, Text>(), is_believed = true
+  for at, said in lines {
+    match said {
+      :found(n, has_note) => if n > @searched_through {
+        note = if has_note { " line {at} of {name}" } else { "" }
+        output.add("found {n}{note}\n")
+        if is_believed and not notes.has(n) { notes[n] = note }
+      }
+      :done(n) => if n > @searched_through {
+        output.add("done {n}\n")
+        if is_believed { @searched_through = n }
+      }
+      :garbled => {
+        output.add("fuond\n")
+        is_believed = false
+      }
+    }
+  }
+
+  for n, note in notes {
+    if n <= @searched_through {
+      @found[n] = note
+    } else if not @unconfirmed.has(n) {
+      @unconfirmed[n] = note
+    }
+  }
+
+  output
+}
+
+fn Model.finding_lines(self) -> Text {
+  unsearched = @unconfirmed.keys().filter(n => n > @searched_through)
+  @found.keys().sorted().map(n => "found: {n}{@found[n]}\n").join("")
+    + unsearched.sorted().map(n => "unconfirmed: {n}{@unconfirmed[n]}\n").join("")
+    + "findings: {@found.size}\n"
+}
+
+test "whatever workers print and however they end, the audit has just the findings it should" (
+  visits: Visits,
+) {
+  with_machine(() => {
+    var model = Model {}
+    Exec.register("worker", Script { steps: [:sleep(1h)] })
+    _ = run_command("init hunt 1 100 worker")
+    for at, visit in visits {
+      // A run's first piece is one number. If that's quick, the second has the next sixteen.
+      model.searched_through += 1
+      Exec.register_once("worker", Script { steps: [:stdout("done {model.searched_through}\n")] })
+      output = model.play(visit.lines, "run {at}")
+      steps: List<ScriptStep> = [
+        :stdout(output),
+        :sleep(if visit.ending is :dies { 0s } else { 1h }),
+      ]
+      ignores_signals = visit.ending is :ignores_sigterm
+      Exec.register_once("worker", Script { steps, code: 1, ignores_signals })
+
+      _ = start_command(
+        "run hunt --workers 1 --grace 1s {if visit.retries { "--retry" } else { "" }}"
+      )
+      wait(500ms)
+      expect run_command("stop hunt").exit_code == 0
+      expect audit_lines("numbers: 100 = {model.searched_through} searched").size == 1
+      expect run_command("audit hunt").stdout.contains("\n\n{model.finding_lines()}")
+    }
+  })
+}
