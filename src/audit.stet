@@ -1,7 +1,7 @@
 // The audit's report, which is made from the journal alone.
 import big { Integer }
 import printf
-import ./ledger { Ledger, State }
+import ./ledger { Findings, Ledger, State, found_numbers }
 import ./records { Contents }
 import ./span { in_words }
 
@@ -21,11 +21,8 @@ pub fn report(contents: Contents) -> Text {
   for stretch in ledger.stretches { text.add("{label(stretch.state)}: {stretch.span}\n") }
 
   text.add("\n")
-  for number in ledger.found_numbers() {
-    note = printf.replace_control_chars(ledger.findings[number])
-    text.add(if note.is_empty() { "found: {number}\n" } else { "found: {number} {note}\n" })
-  }
-
+  add_findings(edit text, "found", ledger.findings)
+  add_findings(edit text, "unconfirmed", ledger.unconfirmed())
   text.add(totals(ledger))
   for line in contents.damaged_lines {
     text.add("DAMAGED: line {line} of the journal can't be read, and counts for nothing.\n")
@@ -36,6 +33,13 @@ pub fn report(contents: Contents) -> Text {
   }
 
   text + verdict(ledger) + "\n"
+}
+
+fn add_findings(edit text: Text, kind: Str, findings: Findings) {
+  for number in found_numbers(findings) {
+    note = printf.replace_control_chars(findings[number])
+    text.add(if note.is_empty() { "{kind}: {number}\n" } else { "{kind}: {number} {note}\n" })
+  }
 }
 
 pub fn totals(ledger: Ledger) -> Text {

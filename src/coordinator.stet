@@ -286,6 +286,7 @@ fn Coordinator.save(edit self, now: MonotonicTime) {
 fn Coordinator.news_in(self, change: Change) -> List<Text> {
   match change {
     :given_up(span) => ["gave up on {span}, which keeps killing workers"]
+    :unconfirmed(_) => []  // `finish` logs these, along with whose they were.
     :searched(report) => report.findings.filter_map((number, note) => {
       if @journal.ledger.findings.has(number) { none } else { "found {number} {note}" }
     })

@@ -1,6 +1,6 @@
 // Short ways to write numbers, spans and reports in tests.
 import big { Integer }
-import ./ledger { Ledger, Report }
+import ./ledger { Findings, Ledger, Report }
 import ./span { Span }
 
 pub fn number(n: Int) -> Integer { Integer.from_int(n) }
@@ -11,10 +11,14 @@ pub fn between(first: Int, last: Int) -> Span {
   Span.of(number(first), number(last)) else panic("the test's spans aren't empty")
 }
 
-pub fn report(first: Int, last: Int, found: [(Int, Str)] = []) -> Report {
+pub fn notes(found: [(Int, Str)]) -> Findings {
   var findings = Map<Integer, Text>()
   for (n, note) in found { findings[number(n)] = note }
-  Report { span: between(first, last), findings }
+  findings
+}
+
+pub fn report(first: Int, last: Int, found: [(Int, Str)] = []) -> Report {
+  Report { span: between(first, last), findings: notes(found) }
 }
 
 pub fn summary(ledger: Ledger) -> Text {

@@ -97,6 +97,7 @@ pub fn Journal.record(edit self, changes: [Change]) {
 
   claim never uses Ledger.add_report except [records.apply]
   claim never uses Ledger.give_up except [records.apply]
+  claim never uses Ledger.add_unconfirmed except [records.apply]
 
   // Even if this fails, nothing is lost, and nothing is added that the changes don't say.
   claim @ledger.keeps(old @ledger)

@@ -1,6 +1,7 @@
 import system { FakeDisk, FakeLog }
 import tasks
 import ./helpers { between, number, report, small, summary }
+import ./ledger { found_numbers }
 
 with Fs, Disk, FileInfo, FileControl = FakeDisk.new(), Log = FakeLog.new()
 
@@ -30,7 +31,7 @@ test "whenever the power fails, what counted is kept, along with its findings" {
   ledger = Journal.open("hunt").ledger
   kept = small(ledger.count(:searched))
   expect counted <= kept <= counted + 1
-  expect ledger.found_numbers() == List.filled_by(kept, i => number(i + 1))
+  expect found_numbers(ledger.findings) == List.filled_by(kept, i => number(i + 1))
 }
 
 test "a line that a killed run didn't sync outlasts a power cut, once it has been read" {
@@ -140,7 +141,7 @@ test "a journal that's removed during a run is written again" {
   record_number(edit journal, 1)
   io.remove("hunt/journal")
   record_number(edit journal, 2)
-  expect read("hunt").ledger.found_numbers() == [number(1), number(2)]
+  expect found_numbers(read("hunt").ledger.findings) == [number(1), number(2)]
 }
 
 test "a run doesn't write in a new search that has taken its folder" {

@@ -23,6 +23,9 @@ pub type Ledger {
   pub readonly range: Span,
   pub readonly stretches: List<Stretch>,
   pub readonly findings: Findings,
+  // The first note for each number that a worker found and didn't confirm. It stays here once the
+  // number is searched, so that a report needn't go through them all. See `unconfirmed`.
+  pub readonly sightings: Findings,
 }
   // Each number of the range is in exactly one stretch, and no other number is in any.
   claim are_in_order(@stretches)
@@ -32,6 +35,7 @@ pub type Ledger {
   claim end_of(@stretches, @range.first.value()) == @range.last.value() + 1
   // Each finding is on a searched number. Compaction would drop any other.
   claim every n, _ in @findings { is_in(@stretches, n, :searched) }
+  claim every n, _ in @sightings { @range.covers(n) }
 
 // The number after the last stretch, or `start` if there's none.
 spec fn end_of(stretches: [Stretch], start: Int) -> Int {
@@ -80,7 +84,7 @@ spec fn is_listed(stretches: [Stretch], n: Integer) -> Bool {
 
 pub spec fn Ledger.says(self, n: Integer, state: State) -> Bool { is_in(@stretches, n, state) }
 
-// Whether all that was searched or found in `earlier` still is, with the same notes.
+// Whether all that was searched, found or sighted in `earlier` still is, with the same notes.
 pub spec fn Ledger.keeps(self, earlier: Ledger) -> Bool {
   (every n: Integer {
     if earlier.says(n, :searched) { @says(n, :searched) }
@@ -88,15 +92,23 @@ pub spec fn Ledger.keeps(self, earlier: Ledger) -> Bool {
     and every n: Integer {
       if earlier.findings.get(n) is some(note) { @findings.get(n) == note }
     }
+    and every n: Integer {
+      if earlier.sightings.get(n) is some(note) { @sightings.get(n) == note }
+    }
 }
 
 pub fn Ledger.new(range: Span) -> Ledger {
-  claim result.range == range and result.findings.is_empty()
+  claim result.range == range and result.findings.is_empty() and result.sightings.is_empty()
   claim every n: Integer {
     not result.says(n, :searched) and not result.says(n, :given_up)
   }
 
-  Ledger { range, stretches: [Stretch { span: range, state: :to_do }], findings: Map() }
+  Ledger {
+    range,
+    stretches: [Stretch { span: range, state: :to_do }],
+    findings: Map(),
+    sightings: Map(),
+  }
 }
 
 // Reports may come in any order, overlap and repeat.
@@ -114,12 +126,47 @@ pub fn Ledger.add_report(edit self, report: Report) {
     @findings.get(n) == ((old @findings).get(n) else report.findings.get(n))
   }
 
-  claim @range == old @range
+  claim @range == old @range and @sightings == old @sightings
 
   mark(edit @stretches, report.span, :searched)
   for number, note in report.findings {
     if not @findings.has(number) { @findings[number] = note }
   }
+}
+
+// Keeps findings that no `done` covered. They count for nothing, and a number keeps its first note.
+pub fn Ledger.add_unconfirmed(edit self, unconfirmed: Findings) {
+  proved require every n, _ in unconfirmed { @range.covers(n) }
+  claim every n: Integer {
+    @sightings.get(n) == ((old @sightings).get(n) else unconfirmed.get(n))
+  }
+
+  claim identical(@stretches, old @stretches)
+  claim @range == old @range and @findings == old @findings
+
+  for number, note in unconfirmed {
+    if not @sightings.has(number) { @sightings[number] = note }
+  }
+}
+
+pub spec fn Ledger.unconfirmed_note(self, n: Integer) -> Text? {
+  if @says(n, :searched) { none } else { @sightings.get(n) }
+}
+
+// Returns the unconfirmed findings whose numbers are still unsearched.
+pub fn Ledger.unconfirmed(self) -> Findings {
+  claim every n: Integer { result.get(n) == @unconfirmed_note(n) }
+
+  var unconfirmed = @sightings
+  unconfirmed.retain((n, _) => not @is_searched(n))
+  unconfirmed
+}
+
+fn Ledger.is_searched(self, n: Integer) -> Bool {
+  claim result == @says(n, :searched)
+
+  at = @stretches.partition_point(stretch => is_below(stretch.span.last, n))
+  @stretches.get(at) is some(stretch) and stretch.span.has(n) and stretch.state is :searched
 }
 
 // Gives up on the numbers in `span` that haven't been searched.
@@ -130,7 +177,7 @@ pub fn Ledger.give_up(edit self, span: Span) {
   }
 
   claim every n: Integer { not (span.covers(n) and @says(n, :to_do)) }
-  claim @range == old @range and @findings == old @findings
+  claim @range == old @range and @findings == old @findings and @sightings == old @sightings
 
   mark(edit @stretches, span, :given_up)
 }
@@ -139,7 +186,7 @@ pub fn Ledger.give_up(edit self, span: Span) {
 pub fn Ledger.reopen(edit self) {
   claim every n: Integer { @says(n, :searched) == (old self).says(n, :searched) }
   claim every n: Integer { not @says(n, :given_up) }
-  claim @range == old @range and @findings == old @findings
+  claim @range == old @range and @findings == old @findings and @sightings == old @sightings
 
   mark(edit @stretches, @range, :to_do)
 }
@@ -226,19 +273,19 @@ pub fn Ledger.has_any(self, state: State) -> Bool {
   @stretches.any(stretch => stretch.state == state)
 }
 
-pub spec fn Ledger.has_found_numbers(self, numbers: [Integer]) -> Bool {
-  numbers.size == @findings.size
-    and (every n: Integer { numbers.has(n) == @findings.has(n) })
+pub spec fn are_found_numbers(numbers: [Integer], findings: Findings) -> Bool {
+  numbers.size == findings.size
+    and (every n: Integer { numbers.has(n) == findings.has(n) })
     and every j in 0..numbers.size {
       every i in 0..j { numbers[i].value() <= numbers[j].value() }
     }
 }
 
 // Returns the numbers that have a finding, from the lowest up.
-pub fn Ledger.found_numbers(self) -> List<Integer> {
-  claim @has_found_numbers(result)
+pub fn found_numbers(findings: Findings) -> List<Integer> {
+  claim are_found_numbers(result, findings)
 
-  var numbers = @findings.keys()
+  var numbers = findings.keys()
   numbers.sort_with((a, b) => is_below(a, b))
   numbers
 }

@@ -4,7 +4,7 @@ import server/scenarios {
   CommandResult, check_all_or_nothing, check_concurrent, main_host, read_file, run_command,
   write_file,
 }
-import ./helpers { between, report }
+import ./helpers { between, notes, report }
 
 fn with_machine(scene: fn()) { scenarios.run(main, autostart: false, scene) }
 
@@ -44,6 +44,21 @@ test "the audit accounts for the entire range" with scenarios {
 
         """,
     }
+  })
+}
+
+test "an unconfirmed finding is listed, with its first note, until its number is searched"
+    with scenarios {
+  with_machine(() => {
+    _ = run_command("init hunt 1 100 worker")
+    add_to_journal(records.line_for([
+      :unconfirmed(notes([(41, "first"), (9, ""), (7, "a guess"), (8, "another")])),
+      :searched(report(1, 8, [(7, "seven")])),
+      :given_up(between(41, 41)),
+      :unconfirmed(notes([(41, "second"), (1, "too late")])),
+    ]))
+    expect run_command("audit hunt").stdout
+      .contains("\n\nfound: 7 seven\nunconfirmed: 9\nunconfirmed: 41 first\nfindings: 1\n")
   })
 }
 
@@ -96,7 +111,8 @@ test "a note can't forge or overwrite a line of the audit" with scenarios {
   with_machine(() => {
     _ = run_command("init hunt 1 9 worker")
     control = each("\n", "\r", "\u{1b}")
-    add_to_journal(records.line_for([:searched(report(1, 1, [(1, "{control}searched: 2 to 9")]))]))
+    forged = report(1, 1, [(1, "{control}searched: 2 to 9")])
+    add_to_journal(records.line_for([each(:searched(forged), :unconfirmed(forged.findings))]))
     expect not run_command("audit hunt").stdout.contains("{control}searched: 2 to 9")
   })
 }

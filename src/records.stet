@@ -4,7 +4,7 @@
 import big { Integer }
 import crc
 import json { Json }
-import ./ledger { Findings, Ledger, Report }
+import ./ledger { Findings, Ledger, Report, are_found_numbers, found_numbers }
 import ./span { Span, is_below, parse_number }
 
 // What she asked for: a range, the worker's command line, and the folder that it runs in.
@@ -12,7 +12,7 @@ pub data Search { range: Span, command: CommandLine, folder: Text }
 
 pub type CommandLine = List<Text> where it.size > 0
 
-pub type Change = searched(Report) | given_up(Span)
+pub type Change = searched(Report) | given_up(Span) | unconfirmed(Findings)
 
 pub spec fn Change.searches(self, n: Integer) -> Bool {
   self is :searched(report) and report.span.covers(n)
@@ -24,7 +24,11 @@ pub spec fn Change.note_for(self, n: Integer) -> Text? {
   if self is :searched(report) { report.findings.get(n) } else { none }
 }
 
-// Whether the ledger has all that this change searched and found.
+pub spec fn Change.unconfirmed_note(self, n: Integer) -> Text? {
+  if self is :unconfirmed(findings) { findings.get(n) } else { none }
+}
+
+// Whether the ledger has all that this change searched, found and sighted.
 pub spec fn Change.is_in(self, ledger: Ledger) -> Bool {
   (every n: Integer {
     if @searches(n) { ledger.says(n, :searched) }
@@ -32,12 +36,16 @@ pub spec fn Change.is_in(self, ledger: Ledger) -> Bool {
     and every n: Integer {
       if @note_for(n) is not none { ledger.findings.has(n) }
     }
+    and every n: Integer {
+      if @unconfirmed_note(n) is not none { ledger.sightings.has(n) }
+    }
 }
 
 pub spec fn Change.fits(self, range: Span) -> Bool {
   match self {
     :searched(report) => report.fits(range)
     :given_up(span) => span.is_within(range)
+    :unconfirmed(findings) => every n, _ in findings { range.covers(n) }
   }
 }
 
@@ -54,7 +62,7 @@ pub NotAJournal is Shown {
 }
 
 type Record = search(SavedSearch) | changes(List<SavedChange>) | end_of_snapshot
-type SavedChange = searched(SavedReport) | given_up(SavedSpan)
+type SavedChange = searched(SavedReport) | given_up(SavedSpan) | unconfirmed(Map<Text, Text>)
 
 // Numbers are saved as text, because JSON's readers limit or round long ones.
 data SavedSpan { first: Text, last: Text }
@@ -94,6 +102,7 @@ spec fn SavedChange.stands_for(self, change: Change) -> Bool {
     :searched(report) => self is :searched(saved)
       and saved.span.stands_for(report.span)
       and spell(saved.found, report.findings)
+    :unconfirmed(findings) => self is :unconfirmed(saved) and spell(saved, findings)
   }
 }
 
@@ -101,7 +110,7 @@ pub fn apply(edit ledger: Ledger, change: Change) {
   proved require change.fits(ledger.range)
   claim ledger.range == old ledger.range
 
-  // Only a report makes numbers searched, or adds findings. Giving up does neither.
+  // Only a report makes numbers searched, or adds findings. No other change does either.
   claim every n: Integer {
     ledger.says(n, :searched) == ((old ledger).says(n, :searched) or change.searches(n))
   }
@@ -110,9 +119,14 @@ pub fn apply(edit ledger: Ledger, change: Change) {
     ledger.findings.get(n) == ((old ledger).findings.get(n) else change.note_for(n))
   }
 
+  claim every n: Integer {
+    ledger.sightings.get(n) == ((old ledger).sightings.get(n) else change.unconfirmed_note(n))
+  }
+
   match change {
     :searched(report) => ledger.add_report(report)
     :given_up(span) => ledger.give_up(span)
+    :unconfirmed(findings) => ledger.add_unconfirmed(findings)
   }
 }
 
@@ -131,7 +145,7 @@ pub proof fn changes_read_back(changes: List<Change>, range: Span) {
   claim read_changes(payload_for(changes), range) == changes
 }
 
-// Returns a compacted journal: the search, and then a line for each stretch that isn't to do.
+// Returns a compacted journal: the search, and then a line for each compacted change.
 pub fn snapshot(search: Search, ledger: Ledger) -> Text {
   saved = SavedSearch {
     range: saved_span(search.range),
@@ -146,7 +160,7 @@ pub fn snapshot(search: Search, ledger: Ledger) -> Text {
   text + encode(:end_of_snapshot)
 }
 
-// Returns a change for each stretch that isn't to do.
+// Returns a change for each stretch that isn't to do, and one for any unconfirmed findings.
 fn compacted(ledger: Ledger) -> List<Change> {
   // Together they say exactly what the ledger does.
   claim every n: Integer {
@@ -155,6 +169,11 @@ fn compacted(ledger: Ledger) -> List<Change> {
 
   claim every n: Integer {
     (any change in result { change.gives_up(n) }) == ledger.says(n, :given_up)
+  }
+
+  claim every n: Integer, note: Text {
+    (any change in result { change.unconfirmed_note(n) == note })
+      == (ledger.unconfirmed_note(n) == note)
   }
 
   // Each finding is in the change that covers its number, so the two are kept or lost together.
@@ -166,7 +185,7 @@ fn compacted(ledger: Ledger) -> List<Change> {
 
   claim every change in result { change.fits(ledger.range) }
 
-  found = ledger.found_numbers()
+  found = found_numbers(ledger.findings)
   var changes = List<Change>()
   for stretch in ledger.stretches {
     match stretch.state {
@@ -176,12 +195,14 @@ fn compacted(ledger: Ledger) -> List<Change> {
     }
   }
 
+  unconfirmed = ledger.unconfirmed()
+  if not unconfirmed.is_empty() { changes.push(:unconfirmed(unconfirmed)) }
   changes
 }
 
 // `found` is the ledger's `found_numbers`, which are sorted just once for all the stretches.
 fn report_for(span: Span, ledger: Ledger, found: [Integer]) -> Report {
-  proved require ledger.has_found_numbers(found)
+  proved require are_found_numbers(found, ledger.findings)
   claim result.span == span
   claim every n: Integer {
     result.findings.get(n) == if span.covers(n) { ledger.findings.get(n) } else { none }
@@ -303,16 +324,17 @@ fn read_change(saved: SavedChange, range: Span) -> Change? {
       searched = try read_span_within(report.span, range)
       :searched(Report { span: searched, findings: try read_findings(report.found, searched) })
     }
+    :unconfirmed(found) => :unconfirmed(try read_findings(found, range))
   }
 }
 
-fn read_findings(found: Map<Text, Text>, searched: Span) -> Findings? {
+fn read_findings(found: Map<Text, Text>, span: Span) -> Findings? {
   claim if result is some(findings) {
-    every n, _ in findings { searched.covers(n) }
+    every n, _ in findings { span.covers(n) }
   }
 
   claim every written: Findings {
-    if spell(found, written) and every n, _ in written { searched.covers(n) } { result == written }
+    if spell(found, written) and every n, _ in written { span.covers(n) } { result == written }
   }
 
   var findings = Map<Integer, Text>()
@@ -330,7 +352,7 @@ fn read_findings(found: Map<Text, Text>, searched: Span) -> Findings? {
     }
 
     number = try parse_number(digits)
-    if not searched.has(number) { return none }
+    if not span.has(number) { return none }
     findings[number] = note
   }
 
@@ -359,6 +381,7 @@ fn saved_change(change: Change) -> SavedChange {
       span: saved_span(report.span),
       found: saved_findings(report.findings),
     })
+    :unconfirmed(findings) => :unconfirmed(saved_findings(findings))
   }
 }
 

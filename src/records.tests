@@ -1,4 +1,4 @@
-import ./helpers { between, number, report, summary }
+import ./helpers { between, notes, number, report, summary }
 
 fn search_of(range: Span) -> Search {
   Search { range, command: ["./hunt", "a b"], folder: "/home" }
@@ -18,10 +18,13 @@ test "a line is what the README shows" {
     == `{"changes":[{"searched":{"span":{"first":"1","last":"10"},"found":{"7":"seven"}}},`
       + `{"given_up":{"first":"11","last":"11"}}]}`
       + "\n"
+  expect line_for([:unconfirmed(notes([(41, "a counterexample")]))])[9..]
+    == `{"changes":[{"unconfirmed":{"41":"a counterexample"}}]}` + "\n"
 }
 
 type Small = Int where -20 <= it <= 20
-data Step { a: Small, b: Small, note: Text?, gives_up: Bool }
+data Step { a: Small, b: Small, note: Text?, kind: Kind }
+type Kind = searched | given_up | unconfirmed
 
 test "a journal and its compacted form both read back as the ledger" (steps: List<Step>) {
   range = between(-20, 20)
@@ -30,7 +33,12 @@ test "a journal and its compacted form both read back as the ledger" (steps: Lis
     (first, last) = (min(step.a, step.b), max(step.a, step.b))
     var searched = report(first, last)
     if step.note is some(note) { searched.findings[number(step.a)] = note }
-    change: Change = if step.gives_up { :given_up(searched.span) } else { :searched(searched) }
+    change: Change = match step.kind {
+      :searched => :searched(searched)
+      :given_up => :given_up(searched.span)
+      :unconfirmed => :unconfirmed(searched.findings)
+    }
+
     apply(edit ledger, change)
     journal.add(line_for([change]))
   }
@@ -40,6 +48,7 @@ test "a journal and its compacted form both read back as the ledger" (steps: Lis
     expect contents.search == search_of(range)
     expect contents.ledger.stretches == ledger.stretches
     expect contents.ledger.findings == ledger.findings
+    expect contents.ledger.unconfirmed() == ledger.unconfirmed()
     expect contents.damaged_lines == [] and not contents.is_torn
   }
 }
@@ -131,4 +140,5 @@ test "a record that makes no sense is damage, even with a good checksum" {
   }
 
   expect read(sample_journal() + line_for([:given_up(between(90, 101))])).damaged_lines == [5]
+  expect read(sample_journal() + line_for([:unconfirmed(notes([(101, "")]))])).damaged_lines == [5]
 }
