@@ -9,9 +9,6 @@
 - **May her group share a folder?** Yes, with a warning, since `mkdir` often makes such a folder.
   But anyone in the group can then change the worker's command, or the record of what was searched.
   So can any user who can reach a journal that she has made writable by all.
-- **Should the audit list a finding that no `done` covers?** It doesn't. So if a counterexample
-  kills its worker right after `found`, the audit has that number as unsearched, and only the log
-  has the finding.
 - **Should a `found` after its `done` be refused?** It's recorded, with a warning in the log. But a
   crash between the two lines leaves the number searched, and loses its finding.
 - **Should a worker that has never worked end the run?** Until some number is searched, it can't be
@@ -31,9 +28,12 @@
 5. Work that a dead, stuck or interrupted worker didn't confirm is handed out again.
 6. A range that keeps killing workers is reported as unsearched, and the rest still gets searched.
 7. Only one coordinator works in a folder, and no worker outlives it.
+8. An unconfirmed finding never makes a number searched, and never counts as a finding.
 
 ## Other rules
 - A number has one finding, and keeps the first note that was recorded for it.
+- An unconfirmed finding keeps its first note too, even through `--retry`, but a confirmed one has
+  its own. It's saved however its worker ends, and is lost if the coordinator is killed before that.
 - A worker that prints any other line, one of over 1 MiB, or a number outside its piece is stopped,
   and nothing more that it says is believed. A last line with no newline is ignored.
 - A worker's exit code doesn't matter. Only its `done` lines do.

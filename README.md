@@ -37,9 +37,13 @@ The audit needs only the journal, and can run at any time. It prints:
     UNSEARCHED (still to do): 61 to 100
 
     found: 9 an optional note
+    unconfirmed: 41 another note
     findings: 1
     numbers: 100 = 59 searched + 1 given up + 40 to do
     Incomplete: searched 1 to 40 with no gaps, but not 41.
+
+An `unconfirmed:` line is a finding that a worker printed and never confirmed, perhaps because that
+very number killed it. It doesn't count, and it goes once the number is searched.
 
 `audit` exits with 0 if the whole range is searched, and with 3 if not. `run` exits with 0 if it
 finished or was asked to stop, and with 3 if all that's left was given up. An error, including a
@@ -83,11 +87,15 @@ this, holds completions along with their findings, and is synced before it count
 
     {"changes":[{"searched":{"span":{"first":"1","last":"10"},"found":{"7":"seven"}}}]}
 
+When a worker ends, any findings that it didn't confirm are saved too:
+
+    {"changes":[{"unconfirmed":{"41":"a counterexample"}}]}
+
 At each start, and whenever it has doubled and grown by 1 MiB, the journal is atomically replaced by
-one with a line for each stretch. If the last line that was added since then can't be read, it's
-taken for an unfinished write, and dropped. Other damage is named by the audit, and stops the
-coordinator from starting. Whole lines that are missing aren't noticed, so you can delete any but
-the first, and its numbers are searched again.
+one with a line for each stretch, and one for the unconfirmed findings. If the last line that was
+added since then can't be read, it's taken for an unfinished write, and dropped. Other damage is
+named by the audit, and stops the coordinator from starting. Whole lines that are missing aren't
+noticed, so you can delete any but the first, and its numbers are searched again.
 
 ## What's proved
 `stet prove --list-claims` has the exact claims. A worker is believed, so none of them says that its

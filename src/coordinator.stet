@@ -250,7 +250,6 @@ fn Coordinator.finish(edit self, id: JobId, how: Str, now: MonotonicTime) {
   progress = @schedule.jobs[id].progress
   if progress.remainder() is some(rest) { @log_worker(id, "{how}, leaving {rest}") }
 
-  // If this is the number that kills workers, the log is the only place where she'll see it.
   for number, _ in progress.held {
     if not progress.has_confirmed(number) {
       @log_worker(id, "found {number}, but didn't confirm it")

@@ -48,7 +48,7 @@ test "what a worker confirmed before its breach still counts" {
   })
 }
 
-test "a finding that no `done` covers is logged, and isn't recorded" {
+test "a finding that no `done` covers is logged, and doesn't count" {
   with_machine(() => {
     // A `done` with no newline may be the start of a longer one.
     log = search_seven(Script { steps: [:stdout("found 7 first\n" + each("", "done 7"))] })

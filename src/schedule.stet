@@ -218,8 +218,16 @@ fn Job.is_overdue(self, timing: Timing, has_idle: Bool, now: MonotonicTime) -> B
 
 // The job's worker is gone. What it didn't confirm is free again, unless it's under suspicion.
 pub fn Schedule.finish(edit self, id: JobId, ledger: Ledger, now: MonotonicTime) {
+  // Each finding that the worker printed and didn't confirm is on its way to the journal.
+  claim every n: Integer {
+    if @heard.job_finds(id, n) and not @heard.job_confirms(id, n) {
+      any change in @changes { change.unconfirmed_note(n) is not none }
+    }
+  }
+
   var job = @jobs.swap_remove(id) else panic("a job finishes only once")
   if job.progress.take_report() is some(report) { @changes.push(:searched(report)) }
+  if not job.progress.held.is_empty() { @changes.push(:unconfirmed(job.progress.held)) }
 
   searched = job.progress.confirmed_count()
   is_excused = job.recall is some(:not_wanted)
