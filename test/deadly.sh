@@ -71,3 +71,15 @@ findings: 2
 numbers: 100 = 100 searched + 0 given up + 0 to do
 Complete: searched 1 to 100 with no gaps.
 END
+
+# A worker that can't confirm anything leaves the range to do, even once it has all been tried.
+new_search
+echo 'exit 1' > w.sh
+expect 1 run h --workers 2 < /dev/null
+grep -q 'no worker has confirmed a number' err
+worker 'if [ $n -le 3 ] || [ $n -gt 20 ]; then exit 1; fi'
+expect 3 run h --workers 1 <<'END'
+findings: 0
+numbers: 100 = 17 searched + 83 given up + 0 to do
+Incomplete: 1 isn't searched.
+END
