@@ -11,6 +11,9 @@ fn Desk.new(range: Span) -> Desk {
 
 fn Desk.save(edit self) {
   for change in @schedule.take_changes() { records.apply(edit @ledger, change) }
+
+  // Until a number is searched, a broken worker can't be told from a deadly range.
+  expect @ledger.has_any(:searched) or not @ledger.has_any(:given_up)
 }
 
 fn Desk.assign(edit self) -> (JobId, Span) {
@@ -175,6 +178,19 @@ test "whenever a fault of the machine begins and ends, only deadly numbers are g
   _ = desk.search_a_piece(1ms)
   deadly: List<Span> = if run is some((a, b)) { [between(min(a, b), max(a, b))] } else { [] }
   _ = desk.search_all(deadly, workers, seed, fault)
+  expect desk.given_up() == deadly
+}
+
+test "however long a fault lasts at the very start, only deadly numbers are given up" (
+  run: (Position, Position)?,
+  victims: u8,
+  workers: Workers,
+  seed: u64,
+) {
+  // The range is too long for the fault to see all of it tried.
+  var desk = Desk.new(between(0, 1 << 50))
+  deadly: List<Span> = if run is some((a, b)) { [between(min(a, b), max(a, b))] } else { [] }
+  _ = desk.search_all(deadly, workers, seed, Fault { after: 0, victims })
   expect desk.given_up() == deadly
 }
 
