@@ -11,8 +11,6 @@
   So can any user who can reach a journal that she has made writable by all.
 - **Should a `found` after its `done` be refused?** It's recorded, with a warning in the log. But a
   crash between the two lines leaves the number searched, and loses its finding.
-- **Should a worker that has never worked end the run?** Until some number is searched, it can't be
-  told from a deadly range, so it gets the whole range given up. `--retry` undoes that.
 - **Is the lowest searched number a fair test of the worker?** It's the only one used. If it takes
   longer than this run's patience, the first deadly number keeps the search waiting.
 - **Should the audit write to the disk?** It doesn't, so it can't tell if a line is only in memory.
@@ -29,6 +27,8 @@
 6. A range that keeps killing workers is reported as unsearched, and the rest still gets searched.
 7. Only one coordinator works in a folder, and no worker outlives it.
 8. An unconfirmed finding never makes a number searched, and never counts as a finding.
+9. No number is newly given up while none is searched. This comes before rule 6.
+10. If no number is deadly, one passing fault gets nothing given up, even at the start.
 
 ## Other rules
 - A number has one finding, and keeps the first note that was recorded for it.

@@ -80,6 +80,10 @@ the worker is given a number that it has searched before. If it manages that, an
 piece then die again, the piece is given up. If it can't, the fault isn't the range's, so the search
 waits and keeps trying.
 
+Until some number is searched, nothing is given up, since the worker may simply be broken. The
+search tries further and further along, and comes back once a number is confirmed. If the whole
+range has been tried and none is, `run` says so and exits with 1, and the range is still to do.
+
 ## The journal
 hunt/journal is text, so you can check it with tools of your own, as test/chaos.py does. Each line
 is a CRC-32 in hex, a space and a JSON record. The first describes the search. A later one, such as

@@ -18,6 +18,14 @@ import ./status
 
 pub data Options { workers: Workers?, timing: Timing, grace: Duration, retries: Bool }
 
+pub data NothingConfirmed {}
+
+pub NothingConfirmed is Shown {
+  fn text(self) -> LogLine {
+    "no worker has confirmed a number anywhere in the range, so it's still to do. Check the worker, and run again"
+  }
+}
+
 type Coordinator {
   folder: Path,
   timing: Timing,
@@ -98,11 +106,13 @@ pub fn run(folder: Path, options: Options, signals: sockets.SignalQueue) -> Ledg
 
   // The ledger is about to go, so this is the last chance to write a removed journal again.
   coordinator.journal.check()
+  has_tried_all = coordinator.has_tried_all()
 
   // Whoever hears that it has stopped can start another at once.
   _ = take locks
   for client in coordinator.stoppers { coordinator.server.reply(client, "stopped\n") }
   coordinator.server.finish()
+  if has_tried_all { fail NothingConfirmed {} }
   coordinator.journal.ledger
 }
 
@@ -147,8 +157,11 @@ fn Coordinator.open(folder: Path, options: Options) -> Coordinator {
 }
 
 fn Coordinator.is_finished(self) -> Bool {
-  @schedule.jobs.is_empty() and (@is_stopping or not @journal.ledger.has_any(:to_do))
+  @schedule.jobs.is_empty()
+    and (@is_stopping or not @journal.ledger.has_any(:to_do) or @has_tried_all())
 }
+
+fn Coordinator.has_tried_all(self) -> Bool { @schedule.has_tried_all(@journal.ledger) }
 
 fn Coordinator.worker_count(self) -> Int { @controls.workers else Process.cpu_count() }
 

@@ -71,6 +71,22 @@ test "a worker that can't be started ends the run, and nothing is given up" with
   })
 }
 
+test "if no worker confirms a number, the run fails and a plain run carries on" with scenarios {
+  with_machine(() => {
+    range = each("7 7", "1 30")
+    init(range, :steady)
+    Exec.register("steady", Script { steps: [:stderr("syntax error\n")], code: 2 })
+    result = run_command("run hunt --workers {each(1, 3)}")
+    expect result.exit_code == 1 and result.stdout == ""
+    expect result.stderr.contains("nogaps: no worker has confirmed a number")
+    expect audit_lines("UNSEARCHED (kept killing workers)") == []
+
+    Exec.scripts.clear()
+    expect run_command("run hunt").stdout.contains("Complete")
+    expect_sound_audit()
+  })
+}
+
 test "whatever fails, the audit is sound and the next run finishes the search" with scenarios {
   with_machine(() => {
     init("1 30", :steady)
@@ -198,7 +214,7 @@ test "a slow number is searched if it takes less than the patience" with scenari
   with_machine(() => {
     Exec.register("worker", Script { steps: [:sleep(9m), :stdout("done 7\n")] })
     _ = run_command("init hunt 7 7 worker")
-    (options, code) = each(("", 0), ("--patience 8m", 3))
+    (options, code) = each(("", 0), ("--patience 8m", 1))
     expect start_command("run hunt {options}").wait_for_exit(2h) == code
   })
 }

@@ -40,6 +40,9 @@ pub type Schedule {
   cuts: List<Integer> = [],
   // The suspects that are waiting for a worker.
   suspects: List<Suspect> = [],
+  // Until a number is searched, a deadly span can't be told from a broken worker. So it's given up
+  // only in this copy of the ledger, which sends the pieces further along.
+  draft: Ledger? = none,
   // While workers fail through no fault of their pieces, none is started before this time.
   held_until: MonotonicTime? = none,
   // What has ended since `take_changes` was last called.
@@ -51,6 +54,7 @@ pub type Schedule {
   claim every _, job in @jobs { job.is_within(@range) }
   claim every suspect in @suspects { suspect.span.is_within(@range) }
   claim every change in @changes { change.fits(@range) }
+  claim if @draft is some(draft) { draft.range == @range }
   claim every method { @range == old @range }
   // Nothing is confirmed, held or reported that a worker didn't say.
   claim every _, job in @jobs { job.is_supported_by(@heard) }
@@ -76,6 +80,11 @@ pub fn Schedule.is_held(self, now: MonotonicTime) -> Bool {
   @held_until is some(until) and now < until
 }
 
+// Whether all that's to do has been tried, and no worker has confirmed any number.
+pub fn Schedule.has_tried_all(self, ledger: Ledger) -> Bool {
+  @draft is some(draft) and not draft.has_any(:to_do) and not ledger.has_any(:searched)
+}
+
 // Hands out a suspect's next trial, or else the lowest piece that's free. Record `take_changes`
 // first, or work may be repeated.
 pub fn Schedule.assign(edit self, ledger: Ledger, now: MonotonicTime) -> (JobId, Span)? {
@@ -83,12 +92,13 @@ pub fn Schedule.assign(edit self, ledger: Ledger, now: MonotonicTime) -> (JobId,
   claim if result is some((id, _)) { @is_untouched(id) }
 
   if @is_held(now) { return none }
+  if ledger.has_any(:searched) { @reconsider(ledger) }
 
   suspect = @suspects.pop()
   piece = if suspect is some(tried) {
     Span.single(tried.next_trial(ledger))
   } else {
-    free = try @free_piece(ledger)
+    free = try @free_piece(@draft else ledger)
     @cuts.retain(cut => not is_below(cut, free.first))
     free
   }
@@ -102,6 +112,19 @@ pub fn Schedule.assign(edit self, ledger: Ledger, now: MonotonicTime) -> (JobId,
   }
 
   (@last_id, piece)
+}
+
+// A worker works now, so what only the draft gave up gets a fair trial.
+fn Schedule.reconsider(edit self, ledger: Ledger) {
+  draft = @draft.take() else return
+  for tried in draft.stretches {
+    if tried.state is not :given_up { continue }
+    for open in ledger.stretches {
+      if open.state is :to_do and open.span.overlap(tried.span) is some(span) {
+        @suspects.push(Suspect.new(span))
+      }
+    }
+  }
 }
 
 fn Schedule.free_piece(self, ledger: Ledger) -> Span? {
@@ -218,6 +241,8 @@ fn Job.is_overdue(self, timing: Timing, has_idle: Bool, now: MonotonicTime) -> B
 
 // The job's worker is gone. What it didn't confirm is free again, unless it's under suspicion.
 pub fn Schedule.finish(edit self, id: JobId, ledger: Ledger, now: MonotonicTime) {
+  proved require ledger.range == @range
+
   // Each finding that the worker printed and didn't confirm is on its way to the journal.
   claim every n: Integer {
     if @heard.job_finds(id, n) and not @heard.job_confirms(id, n) {
@@ -256,7 +281,7 @@ pub fn Schedule.withdraw(edit self, id: JobId, now: MonotonicTime) {
 }
 
 fn Schedule.judge(edit self, suspect: Suspect, survived: Bool, ledger: Ledger, now: MonotonicTime) {
-  proved require suspect.span.is_within(@range)
+  proved require suspect.span.is_within(@range) and ledger.range == @range
 
   match suspect.judge(survived, ledger) {
     :undecided(next) => @suspects.push(next)
@@ -266,7 +291,12 @@ fn Schedule.judge(edit self, suspect: Suspect, survived: Bool, ledger: Ledger, n
     }
     :split => @split(suspect.span)
     :dismissed => {}
-    :deadly => @changes.push(:given_up(suspect.span))
+    :deadly if ledger.has_any(:searched) => @changes.push(:given_up(suspect.span))
+    :deadly => {
+      var draft = @draft.take() else copy ledger
+      draft.give_up(suspect.span)
+      @draft = draft
+    }
   }
 }
 

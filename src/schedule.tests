@@ -120,7 +120,7 @@ fn Desk.search_all(
   fault: Fault? = none,
 ) -> Int {
   var rng = random.new(seed), count = 0, ended = 0
-  while @ledger.has_any(:to_do) {
+  while @ledger.has_any(:to_do) and not @schedule.has_tried_all(@ledger) {
     if @schedule.jobs.is_empty() and @schedule.is_held(@now) { @now += 16s }
     while @schedule.jobs.size < workers and @schedule.assign(@ledger, @now) is some((_, piece)) {
       expect @schedule.jobs.count(
@@ -164,7 +164,7 @@ test "an unbroken run of deadly numbers is given up exactly" (
   var desk = Desk.new(between(0, 3000))
   deadly = between(min(a, b), max(a, b))
   _ = desk.search_all([deadly], workers, seed)
-  expect desk.given_up() == [deadly]
+  expect desk.given_up() == if deadly == desk.ledger.range { [] } else { [deadly] }
 }
 
 test "whenever a fault of the machine begins and ends, only deadly numbers are given up" (
@@ -173,7 +173,6 @@ test "whenever a fault of the machine begins and ends, only deadly numbers are g
   workers: Workers,
   seed: u64,
 ) {
-  // Once a number is searched, a broken worker can be told from a deadly range.
   var desk = Desk.new(between(-1, 3000))
   _ = desk.search_a_piece(1ms)
   deadly: List<Span> = if run is some((a, b)) { [between(min(a, b), max(a, b))] } else { [] }
@@ -201,6 +200,14 @@ test "no deadly number counts as searched, and what's given up begins and ends w
 ) {
   var desk = Desk.new(between(0, 255))
   _ = desk.search_all(positions.map(n => between(n, n)), workers, seed)
+
+  // If every sample was deadly, that can't be told from a broken worker.
+  if not desk.ledger.has_any(:searched) {
+    expect [0, 255].all(end => positions.has(u8(end)))
+    expect summary(desk.ledger) == "0 to 255 to_do"
+    return
+  }
+
   given_up = desk.given_up()
   expect positions.all(n => given_up.any(run => run.has(number(n))))
   expect given_up.all(run => [run.first, run.last].all(end => positions.any(n => number(n) == end)))
@@ -220,6 +227,12 @@ test "a vast deadly run takes few workers to cross" {
   var desk = Desk.new(range)
   expect desk.search_all([deadly], each(1, 4), seed: 1) < 3000
   expect desk.given_up() == [deadly]
+}
+
+test "a vast range that's all deadly is soon tried, and stays to do" {
+  var desk = Desk.new(Span.of(number(1), number(10).pow(24)) else panic("it isn't empty"))
+  expect desk.search_all([copy desk.ledger.range], each(1, 4), seed: 1) < 3000
+  expect summary(desk.ledger) == "{desk.ledger.range} to_do"
 }
 
 test "while every worker dies, whatever it's given, nothing is given up" {

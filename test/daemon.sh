@@ -72,7 +72,7 @@ grep -q "can't start the worker" err
 
 # A worker that never ends its line is cut off.
 "$PROGRAM" init endless 1 1 -- sh -c 'cat /dev/zero' sh
-expect_exit 3 "$PROGRAM" run endless
+expect_exit 1 "$PROGRAM" run endless
 grep -q 'printed a line of over 1 MiB' err
 
 # This worker ignores SIGTERM, and has a child. It runs where `init` did, wherever `start` does.
