@@ -27,3 +27,18 @@ def check_started(folder, last, worker, warns):
 
 
 check_started("syntax-error", VAST, "if", warns=True)
+check_started("dies-later", VAST, "sleep 0.2; exit 1", warns=True)
+check_started("says-nothing", VAST, "exit 0", warns=True)
+check_started("garbles", VAST, "echo hello; sleep 60", warns=True)
+check_started("only-finds", VAST, "echo found $1", warns=True)
+check_started("one-dies", VAST, "[ $1 = 1 ] && sleep 60", warns=True)
+check_started("slow", VAST, "sleep 60", warns=False)
+check_started("keeps-going", VAST, "echo done $1; sleep 60", warns=False)
+check_started("deadly-first", VAST, "[ $1 != 1 ] && echo done $1 && sleep 60", warns=False)
+check_started("soon-over", 1, "sleep 1; echo done $2", warns=False)
+
+# If the daemon has tried everything and failed meanwhile, `start` fails too.
+for folder, worker in [("fails-at-once", "exit 1"), ("fails-later", "sleep 0.05; exit 1")]:
+    result = start(folder, 1, worker)
+    assert result.returncode == 1 and result.stdout == "", result
+    assert "no worker has confirmed" in result.stderr and f"{folder}/log" in result.stderr, result
