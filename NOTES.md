@@ -43,6 +43,8 @@
 - If the pause and the worker count can't be read from controls.json, a run refuses to start.
 - SIGTERM, SIGINT and SIGHUP stop the coordinator as `stop` does. It also exits when nothing is left
   to do.
+- `start` exits with 0 when it only warns. If the daemon fails while `start` waits, it prints that
+  run's log and exits with 1.
 - If a run's first worker can't be started, the run fails. Later on, it tries again each piece time.
 - The worker count has no limit, but one that uses up the open files allowed can end the run.
 - If the journal can't be written, or something else changes it, the coordinator exits with an
@@ -50,5 +52,6 @@
 - The journal names the command that runs, so `run` and `start` refuse a folder that's another
   user's, or that any user can write in. Other access, such as her group's, only gets a warning.
 - Only the coordinator's own user may use the socket. It takes one line: `status`, `pause`, `resume`,
-  `workers N` or `stop`. A folder whose relative path is over 90 bytes has to be named absolutely.
+  `workers N`, `stop`, or `outlook`, which is for `start`. A folder whose relative path is over 90
+  bytes has to be named absolutely.
 - All findings are kept in memory, which peaks at about 450 MB for each million.

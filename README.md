@@ -16,7 +16,9 @@ which finds the numbers whose Collatz sequence hasn't fallen below them after 50
 
 The range includes both ends, which may be negative and of any size. `start` runs the coordinator as
 a daemon that logs to hunt/log, and `run` keeps it in the foreground. After a stop, a kill or a power
-cut, either one carries on from the journal. They take these options:
+cut, either one carries on from the journal. While nothing is searched, `start` waits up to two
+seconds for a confirmed number, unless the search is paused. If a worker has ended by then and none
+has confirmed anything, it warns you to look at the log. They take these options:
 
 | Option | Default | Meaning |
 |-|-|-|

@@ -36,6 +36,7 @@ type Coordinator {
   server: remote.Server,
   saved_at: MonotonicTime,
   has_started_a_worker: Bool = false,
+  has_a_worker_ended: Bool = false,
   is_stopping: Bool = false,
   // The clients that asked for a stop, and are waiting to hear that it's over.
   stoppers: List<ClientId> = [],
@@ -206,6 +207,7 @@ fn Coordinator.obey(edit self, client: ClientId, request: Request) {
       @is_stopping = true
       @stoppers.push(client)
     }
+    :outlook => @server.reply(client, "{@outlook().name}\n")
   }
 }
 
@@ -229,6 +231,16 @@ fn Coordinator.status(self) -> Text {
   }
 
   status.report(activity, @worker_count(), @schedule, @journal.ledger, now)
+}
+
+fn Coordinator.outlook(self) -> remote.Outlook {
+  // What a running worker has confirmed may not be saved for another second or two.
+  if @journal.ledger.has_any(:searched)
+      or @schedule.jobs.any((_, job) => not job.progress.confirmed_count().is_zero()) {
+    return :confirmed
+  }
+
+  if @controls.is_paused { :paused } else if @has_a_worker_ended { :doubtful } else { :unknown }
 }
 
 fn Coordinator.hear_workers(edit self) {
@@ -260,6 +272,7 @@ fn Coordinator.hear_workers(edit self) {
 }
 
 fn Coordinator.finish(edit self, id: JobId, how: Str, now: MonotonicTime) {
+  @has_a_worker_ended = true
   progress = @schedule.jobs[id].progress
   if progress.remainder() is some(rest) { @log_worker(id, "{how}, leaving {rest}") }
 

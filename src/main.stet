@@ -75,7 +75,7 @@ Number is FromText {
 
 // A wrong command line exits with 2.
 const exit_ok: u8 = 0
-const exit_failed: u8 = 1
+pub const exit_failed: u8 = 1
 const exit_incomplete: u8 = 3
 
 fn init(folder: Path, range: Span, command: records.CommandLine) -> u8 {
@@ -136,15 +136,24 @@ fn start_search(folder: Path) -> u8 {
   var arguments = Env.args().map(argument => "{argument}")
   arguments[arguments.find("start") else panic("this is the start command")] = "run"
   match background.start(folder, arguments) {
-    :running(pid) => {
+    :running(pid, outlook) => {
       io.write_stdout("started as process {pid}\n")
+      if outlook is :doubtful { warn_of_worker(folder) }
       exit_ok
     }
     :ended(code, log) => {
       if code == exit_failed { io.print_error(log.trim_end()) } else { io.write_stdout(log) }
+      if log.contains("{coordinator.NothingConfirmed {}}") { warn_of_worker(folder) }
       code
     }
   }
+}
+
+fn warn_of_worker(folder: Path) {
+  log = background.log_in(folder)
+  Log.line(
+    "nogaps: warning: a worker has ended, and none has confirmed a number. See {log.display()}"
+  )
 }
 
 fn ask(folder: Path, request: remote.Request) -> u8 {

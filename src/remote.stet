@@ -9,7 +9,17 @@ import tasks
 import unix { Process }
 import ./controls { Workers }
 
-pub type Request = status | pause | resume | workers(Workers) | stop
+pub type Request = status | pause | resume | workers(Workers) | stop | outlook
+
+// The reply to `outlook`, which `start` asks for to learn whether the worker works.
+pub type Outlook =
+  // A number is searched, or a worker has just confirmed one.
+  | confirmed
+  | paused
+  // No number is confirmed, and no worker has ended yet.
+  | unknown
+  // No number is confirmed, though a worker has ended.
+  | doubtful
 
 pub type ClientId = Int
 
@@ -20,6 +30,7 @@ fn Request.line(self) -> Text {
     :resume => "resume"
     :workers(count) => "workers {count}"
     :stop => "stop"
+    :outlook => "outlook"
   }
 }
 
@@ -30,6 +41,7 @@ fn parse(line: [u8]) -> Request? {
     ["resume"] => :resume
     ["workers", count] => :workers(try Workers.of(try count.to_int()))
     ["stop"] => :stop
+    ["outlook"] => :outlook
     else => none
   }
 }

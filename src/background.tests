@@ -1,0 +1,50 @@
+// How long `start` waits, and what it learns, from the real main on a simulated machine.
+import exec { Script }
+import server/scenarios { main_host, run_command, start_command, wait, write_file }
+import ./scenes { with_machine }
+
+with scenarios
+
+fn expect_wait(time: Duration, outlook: Outlook) {
+  began_at = Clock.monotonic()
+  expect main_host().run_function(() => await_confirmation("hunt", () => false)) == outlook
+  expect time - 100ms <= Clock.monotonic() - began_at <= time + 100ms
+}
+
+test "start waits two seconds at most for a confirmed number, even one that isn't saved yet" {
+  with_machine(() => {
+    (dies_at, confirms_at) = (each(300ms, 1800ms, 2200ms), each(200ms, 1800ms, 2200ms))
+    Exec.register("worker", Script { steps: [:sleep(1h)] })
+    Exec.register_once("worker", Script { steps: [:sleep(dies_at)] })
+    Exec.register_once("worker", Script {
+      steps: [:sleep(confirms_at), :stdout("done 2\n"), :sleep(1h)],
+    })
+
+    _ = run_command("init hunt 1 100 worker")
+    _ = start_command("run hunt --workers 2")
+    if confirms_at < 2s { return expect_wait(confirms_at, :confirmed) }
+    expect_wait(2s, if dies_at < 2s { :doubtful } else { :unknown })
+  })
+}
+
+test "start doesn't wait for a search that's paused" {
+  with_machine(() => {
+    _ = run_command("init hunt 1 100 steady")
+    write_file("hunt/controls.json", `{"is_paused":true}`)
+    _ = start_command("run hunt")
+    expect_wait(0s, :paused)
+  })
+}
+
+test "start doesn't wait once an earlier run has searched a number" {
+  with_machine(() => {
+    _ = run_command("init hunt 1 100000 steady")
+    _ = start_command("run hunt")
+    wait(1s)
+    _ = run_command("stop hunt")
+
+    Exec.register("steady", Script { steps: [:sleep(1s)], code: 2 })
+    _ = start_command("run hunt")
+    expect_wait(0s, :confirmed)
+  })
+}
