@@ -83,3 +83,13 @@ findings: 0
 numbers: 100 = 17 searched + 83 given up + 0 to do
 Incomplete: 1 isn't searched.
 END
+
+# The worker isn't broken just because it now dies on the lowest number that was searched.
+new_search
+echo '108b73a3 {"changes":[{"searched":{"span":{"first":"1","last":"10"},"found":{}}}]}' >> h/journal
+worker 'if [ $n = 1 ] || [ $n = 41 ]; then exit 1; fi'
+expect 3 run h --workers 1 --piece-time 200ms <<'END'
+findings: 0
+numbers: 100 = 99 searched + 1 given up + 0 to do
+Incomplete: searched 1 to 40 with no gaps, but not 41.
+END
