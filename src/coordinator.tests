@@ -4,6 +4,8 @@ import io
 import server/scenarios {
   main_host, read_file, write_file, power_loss, run_command, set_disk_fault, start_command, wait,
 }
+import ./helpers { report }
+import ./records
 import ./scenes { Worker, audit_lines, expect_sound_audit, with_machine }
 
 fn init(range: Str, worker: Worker) {
@@ -216,6 +218,19 @@ test "a slow number is searched if it takes less than the patience" with scenari
     _ = run_command("init hunt 7 7 worker")
     (options, code) = each(("", 0), ("--patience 8m", 1))
     expect start_command("run hunt {options}").wait_for_exit(2h) == code
+  })
+}
+
+test "a deadly number is given up, though one end of what's searched now fails" with scenarios {
+  with_machine(() => {
+    init("1 20", :cursed)
+    journal = read_file("hunt/journal") else panic("there's a search")
+    write_file("hunt/journal", journal + records.line_for([:searched(report(1, 12))]))
+    end = each("1", "12")
+    Exec.register("cursed", Script { steps: [:sleep(each(0s, 1h))], code: 1 }, [end])
+
+    expect start_command("run hunt --workers 1 --patience 5s").wait_for_exit(1m) == 3
+    expect audit_lines("searched: ") == ["1 to 12", "14 to 20"]
   })
 }
 

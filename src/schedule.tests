@@ -1,5 +1,5 @@
 import random
-import ./helpers { between, number, summary }
+import ./helpers { between, number, report, summary }
 
 // A schedule with a ledger for its journal, and a clock that only the test moves.
 type Desk { schedule: Schedule, ledger: Ledger, now: MonotonicTime }
@@ -249,6 +249,34 @@ test "while every worker dies, whatever it's given, nothing is given up" {
   desk.now += 16s
   _ = desk.search_all([], 2, seed: 1)
   expect summary(desk.ledger) == "1 to 1000 searched"
+}
+
+type Small = Int where 1 <= it <= 12
+
+test "whichever searched numbers now kill, the search waits only if the lowest and highest do" (
+  searched: Set<Small>,
+  now_deadly: Set<Small>,
+  workers: Workers,
+) {
+  var desk = Desk.new(between(1, 30))
+  for n in searched { desk.ledger.add_report(report(n, n)) }
+  (some(lowest), some(highest)) = (searched.keys().min(), searched.keys().max()) else return
+
+  // Nothing new can be searched, so those two stay the lowest and the highest.
+  var has_waited = false
+  for _ in 0..500 {
+    while desk.schedule.jobs.size < workers
+      and desk.schedule.assign(desk.ledger, desk.now) is not none {}
+    id = desk.schedule.jobs.keys().min() else break
+    piece = desk.schedule.jobs[id].progress.piece
+    survives = searched.any(n => number(n) == piece.first and not now_deadly.has(n))
+    desk.finish_at(id, if survives { piece.last } else { piece.first.add_int(-1) })
+    has_waited = has_waited or desk.schedule.is_held(desk.now)
+  }
+
+  expect has_waited == (now_deadly.has(lowest) and now_deadly.has(highest))
+  expect desk.ledger.has_any(:to_do) == has_waited
+  expect desk.ledger.has_any(:given_up) == not has_waited
 }
 
 test "a piece isn't blamed if the worker is mended just after its last sample died" {
