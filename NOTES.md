@@ -11,8 +11,6 @@
   So can any user who can reach a journal that she has made writable by all.
 - **Should a `found` after its `done` be refused?** It's recorded, with a warning in the log. But a
   crash between the two lines leaves the number searched, and loses its finding.
-- **Is the lowest searched number a fair test of the worker?** It's the only one used. If it takes
-  longer than this run's patience, the first deadly number keeps the search waiting.
 - **Should the audit write to the disk?** It doesn't, so it can't tell if a line is only in memory.
   That takes a failed sync, after which the coordinator is killed, or can neither cut the line off
   nor write the journal afresh. A power cut then puts that line's numbers back to do.

@@ -78,9 +78,9 @@ for n in range(first, last + 1):
 A worker that takes three piece times, or one while others are idle, is sent SIGTERM, and its
 remainder is split in two. If a worker ends without confirming anything, six samples from its piece
 are tried one at a time. If any survives, the piece is halved and handed out again. If all six die,
-the worker is given a number that it has searched before. If it manages that, and both ends of the
-piece then die again, the piece is given up. If it can't, the fault isn't the range's, so the search
-waits and keeps trying.
+the worker is given the lowest number that's searched, and if that fails, the highest. If it manages
+either, and both ends of the piece then die again, the piece is given up. If it fails on both, the
+fault isn't the range's, so the search waits and keeps trying.
 
 Until some number is searched, nothing is given up, since the worker may simply be broken. The
 search tries further and further along, and comes back once a number is confirmed. If the whole

@@ -279,6 +279,19 @@ test "whichever searched numbers now kill, the search waits only if the lowest a
   expect desk.ledger.has_any(:given_up) == not has_waited
 }
 
+test "a search that's waiting carries on once either end of what's searched survives" {
+  var desk = Desk.new(between(1, 100))
+  desk.ledger.add_report(report(1, 10))
+  while desk.schedule.assign(desk.ledger, desk.now) is some((id, piece)) {
+    desk.finish_at(id, piece.first.add_int(-1))
+  }
+
+  end = each(1, 10)
+  expect desk.schedule.is_held(desk.now)
+  _ = desk.search_all([between(end, end)], 1, seed: 1)
+  expect summary(desk.ledger) == "1 to 100 searched"
+}
+
 test "a piece isn't blamed if the worker is mended just after its last sample died" {
   var desk = Desk.new(between(1, 17))
   _ = desk.search_a_piece(1ms)

@@ -13,13 +13,17 @@ type Stage =
   | sampling(deaths: Int)
   // Every sample died. Before the span is blamed, the worker has to manage a number that it has
   // searched before, or a passing fault of the machine would get the whole range given up.
-  | control
-  // The control died too, so the samples showed nothing.
-  | awaiting_repair
-  // The control survived, but a fault may have ended just before it. So both ends have to die
+  | control(End)
+  // Both controls died too, so the samples showed nothing.
+  | awaiting_repair(End)
+  // A control survived, but a fault may have ended just before it. So both ends have to die
   // again, since no one fault can kill them both times and spare the control.
   | retrying_first
   | retrying_last
+
+// The controls are the lowest and the highest searched number. One alone could have become deadly
+// or slow since it was searched.
+type End = lowest | highest
 
 pub type Verdict = undecided(Suspect) | worker_is_broken(Suspect) | split | dismissed | deadly
 
@@ -41,8 +45,11 @@ fn samples(span: Span) -> List<Integer> {
   ]
 }
 
-fn control_number(ledger: Ledger) -> Integer? {
-  copy ledger.stretches.first_where(stretch => stretch.state is :searched)?.span.first
+fn control_number(ledger: Ledger, end: End) -> Integer? {
+  match end {
+    :lowest => copy ledger.stretches.first_where(stretch => stretch.state is :searched)?.span.first
+    :highest => copy ledger.stretches.last_where(stretch => stretch.state is :searched)?.span.last
+  }
 }
 
 // Returns the number that a worker should be given next.
@@ -53,8 +60,8 @@ pub fn Suspect.next_trial(self, ledger: Ledger) -> Integer {
     :sampling(deaths) => copy samples(@span)[deaths]
     :retrying_first => copy @span.first
     :retrying_last => copy @span.last
-    :control | :awaiting_repair =>
-      control_number(ledger) else panic("what's searched stays searched")
+    :control(end) | :awaiting_repair(end) =>
+      control_number(ledger, end) else panic("what's searched stays searched")
   }
 }
 
@@ -64,10 +71,14 @@ pub fn Suspect.judge(self, survived: Bool, ledger: Ledger) -> Verdict {
   match @stage {
     :sampling(_) | :retrying_first | :retrying_last if survived => :split
     :sampling(deaths) if deaths + 1 < samples(@span).size => :undecided(@at(:sampling(deaths + 1)))
-    :sampling(_) => if control_number(ledger) is none { :deadly } else { :undecided(@at(:control)) }
-    :control if survived => :undecided(@at(:retrying_first))
-    :awaiting_repair if survived => :dismissed
-    :control | :awaiting_repair => :worker_is_broken(@at(:awaiting_repair))
+    :sampling(_) if ledger.has_any(:searched) => :undecided(@at(:control(:lowest)))
+    :sampling(_) => :deadly
+    :control(_) if survived => :undecided(@at(:retrying_first))
+    :awaiting_repair(_) if survived => :dismissed
+    :control(:lowest) => :undecided(@at(:control(:highest)))
+    :awaiting_repair(:lowest) => :undecided(@at(:awaiting_repair(:highest)))
+    :control(:highest) | :awaiting_repair(:highest) =>
+      :worker_is_broken(@at(:awaiting_repair(:lowest)))
     :retrying_first => if @span.is_single() { :deadly } else { :undecided(@at(:retrying_last)) }
     :retrying_last => :deadly
   }
