@@ -135,6 +135,12 @@ fn set_folder_mode(mode: Int) {
     .run_function(() => file_details.set_metadata(io.Folder.open_to_edit("hunt"), mode: mode))
 }
 
+fn set_journal_mode(mode: Int) {
+  main_host().run_function(() => {
+    file_details.set_metadata(io.Folder.open_to_edit("hunt"), "journal", mode: mode)
+  })
+}
+
 fn expect_refusal(reason: Str) {
   expect run_command(each("run hunt", "start hunt"))
     == CommandResult { exit_code: 1, stderr: "nogaps: {reason}\n" }
@@ -157,6 +163,17 @@ test "nothing is run or written in a folder that any user can write in" with sce
     _ = run_command("init hunt 1 9 worker")
     set_folder_mode(0o707)
     expect_refusal(`"hunt" can be changed by any user, so run chmod 700 on it`)
+  })
+}
+
+test "a journal that any user can write isn't run, but is still audited" with scenarios {
+  with_machine(() => {
+    Exec.register("worker", Script { steps: [:stdout("done 1\n")] })
+    _ = run_command("init hunt 1 1 worker")
+    set_folder_mode(0o755)
+    set_journal_mode(0o666)
+    expect_refusal(`"hunt/journal" can be changed by any user, so run chmod 600 on it`)
+    expect run_command("audit hunt").exit_code == 3
   })
 }
 
