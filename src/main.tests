@@ -177,6 +177,23 @@ test "a journal that any user can write isn't run, but is still audited" with sc
   })
 }
 
+test "whatever the modes, a worker runs just if neither folder nor journal is open to all"
+    with scenarios {
+  with_machine(() => {
+    Exec.register("worker", Script { steps: [:stdout("done 1\n")] })
+    _ = run_command("init hunt 1 1 worker")
+    (folder_mode, is_folder_open) = each((0o700, false), (0o775, false), (0o703, true))
+    (group, others) = (each(0, 6), each(0..8))
+    set_folder_mode(folder_mode)
+    set_journal_mode(0o600 + 8 * group + others)
+
+    is_refused = is_folder_open or others is 2 | 3 | 6 | 7
+    expect run_command("run hunt").exit_code == if is_refused { 1 } else { 0 }
+    expect Exec.calls.is_empty() == is_refused
+    expect run_command("audit hunt").exit_code == if is_refused { 3 } else { 0 }
+  })
+}
+
 test "a folder that her group shares can still be used" with scenarios {
   with_machine(() => {
     Exec.register("worker", Script { steps: [:stdout("done 1\n")] })

@@ -70,6 +70,11 @@ END
 expect_exit 1 "$PROGRAM" start typo
 grep -q "can't start the worker" err
 
+# Whatever her umask, `init` doesn't make a journal that `run` would refuse.
+(umask 0 && "$PROGRAM" init unmasked 1 1 -- sh -c 'echo done 1')
+test "$(stat -c %a unmasked/journal)" = 664
+expect_exit 0 "$PROGRAM" run unmasked
+
 # A worker that never ends its line is cut off.
 "$PROGRAM" init endless 1 1 -- sh -c 'cat /dev/zero' sh
 expect_exit 1 "$PROGRAM" run endless
