@@ -8,7 +8,6 @@
 - **Is a worker believed?** Yes. Nothing is searched twice to compare the answers.
 - **May her group share a folder?** Yes, with a warning, since `mkdir` often makes such a folder.
   But anyone in the group can then change the worker's command, or the record of what was searched.
-  So can any user who can reach a journal that she has made writable by all.
 - **Should a `found` after its `done` be refused?** It's recorded, with a warning in the log. But a
   crash between the two lines leaves the number searched, and loses its finding.
 - **Should the audit write to the disk?** It doesn't, so it can't tell if a line is only in memory.
@@ -48,7 +47,8 @@
 - If the journal can't be written, or something else changes it, the coordinator exits with an
   error. A journal that's merely removed during a run is written again, even during a pause.
 - The journal names the command that runs, so `run` and `start` refuse a folder that's another
-  user's, or that any user can write in. Other access, such as her group's, only gets a warning.
+  user's, or that any user can write in. They also refuse a journal whose mode lets any user write
+  it, whatever the folder's mode. `init` makes no such journal, whatever the umask.
 - Only the coordinator's own user may use the socket. It takes one line: `status`, `pause`, `resume`,
   `workers N`, `stop`, or `outlook`, which is for `start`. A folder whose relative path is over 90
   bytes has to be named absolutely.

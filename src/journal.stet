@@ -1,5 +1,6 @@
 // The journal file. The ledger that's kept here never says more than the disk does.
 import big { Integer }
+import file_details
 import io
 import ./ledger { Ledger }
 import ./records { Change, Contents, Search }
@@ -33,13 +34,27 @@ pub Replaced is Shown {
   fn text(self) -> LogLine { "something else has changed the journal during this run" }
 }
 
-fn path_in(folder: Path) -> Path { "{folder}/journal" }
+pub const writable_by_all = 0o002
+
+pub fn path_in(folder: Path) -> Path { "{folder}/journal" }
 
 pub fn exists(folder: Path) -> Bool { io.exists(path_in(folder)) }
+
+pub fn mode_in(folder: Path) -> Int {
+  path = path_in(folder)
+  details = file_details.metadata(path, follow: true) else fail io.error(path, :missing)
+  details.mode
+}
 
 // Fails with `exists` if the folder already has a search.
 pub fn create(folder: Path, search: Search) {
   io.save_new(path_in(folder), records.snapshot(search, Ledger.new(search.range)))
+
+  // A loose umask mustn't make a journal that a run would refuse.
+  mode = mode_in(folder)
+  if (mode & writable_by_all) != 0 {
+    file_details.set_metadata(io.open_to_write(path_in(folder)), mode: mode - writable_by_all)
+  }
 }
 
 // Reads the journal, even while a coordinator is adding to it.

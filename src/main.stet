@@ -12,7 +12,7 @@ import ./audit
 import ./background
 import ./controls { Workers }
 import ./coordinator
-import ./journal
+import ./journal { writable_by_all }
 import ./records { Search }
 import ./remote
 import ./sample
@@ -94,15 +94,18 @@ fn require_search(folder: Path) {
   }
 }
 
-const writable_by_all = 0o002
-
-// Whoever can write the journal chooses the command that runs, so this checks whose folder it is.
+// Whoever can write the journal chooses the command that runs, so this checks who can.
 fn require_own_search(folder: Path) {
   require_search(folder)
   details = file_details.metadata(folder, follow: true) else fail io.error(folder, :missing)
   if details.user != Process.user() { fail error.other("{folder.display()} is another user's") }
   if (details.mode & writable_by_all) != 0 {
     fail error.other("{folder.display()} can be changed by any user, so run chmod 700 on it")
+  }
+
+  if (journal.mode_in(folder) & writable_by_all) != 0 {
+    path = journal.path_in(folder)
+    fail error.other("{path.display()} can be changed by any user, so run chmod 600 on it")
   }
 
   // This refuses a link that another user has put in /tmp, and warns if others have any access.
