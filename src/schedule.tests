@@ -306,6 +306,17 @@ test "a piece isn't blamed if the worker is mended just after its last sample di
   expect summary(desk.ledger) == "1 to 17 searched"
 }
 
+test "a piece isn't blamed for one deadly end, whichever of its trials a fault kills" {
+  var desk = Desk.new(between(1, 17))
+  _ = desk.search_a_piece(1ms)
+
+  // The piece is 2 to 17. It can take ten trials: six samples, two controls and both ends.
+  end = each(2, 17)
+  fault = Fault { after: u8(each(0..3)), victims: u8(each(0..12)) }
+  _ = desk.search_all([between(end, end)], 1, seed: 1, fault: fault)
+  expect desk.given_up() == [between(end, end)]
+}
+
 test "a piece whose worker was sent away is handed out again whole" {
   var desk = Desk.new(between(1, 17))
   _ = desk.search_a_piece(1ms)

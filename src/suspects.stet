@@ -84,4 +84,17 @@ pub fn Suspect.judge(self, survived: Bool, ledger: Ledger) -> Verdict {
   }
 }
 
+// Once a control has survived, a span is deadly only after its first and last numbers have died.
+pub proof fn both_ends_die_again(suspect: Suspect, ledger: Ledger, survived: Bool) {
+  require suspect.stage is :control(_)
+  claim suspect.judge(survived, ledger) is not :deadly
+  claim suspect.judge(true, ledger) is :undecided(first)
+    and first.next_trial(ledger) == suspect.span.first
+    and first.judge(true, ledger) is :split
+    and (suspect.span.is_single()
+      or (first.judge(false, ledger) is :undecided(last)
+        and last.next_trial(ledger) == suspect.span.last
+        and last.judge(true, ledger) is :split))
+}
+
 fn Suspect.at(self, stage: Stage) -> Suspect { Suspect { span: @span, stage } }

@@ -93,3 +93,17 @@ findings: 0
 numbers: 100 = 99 searched + 1 given up + 0 to do
 Incomplete: searched 1 to 40 with no gaps, but not 41.
 END
+
+# A passing fault kills the six samples of a piece that begins with the one deadly number.
+new_search
+worker 'if [ $n = 41 ]; then exit 1; fi'
+cat - w.sh > faulty.sh <<'END'
+if [ -e fault ] && [ $(wc -l < fault) -lt 6 ]; then echo x >> fault; exit 1; fi
+if [ $1 = 41 ] && [ $2 -gt 41 ]; then touch fault; fi
+END
+mv faulty.sh w.sh
+expect 3 run h --workers 1 <<'END'
+findings: 0
+numbers: 100 = 99 searched + 1 given up + 0 to do
+Incomplete: searched 1 to 40 with no gaps, but not 41.
+END
