@@ -109,17 +109,20 @@ answers are right.
 
 **From a worker to the ledger,** which is the coordinator's record of what counts:
 - A number becomes searched only if a worker that was given it said `done` for it, and a finding is
-  recorded only if a worker printed it, with that note. Giving up on a span never makes it searched.
+  recorded only if a worker printed it, with that note, and that same worker said `done` for it. So
+  neither an unconfirmed finding nor giving up makes a number searched, or adds a finding.
+- No number is newly given up while none is searched.
 - Unless the run fails, each save puts in the ledger all that workers have confirmed so far, along
   with each finding that they've printed for those numbers.
 - A change counts only after its own line has been added to the journal, and a sync has then
   succeeded. No change speaks of a number outside the range.
 - A run starts with exactly the searched numbers and findings that were read from the journal, even
-  with `--retry`. They stay, with the same notes, for the whole run.
+  with `--retry`. They stay, with the same notes, for the whole run. Unconfirmed findings keep their
+  notes too.
 
 These start from the messages that the schedule accepts, each of which came from the parser. Reading
 and parsing every line, telling whose it is, ignoring a worker after a bad line, and when saves
-happen are only tested.
+happen are only tested. So is that a worker's unconfirmed findings reach the journal when it ends.
 
 **The ledger:**
 - Each number of the range is in exactly one stretch, and each finding is on a searched number.
@@ -129,7 +132,7 @@ happen are only tested.
 
 **The journal:**
 - The changes that compaction makes say exactly what the ledger does, with each finding in the same
-  change as its number.
+  change as its number. They keep the unconfirmed findings of just the unsearched numbers.
 - The JSON that's written for some changes reads back as those changes.
 
 Joining those into a file and reading it back are only tested: its lines, checksums and first
@@ -142,11 +145,12 @@ record, torn ends and damage. So is what a crash or a power cut leaves on the di
   time, and the three add up to its size.
 - It exits with 0 only if every number is searched and no line was found damaged.
 
-Its lists of stretches and of findings are only tested.
+Its lists of stretches, findings and unconfirmed findings are only tested.
 
 **Starting:** the process that `start` names is one that it found listening on a socket.
 
 All the rest is only tested too: that unconfirmed work is handed out again and the search ends,
-sizing, splitting, narrowing, the lock, who may use the folder and the socket, the log and the
-sample search. The tests run the real program on a simulated machine with kills, power cuts, failing
-disks and a second user, and the scripts in test/ use real processes and signals.
+sizing, splitting, narrowing, that a passing fault gets nothing given up, `start`'s wait and warning,
+the lock, who may use the folder, the journal and the socket, the log and the sample search. The
+tests run the real program on a simulated machine with kills, power cuts, failing disks and a second
+user, and the scripts in test/ use real processes and signals.

@@ -52,12 +52,19 @@ type Coordinator {
       @inherited.says(n, :searched) or @schedule.heard.confirms(n)
     }
   }
-  // Any other finding is one that a worker printed, with that note.
+  // Any other finding is one that a worker printed, with that note, and confirmed itself.
   claim every n: Integer {
     if @journal.ledger.findings.get(n) is some(note) {
-      @inherited.findings.get(n) == note or @schedule.heard.has_note(n, note)
+      @inherited.findings.get(n) == note or @schedule.heard.confirms_note(n, note)
     }
   }
+  // No number is newly given up while none is searched.
+  claim every n: Integer {
+    if @journal.ledger.says(n, :given_up) {
+      @inherited.says(n, :given_up) or @journal.ledger.has_searched_some()
+    }
+  }
+  claim if @schedule.is_giving_up() { @journal.ledger.has_searched_some() }
   claim every method { identical(@inherited, old @inherited) }
   // Unless the run fails, nothing that a worker has confirmed is dropped on its way to the journal.
   claim every method {

@@ -142,6 +142,11 @@ spec fn adds_only(before: Ledger, after: Ledger, changes: [Change]) -> Bool {
         before.findings.get(n) == note or any change in changes { change.note_for(n) == note }
       }
     }
+    and every n: Integer {
+      if after.says(n, :given_up) {
+        before.says(n, :given_up) or any change in changes { change.gives_up(n) }
+      }
+    }
 }
 
 // Whether a sync of this file has succeeded when `line`, and nothing else, had been added to it.

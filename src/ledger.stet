@@ -84,6 +84,10 @@ spec fn is_listed(stretches: [Stretch], n: Integer) -> Bool {
 
 pub spec fn Ledger.says(self, n: Integer, state: State) -> Bool { is_in(@stretches, n, state) }
 
+pub spec fn Ledger.has_searched_some(self) -> Bool {
+  any n: Integer { @says(n, :searched) }
+}
+
 // Whether all that was searched, found or sighted in `earlier` still is, with the same notes.
 pub spec fn Ledger.keeps(self, earlier: Ledger) -> Bool {
   (every n: Integer {
@@ -119,6 +123,10 @@ pub fn Ledger.add_report(edit self, report: Report) {
   claim every n: Integer {
     @says(n, :searched)
       == ((old self).says(n, :searched) or (report.span.covers(n) and @range.covers(n)))
+  }
+
+  claim every n: Integer {
+    if @says(n, :given_up) { (old self).says(n, :given_up) }
   }
 
   // No finding is lost or made up, and a number that's found again keeps its first note.
@@ -270,6 +278,11 @@ pub fn Ledger.is_complete(self) -> Bool {
 }
 
 pub fn Ledger.has_any(self, state: State) -> Bool {
+  claim if result {
+    any n: Integer { @says(n, state) }
+  }
+
+  prove every stretch in @stretches { @says(stretch.span.first, stretch.state) }
   @stretches.any(stretch => stretch.state == state)
 }
 

@@ -123,6 +123,10 @@ pub fn apply(edit ledger: Ledger, change: Change) {
     ledger.sightings.get(n) == ((old ledger).sightings.get(n) else change.unconfirmed_note(n))
   }
 
+  claim every n: Integer {
+    if ledger.says(n, :given_up) { (old ledger).says(n, :given_up) or change.gives_up(n) }
+  }
+
   match change {
     :searched(report) => ledger.add_report(report)
     :given_up(span) => ledger.give_up(span)
@@ -188,6 +192,10 @@ fn compacted(ledger: Ledger) -> List<Change> {
   found = found_numbers(ledger.findings)
   var changes = List<Change>()
   for stretch in ledger.stretches {
+    invariant every change in changes {
+      change is not :unconfirmed(_) and change.fits(ledger.range)
+    }
+
     match stretch.state {
       :to_do => {}
       :given_up => changes.push(:given_up(stretch.span))

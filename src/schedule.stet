@@ -57,7 +57,7 @@ pub type Schedule {
   claim if @draft is some(draft) { draft.range == @range }
   claim every method { @range == old @range }
   // Nothing is confirmed, held or reported that a worker didn't say.
-  claim every _, job in @jobs { job.is_supported_by(@heard) }
+  claim every id, job in @jobs { job.is_supported_by(@heard, id) }
   claim every change in @changes { @heard.supports(change) }
   claim every method except [hear] { @heard == old @heard }
   // Each job has all that its own worker has said. No id is used twice.
@@ -65,6 +65,9 @@ pub type Schedule {
   claim every line in @heard.lines { line.id <= @last_id }
   // What a worker confirms is owed to the journal, until `take_changes` hands it over.
   claim every method except [take_changes] { @owes_all_since(old self) }
+  claim every method except [finish, judge] {
+    if @is_giving_up() { (old self).is_giving_up() }
+  }
 
 // A piece may be this many times as large as the one that it was measured from.
 const max_growth = 16
@@ -191,6 +194,10 @@ pub fn Schedule.hear(edit self, id: JobId, message: Message, now: MonotonicTime)
       and @heard.lines == old @heard.lines + [Line { id, piece: had.progress.piece, message }]
   }
 
+  claim every n: Integer, note: Text {
+    if (old @heard).confirms_note(n, note) { @heard.confirms_note(n, note) }
+  }
+
   edit job = @jobs[id]
   if message is :done(last)
       and job.progress.piece.has(last)
@@ -242,6 +249,8 @@ fn Job.is_overdue(self, timing: Timing, has_idle: Bool, now: MonotonicTime) -> B
 // The job's worker is gone. What it didn't confirm is free again, unless it's under suspicion.
 pub fn Schedule.finish(edit self, id: JobId, ledger: Ledger, now: MonotonicTime) {
   proved require ledger.range == @range
+
+  claim if @is_giving_up() { (old self).is_giving_up() or ledger.has_searched_some() }
 
   // Each finding that the worker printed and didn't confirm is on its way to the journal.
   claim every n: Integer {
@@ -307,6 +316,10 @@ fn Schedule.hold(edit self, now: MonotonicTime) { @held_until = now + @timing.pi
 // Returns what the journal should record, which includes the progress of the running jobs.
 pub fn Schedule.take_changes(edit self) -> List<Change> {
   claim every change in result { change.fits(@range) and @heard.supports(change) }
+  claim every change in result {
+    if change is :given_up(_) { (old self).is_giving_up() }
+  }
+
   claim every n: Integer {
     if (old self).owes(n) {
       any change in result { change.searches(n) }
@@ -349,12 +362,12 @@ spec fn Job.is_within(self, range: Span) -> Bool {
     and if @suspect is some(suspect) { suspect.span.is_within(range) }
 }
 
-spec fn Job.is_supported_by(self, heard: Transcript) -> Bool {
+spec fn Job.is_supported_by(self, heard: Transcript, id: JobId) -> Bool {
   (every n: Integer {
     if @progress.has_confirmed(n) { heard.confirms(n) }
   })
     and every n: Integer {
-      if @progress.held.get(n) is some(note) { heard.has_note(n, note) }
+      if @progress.held.get(n) is some(note) { heard.job_has_note(id, n, note) }
     }
 }
 
@@ -364,6 +377,11 @@ spec fn Job.has_heard(self, heard: Transcript, id: JobId) -> Bool {
     and every n: Integer {
       if heard.job_finds(id, n) { @progress.held.has(n) or @progress.has_confirmed(n) }
     }
+}
+
+// Whether the next `take_changes` will give up on a span.
+pub spec fn Schedule.is_giving_up(self) -> Bool {
+  any change in @changes { change is :given_up(_) }
 }
 
 // Whether the next `take_changes` will report `n` as searched.

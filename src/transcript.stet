@@ -20,8 +20,15 @@ pub spec fn Transcript.confirms(self, n: Integer) -> Bool {
   any line in @lines { line.confirms(n) }
 }
 
-pub spec fn Transcript.has_note(self, n: Integer, note: Text) -> Bool {
-  any line in @lines { line.message.note_for(n) == note }
+// Whether a worker has found `n` with this note, and that same worker has said that it's done.
+pub spec fn Transcript.confirms_note(self, n: Integer, note: Text) -> Bool {
+  any line in @lines {
+    line.message.note_for(n) == note and @job_confirms(line.id, n)
+  }
+}
+
+pub spec fn Transcript.job_has_note(self, id: JobId, n: Integer, note: Text) -> Bool {
+  any line in @lines { line.id == id and line.message.note_for(n) == note }
 }
 
 pub spec fn Transcript.job_confirms(self, id: JobId, n: Integer) -> Bool {
@@ -43,6 +50,6 @@ pub spec fn Transcript.supports(self, change: Change) -> Bool {
     if change.searches(n) { @confirms(n) }
   })
     and every n: Integer {
-      if change.note_for(n) is some(note) { @has_note(n, note) }
+      if change.note_for(n) is some(note) { @confirms_note(n, note) }
     }
 }
