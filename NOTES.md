@@ -1,19 +1,5 @@
 # Notes
 
-## Open questions
-- **How narrow is "narrowed down"?** Trying every number of a deadly range alone could take longer
-  than the search. So a stretch is given up whole once samples from both its ends and its inside
-  have each killed a worker. That's exact for one deadly number and for an unbroken run of them.
-  Harmless numbers between dense deadly ones, or between two runs, may be reported as unsearched.
-- **Is a worker believed?** Yes. Nothing is searched twice to compare the answers.
-- **May her group share a folder?** Yes, with a warning, since `mkdir` often makes such a folder.
-  But anyone in the group can then change the worker's command, or the record of what was searched.
-- **Should a `found` after its `done` be refused?** It's recorded, with a warning in the log. But a
-  crash between the two lines leaves the number searched, and loses its finding.
-- **Should the audit write to the disk?** It doesn't, so it can't tell if a line is only in memory.
-  That takes a failed sync, after which the coordinator is killed, or can neither cut the line off
-  nor write the journal afresh. A power cut then puts that line's numbers back to do.
-
 ## Rules that must always hold
 1. The audit accounts for every number of my range exactly once: searched, given up or still to do.
 2. A number counts as searched only if a worker said so, and only once that and its findings are on
@@ -43,7 +29,6 @@
 - `start` exits with 0 when it only warns. If the daemon fails while `start` waits, it prints that
   run's log and exits with 1.
 - If a run's first worker can't be started, the run fails. Later on, it tries again each piece time.
-- The worker count has no limit, but one that uses up the open files allowed can end the run.
 - If the journal can't be written, or something else changes it, the coordinator exits with an
   error. A journal that's merely removed during a run is written again, even during a pause.
 - The journal names the command that runs, so `run` and `start` refuse a folder that's another

@@ -103,6 +103,19 @@ added since then can't be read, it's taken for an unfinished write, and dropped.
 named by the audit, and stops the coordinator from starting. Whole lines that are missing aren't
 noticed, so you can delete any but the first, and its numbers are searched again.
 
+## Limits
+- Narrowing goes by samples. That's exact for one deadly number and for an unbroken run of them, but
+  harmless numbers among deadly ones may be given up too.
+- A worker is believed, and nothing is searched twice to compare the answers. A `found` after its
+  `done` is recorded, with a warning in the log, but a crash between the two lines can lose it.
+- The journal names the command that runs, so `run` and `start` refuse a folder or a journal that
+  any user can write. Your group's access only gets a warning, though anyone in the group may then
+  be able to change the command, or the record of what was searched.
+- The audit writes nothing, so it can't tell if a line is only in memory. That takes a failed sync,
+  after which the coordinator is killed, or can neither cut the line off nor write the journal
+  afresh. A power cut then puts that line's numbers back to do.
+- The worker count has no limit, but too many for the open files allowed can end a run.
+
 ## What's proved
 `stet prove --list-claims` has the exact claims. A worker is believed, so none of them says that its
 answers are right.
