@@ -22,17 +22,24 @@ def searched(first, last):
     return line({"changes": [{"searched": {"span": span, "found": {}}}]})
 
 
+def unconfirmed(number):
+    return line({"changes": [{"unconfirmed": {str(number): ""}}]})
+
+
 def check_audit(folder, gaps):
-    """Every tenth number starts as a gap, and they're filled in the order of `gaps`."""
+    """Every tenth number starts as a gap with an unconfirmed finding, and they're filled in the
+    order of `gaps`."""
     last = 10 * GAPS - 1
     subprocess.run([os.environ["PROGRAM"], "init", folder, "0", str(last), "worker"], check=True)
     with open(f"{folder}/journal", "ab") as journal:
         journal.writelines(searched(10 * gap, 10 * gap + 8) for gap in range(GAPS))
+        journal.writelines(unconfirmed(10 * gap + 9) for gap in range(GAPS))
         journal.writelines(searched(10 * gap + 9, 10 * gap + 9) for gap in gaps)
 
     audit = [os.environ["PROGRAM"], "audit", folder]
     report = subprocess.run(audit, capture_output=True, text=True, timeout=SECONDS).stdout
     assert report.endswith(f"Complete: searched 0 to {last} with no gaps.\n"), report[-200:]
+    assert "unconfirmed" not in report
 
 
 check_audit("upward", range(GAPS))
