@@ -269,11 +269,6 @@ pub spec fn Ledger.has_first_gap(self, gap: Integer) -> Bool {
 pub fn Ledger.is_complete(self) -> Bool {
   claim result == @has_no_gap()
 
-  prove every stretch in @stretches {
-    @range.covers(stretch.span.first) and @says(stretch.span.first, stretch.state)
-  }
-
-  proof has_one_state(@stretches)
   not @has_any(:to_do) and not @has_any(:given_up)
 }
 

@@ -1,15 +1,6 @@
 // The lemmas that the ledger's proofs use.
 part of ledger
 
-proof fn has_one_state(stretches: [Stretch]) {
-  require are_in_order(stretches)
-  claim every stretch in stretches {
-    every n: Integer, state: State {
-      if stretch.span.covers(n) { is_in(stretches, n, state) == (stretch.state == state) }
-    }
-  }
-}
-
 // If `n` is outside the span, the stretch that has it is in the same state before and after.
 proof fn keeps_state(
   before: [Stretch],
