@@ -16,9 +16,7 @@ which finds the numbers whose Collatz sequence hasn't fallen below them after 50
 
 The range includes both ends, which may be negative and of any size. `start` runs the coordinator as
 a daemon that logs to hunt/log, and `run` keeps it in the foreground. After a stop, a kill or a power
-cut, either one carries on from the journal. While nothing is searched, `start` waits up to two
-seconds for a confirmed number, unless the search is paused. If a worker has ended by then and none
-has confirmed anything, it warns you to look at the log. They take these options:
+cut, either one carries on from the journal. They take these options:
 
 | Option | Default | Meaning |
 |-|-|-|
@@ -27,6 +25,10 @@ has confirmed anything, it warns you to look at the log. They take these options
 | `--grace` | 10s | How long a worker has to answer SIGTERM before it's killed |
 | `--patience` | 10m | How long a single number may take. Raise it if yours can take longer |
 | `--retry` | | Try again what was given up, as after mending the worker |
+
+While nothing is searched, `start` waits up to two seconds for a confirmed number, unless the search
+is paused. If a worker has ended by then and none has confirmed anything, it warns you to look at
+the log.
 
 The audit needs only the journal, and can run at any time. It prints:
 
@@ -163,7 +165,7 @@ Its lists of stretches, findings and unconfirmed findings are only tested.
 **Starting:** the process that `start` names is one that it found listening on a socket.
 
 All the rest is only tested too: that unconfirmed work is handed out again and the search ends,
-sizing, splitting, narrowing, that a passing fault gets nothing given up, `start`'s wait and warning,
-the lock, who may use the folder, the journal and the socket, the log and the sample search. The
-tests run the real program on a simulated machine with kills, power cuts, failing disks and a second
-user, and the scripts in test/ use real processes and signals.
+sizing, splitting, narrowing, that a passing fault gets nothing given up, `start`'s wait and
+warning, the lock, who may use the folder, the journal and the socket, the log and the sample
+search. The tests run the real program on a simulated machine with kills, power cuts, failing disks
+and a second user, and the scripts in test/ use real processes and signals.

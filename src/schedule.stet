@@ -65,6 +65,7 @@ pub type Schedule {
   claim every line in @heard.lines { line.id <= @last_id }
   // What a worker confirms is owed to the journal, until `take_changes` hands it over.
   claim every method except [take_changes] { @owes_all_since(old self) }
+  // Only a worker's end gives anything up, and `finish` says when.
   claim every method except [finish, judge] {
     if @is_giving_up() { (old self).is_giving_up() }
   }
@@ -250,6 +251,7 @@ fn Job.is_overdue(self, timing: Timing, has_idle: Bool, now: MonotonicTime) -> B
 pub fn Schedule.finish(edit self, id: JobId, ledger: Ledger, now: MonotonicTime) {
   proved require ledger.range == @range
 
+  // Nothing is given up while no number is searched.
   claim if @is_giving_up() { (old self).is_giving_up() or ledger.has_searched_some() }
 
   // Each finding that the worker printed and didn't confirm is on its way to the journal.

@@ -1,6 +1,6 @@
 #!/bin/sh
-# Runs the built program, $PROGRAM, on 1 to 100 with real workers that die in various ways. It starts
-# in an empty folder.
+# Runs the built program, $PROGRAM, on 1 to 100 with real workers that die in various ways. It
+# starts in an empty folder.
 set -eu
 
 new_search() {
@@ -86,7 +86,8 @@ END
 
 # The worker isn't broken just because it now dies on the lowest number that was searched.
 new_search
-echo '108b73a3 {"changes":[{"searched":{"span":{"first":"1","last":"10"},"found":{}}}]}' >> h/journal
+echo '108b73a3 {"changes":[{"searched":{"span":{"first":"1","last":"10"},"found":{}}}]}' \
+  >> h/journal
 worker 'if [ $n = 1 ] || [ $n = 41 ]; then exit 1; fi'
 expect 3 run h --workers 1 --piece-time 200ms <<'END'
 findings: 0
