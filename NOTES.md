@@ -5,6 +5,7 @@
 2. A number counts as searched only if a worker said so, and only once that and its findings are on
    disk together, whenever the crash comes.
 3. What has counted as searched stays searched, with its findings, through restarts and compaction.
+   No command but `revoke` takes back either, and it takes exactly what I named.
 4. A late or repeated report never hides a gap, and never doubles a finding.
 5. Work that a dead, stuck or interrupted worker didn't confirm is handed out again.
 6. A range that keeps killing workers is reported as unsearched, and the rest still gets searched.
@@ -12,15 +13,27 @@
 8. An unconfirmed finding never makes a number searched, and never counts as a finding.
 9. No number is newly given up while none is searched. This comes before rule 6.
 10. If no number is deadly, one passing fault gets nothing given up, even at the start.
+11. Each searched number belongs to exactly one version, which confirmed it and printed any finding
+    that it has.
+12. No crash, and no lost or damaged line of the journal, makes revoked work count again or credits
+    work to the wrong version.
+13. A crash leaves `revise` or `revoke` wholly done or not done at all.
 
 ## Other rules
-- A number has one finding, and keeps the first note that was recorded for it.
+- A number has one finding, and keeps the first note that was recorded for it, until it's revoked.
+  So a later version's finding is new only if the number has none, whatever the notes say.
 - An unconfirmed finding keeps its first note too, even through `--retry`, but a confirmed one has
   its own. It's saved however its worker ends, and is lost if the coordinator is killed before that.
 - A worker that prints any other line, one of over 1 MiB, or a number outside its piece is stopped,
   and nothing more that it says is believed. A last line with no newline is ignored.
 - A worker's exit code doesn't matter. Only its `done` lines do.
-- Workers run in the folder where `init` ran. A search's range and command can't be changed.
+- Version 1 runs in the folder where `init` ran. A search's range can't be changed, and a version
+  can't be changed or removed. Runs use the latest version even if all its work is revoked.
+- `revoke` exits with 1 for any integer that isn't a version, even 0, and with 2 for other text.
+- `revise` and `revoke` hold the coordinator's locks, so a run or another of them is refused
+  meanwhile. Even a refused one may leave the empty file `lock`. Neither reads controls.json.
+- Surviving a trial on an earlier version's number doesn't end `start`'s wait or stop its warning,
+  unless the number becomes the latest version's.
 - Progress is saved about once a second, and whenever a worker ends.
 - A pause and the worker count outlast a restart. The other options apply to one run.
 - If the pause and the worker count can't be read from controls.json, a run refuses to start.
