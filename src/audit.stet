@@ -18,7 +18,7 @@ pub fn report(contents: Contents) -> Text {
   ledger = contents.ledger
   var text = "range: {ledger.range}\n"
   text.add("worker: {printf.replace_control_chars(contents.search.command.join(" "))}\n\n")
-  for stretch in ledger.stretches { text.add("{label(stretch.state)}: {stretch.span}\n") }
+  for stretch in ledger.stretches { text.add("{label(stretch.state())}: {stretch.span}\n") }
 
   text.add("\n")
   add_findings(edit text, "found", ledger.findings)

@@ -156,7 +156,7 @@ fn Coordinator.open(folder: Path, options: Options) -> Coordinator {
     timing: options.timing,
     controls: chosen,
     crew: Crew.new(opened.search, options.grace),
-    schedule: Schedule.new(opened.ledger.range, options.timing),
+    schedule: Schedule.new(opened.ledger.range, 1, options.timing),
     inherited: proof_only(opened.ledger),
     journal: opened,
     server: remote.Server.listen(folder),

@@ -1,6 +1,6 @@
 // Short ways to write numbers, spans and reports in tests.
 import big { Integer }
-import ./ledger { Findings, Ledger, Report }
+import ./ledger { Findings, Ledger, Report, Version }
 import ./span { Span }
 
 pub fn number(n: Int) -> Integer { Integer.from_int(n) }
@@ -17,10 +17,16 @@ pub fn notes(found: [(Int, Str)]) -> Findings {
   findings
 }
 
-pub fn report(first: Int, last: Int, found: [(Int, Str)] = []) -> Report {
-  Report { span: between(first, last), findings: notes(found) }
+pub fn report(first: Int, last: Int, found: [(Int, Str)] = [], version: Version = 1) -> Report {
+  Report { span: between(first, last), findings: notes(found), version }
 }
 
+// It names each version but the first.
 pub fn summary(ledger: Ledger) -> Text {
-  ledger.stretches.map(stretch => "{stretch.span} {stretch.state.name}").join(", ")
+  ledger.stretches
+    .map(stretch => match stretch.standing {
+      :searched_by(version) if version > 1 => "{stretch.span} searched by {version}"
+      else => "{stretch.span} {stretch.state().name}"
+    })
+    .join(", ")
 }

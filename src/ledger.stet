@@ -6,13 +6,29 @@ import ./span { Span, is_below }
 
 pub type State = to_do | searched | given_up
 
-pub data Stretch { span: Span, state: State }
+// The versions of the worker are numbered in the order that she gave them.
+pub type Version = Int where it >= 1
+
+// A state, along with the version that a searched number belongs to.
+pub type Standing = to_do | searched_by(Version) | given_up
+
+pub fn Standing.state(self) -> State {
+  match self {
+    :to_do => :to_do
+    :searched_by(_) => :searched
+    :given_up => :given_up
+  }
+}
+
+pub data Stretch { span: Span, standing: Standing }
+
+pub fn Stretch.state(self) -> State { @standing.state() }
 
 // A note for each number that the search was looking for. A number can't be in it twice.
 pub type Findings = Map<Integer, Text>
 
 // A worker's word that it searched a span, along with what it found there.
-pub data Report { span: Span, findings: Findings }
+pub data Report { span: Span, findings: Findings, version: Version }
 
 // Whether the report speaks only of numbers in `range`, and finds only what it has searched.
 pub spec fn Report.fits(self, range: Span) -> Bool {
@@ -42,12 +58,12 @@ spec fn end_of(stretches: [Stretch], start: Int) -> Int {
   if stretches.is_empty() { start } else { stretches[stretches.size - 1].span.last.value() + 1 }
 }
 
-// Each stretch begins right after the one before it, and is in another state.
+// Each stretch begins right after the one before it, and has another standing.
 spec fn run_on_from(stretches: [Stretch], start: Int) -> Bool {
   (stretches.is_empty() or stretches[0].span.first.value() == start)
     and every i in 1..stretches.size {
       stretches[i].span.first.value() == stretches[i - 1].span.last.value() + 1
-        and stretches[i].state != stretches[i - 1].state
+        and stretches[i].standing != stretches[i - 1].standing
     }
 }
 
@@ -59,13 +75,17 @@ spec fn are_in_order(stretches: [Stretch]) -> Bool {
   }
 }
 
+spec fn stands(stretches: [Stretch], n: Integer, standing: Standing) -> Bool {
+  any stretch in stretches { stretch.span.covers(n) and stretch.standing == standing }
+}
+
 spec fn is_in(stretches: [Stretch], n: Integer, state: State) -> Bool {
   is_value_in(stretches, n.value(), state)
 }
 
 spec fn is_value_in(stretches: [Stretch], value: Int, state: State) -> Bool {
   any stretch in stretches {
-    stretch.span.first.value() <= value <= stretch.span.last.value() and stretch.state == state
+    stretch.span.first.value() <= value <= stretch.span.last.value() and stretch.state() == state
   }
 }
 
@@ -83,6 +103,10 @@ spec fn is_listed(stretches: [Stretch], n: Integer) -> Bool {
 }
 
 pub spec fn Ledger.says(self, n: Integer, state: State) -> Bool { is_in(@stretches, n, state) }
+
+pub spec fn Ledger.credits(self, n: Integer, version: Version) -> Bool {
+  stands(@stretches, n, :searched_by(version))
+}
 
 pub spec fn Ledger.has_searched_some(self) -> Bool {
   any n: Integer { @says(n, :searched) }
@@ -109,7 +133,7 @@ pub fn Ledger.new(range: Span) -> Ledger {
 
   Ledger {
     range,
-    stretches: [Stretch { span: range, state: :to_do }],
+    stretches: [Stretch { span: range, standing: :to_do }],
     findings: Map(),
     sightings: Map(),
   }
@@ -136,9 +160,15 @@ pub fn Ledger.add_report(edit self, report: Report) {
 
   claim @range == old @range and @sightings == old @sightings
 
-  mark(edit @stretches, report.span, :searched)
+  mark(edit @stretches, report.span, :search(report.version))
   for number, note in report.findings {
-    if not @findings.has(number) { @findings[number] = note }
+    if @findings.has(number) { continue }
+    @findings[number] = note
+
+    // A number goes with its finding, so that revoking a version takes just what it found.
+    if standing_of(@stretches, number) != :searched_by(report.version) {
+      mark(edit @stretches, Span.single(number), :take_over(report.version))
+    }
   }
 }
 
@@ -173,8 +203,15 @@ pub fn Ledger.unconfirmed(self) -> Findings {
 fn Ledger.is_searched(self, n: Integer) -> Bool {
   claim result == @says(n, :searched)
 
-  at = @stretches.partition_point(stretch => is_below(stretch.span.last, n))
-  @stretches.get(at) is some(stretch) and stretch.span.has(n) and stretch.state is :searched
+  standing_of(@stretches, n) is some(:searched_by(_))
+}
+
+fn standing_of(stretches: [Stretch], n: Integer) -> Standing? {
+  proved require are_in_order(stretches)
+  claim every standing: Standing { (result == standing) == stands(stretches, n, standing) }
+
+  stretch = try stretches.get(stretches.partition_point(each => is_below(each.span.last, n)))
+  if stretch.span.has(n) { stretch.standing } else { none }
 }
 
 // Gives up on the numbers in `span` that haven't been searched.
@@ -187,7 +224,7 @@ pub fn Ledger.give_up(edit self, span: Span) {
   claim every n: Integer { not (span.covers(n) and @says(n, :to_do)) }
   claim @range == old @range and @findings == old @findings and @sightings == old @sightings
 
-  mark(edit @stretches, span, :given_up)
+  mark(edit @stretches, span, :give_up)
 }
 
 // Puts all that was given up back to be done.
@@ -196,7 +233,7 @@ pub fn Ledger.reopen(edit self) {
   claim every n: Integer { not @says(n, :given_up) }
   claim @range == old @range and @findings == old @findings and @sightings == old @sightings
 
-  mark(edit @stretches, @range, :to_do)
+  mark(edit @stretches, @range, :reopen)
 }
 
 pub spec fn Ledger.how_many(self, state: State) -> Int {
@@ -221,7 +258,7 @@ pub fn Ledger.count(self, state: State) -> Integer {
     invariant total.value() == tally(@stretches, state, from, end_of(@stretches[..at], from))
 
     proof tally_of_stretch(@stretches, state, from, at, stretch.span.last.value() + 1)
-    if stretch.state == state { total = total.add(stretch.span.size()) }
+    if stretch.state() == state { total = total.add(stretch.span.size()) }
   }
 
   total
@@ -245,12 +282,8 @@ pub fn Ledger.searched_from_start(self) -> Span? {
     }
   }
 
-  first = try @stretches.first()
-  prove if @stretches.get(1) is some(next) {
-    next.state != first.state and next.span.first.value() == first.span.last.value() + 1
-  }
-
-  if first.state is :searched { first.span } else { none }
+  gap = @stretches.first_where(stretch => stretch.state() is not :searched) else return @range
+  @range.below(gap.span.first)
 }
 
 pub spec fn Ledger.has_no_gap(self) -> Bool {
@@ -277,8 +310,8 @@ pub fn Ledger.has_any(self, state: State) -> Bool {
     any n: Integer { @says(n, state) }
   }
 
-  prove every stretch in @stretches { @says(stretch.span.first, stretch.state) }
-  @stretches.any(stretch => stretch.state == state)
+  prove every stretch in @stretches { @says(stretch.span.first, stretch.state()) }
+  @stretches.any(stretch => stretch.state() == state)
 }
 
 pub spec fn are_found_numbers(numbers: [Integer], findings: Findings) -> Bool {
@@ -298,22 +331,41 @@ pub fn found_numbers(findings: Findings) -> List<Integer> {
   numbers
 }
 
-// Whether `n` is in `state` once `span` has been marked as `marked`.
-spec fn ends_up_in(before: [Stretch], span: Span, marked: State, n: Integer, state: State) -> Bool {
-  if not span.covers(n) { return is_in(before, n, state) }
-  (state == :searched and is_in(before, n, :searched))
-    or (state == marked and (is_in(before, n, :to_do) or is_in(before, n, :given_up)))
+type Action = search(Version) | take_over(Version) | give_up | reopen
+
+fn Standing.after(self, action: Action) -> Standing {
+  match action {
+    :take_over(version) => :searched_by(version)
+    :search(_) | :give_up | :reopen if self is :searched_by(_) => self
+    :search(version) => :searched_by(version)
+    :give_up => :given_up
+    :reopen => :to_do
+  }
 }
 
-// Gives `marked` as their state to the numbers in `span`, apart from those already searched.
-fn mark(edit stretches: List<Stretch>, span: Span, marked: State) {
+// Whether `n` has this standing once the action has been applied to `span`.
+spec fn ends_up(
+  before: [Stretch],
+  span: Span,
+  action: Action,
+  n: Integer,
+  standing: Standing,
+) -> Bool {
+  if not span.covers(n) { return stands(before, n, standing) }
+  any stretch in before {
+    stretch.span.covers(n) and stretch.standing.after(action) == standing
+  }
+}
+
+// Applies the action to the numbers in `span`.
+fn mark(edit stretches: List<Stretch>, span: Span, action: Action) {
   proved require are_in_order(stretches) and not stretches.is_empty()
   spec from = (old stretches)[0].span.first.value()
   proved require run_on_from(stretches, from)
   claim are_in_order(stretches) and run_on_from(stretches, from)
   claim end_of(stretches, from) == end_of(old stretches, from)
-  claim every n: Integer, state: State {
-    is_in(stretches, n, state) == ends_up_in(old stretches, span, marked, n, state)
+  claim every n: Integer, standing: Standing {
+    stands(stretches, n, standing) == ends_up(old stretches, span, action, n, standing)
   }
 
   // The list may be long, so this rebuilds only what the span meets, and a neighbor on each side
@@ -321,27 +373,27 @@ fn mark(edit stretches: List<Stretch>, span: Span, marked: State) {
   below = stretches.partition_point(stretch => is_below(stretch.span.last, span.first))
   above = stretches.partition_point(stretch => not is_below(span.last, stretch.span.first))
   (start, end) = (max(below - 1, 0), min(above + 1, stretches.size))
-  rebuilt = with_mark(stretches[start..end], span, marked)
+  rebuilt = with_mark(stretches[start..end], span, action)
   proof splice_runs_on(stretches, start, end, rebuilt, from)
-  proof splice_marks(stretches, start, end, rebuilt, span, marked)
+  proof splice_marks(stretches, start, end, rebuilt, span, action)
   stretches.replace_range(start, end, rebuilt)
 }
 
-fn with_mark(before: [Stretch], span: Span, marked: State) -> List<Stretch> {
+fn with_mark(before: [Stretch], span: Span, action: Action) -> List<Stretch> {
   proved require are_in_order(before) and not before.is_empty()
   spec from = before[0].span.first.value()
   proved require run_on_from(before, from)
   claim are_in_order(result) and run_on_from(result, from)
   claim end_of(result, from) == end_of(before, from)
-  claim every n: Integer, state: State {
-    is_in(result, n, state) == ends_up_in(before, span, marked, n, state)
+  claim every n: Integer, standing: Standing {
+    stands(result, n, standing) == ends_up(before, span, action, n, standing)
   }
 
-  // An end that's outside the span keeps its state, so it still differs from its neighbor.
+  // An end that's outside the span keeps its standing, so it still differs from its neighbor.
   claim not result.is_empty()
-  claim if not span.covers(before[0].span.first) { result[0].state == before[0].state }
+  claim if not span.covers(before[0].span.first) { result[0].standing == before[0].standing }
   claim if not span.covers(before[before.size - 1].span.last) {
-    result[result.size - 1].state == before[before.size - 1].state
+    result[result.size - 1].standing == before[before.size - 1].standing
   }
 
   var stretches = List<Stretch>()
@@ -349,31 +401,36 @@ fn with_mark(before: [Stretch], span: Span, marked: State) -> List<Stretch> {
     invariant are_in_order(stretches) and run_on_from(stretches, from)
     invariant end_of(stretches, from) == end_of(before[..at], from)
     invariant every done in stretches { done.span.last.value() < end_of(before[..at], from) }
-    invariant every n: Integer, state: State {
-      is_in(stretches, n, state) == ends_up_in(before[..at], span, marked, n, state)
+    invariant every n: Integer, standing: Standing {
+      stands(stretches, n, standing) == ends_up(before[..at], span, action, n, standing)
     }
 
     prove stretch.span.first.value() == end_of(before[..at], from)
-    if stretch.span.below(span.first) is some(part) { extend(edit stretches, part, stretch.state) }
+    if stretch.span.below(span.first) is some(part) {
+      extend(edit stretches, part, stretch.standing)
+    }
+
     if stretch.span.overlap(span) is some(part) {
-      extend(edit stretches, part, if stretch.state is :searched { :searched } else { marked })
+      extend(edit stretches, part, stretch.standing.after(action))
     }
 
     prove every done in stretches {
       done.span.last.value() < max(stretch.span.first.value(), span.last.value() + 1)
     }
 
-    if stretch.span.above(span.last) is some(part) { extend(edit stretches, part, stretch.state) }
+    if stretch.span.above(span.last) is some(part) {
+      extend(edit stretches, part, stretch.standing)
+    }
   }
 
-  proof keeps_state(before, 0, stretches, 0, before[0].span.first, span, marked)
+  proof keeps_standing(before, 0, stretches, 0, before[0].span.first, span, action)
   spec last = before[before.size - 1].span.last
-  proof keeps_state(before, before.size - 1, stretches, stretches.size - 1, last, span, marked)
+  proof keeps_standing(before, before.size - 1, stretches, stretches.size - 1, last, span, action)
   stretches
 }
 
-// Adds a stretch at the end, and joins it to a neighbor that's in the same state.
-fn extend(edit stretches: List<Stretch>, span: Span, state: State) {
+// Adds a stretch at the end, and joins it to a neighbor that has the same standing.
+fn extend(edit stretches: List<Stretch>, span: Span, standing: Standing) {
   proved require are_in_order(stretches)
   proved require every stretch in stretches { stretch.span.last.value() < span.first.value() }
   claim are_in_order(stretches)
@@ -384,14 +441,16 @@ fn extend(edit stretches: List<Stretch>, span: Span, state: State) {
   }
 
   claim end_of(stretches, from) == span.last.value() + 1
-  claim every n: Integer, other: State {
-    is_in(stretches, n, other)
-      == (is_in(old stretches, n, other) or (span.covers(n) and other == state))
+  claim every n: Integer, other: Standing {
+    stands(stretches, n, other)
+      == (stands(old stretches, n, other) or (span.covers(n) and other == standing))
   }
 
-  if stretches.last() is some(last) and last.state == state and last.span.join(span) is some(both) {
+  if stretches.last() is some(last)
+      and last.standing == standing
+      and last.span.join(span) is some(both) {
     stretches[stretches.size - 1].span = both
   } else {
-    stretches.push(Stretch { span, state })
+    stretches.push(Stretch { span, standing })
   }
 }

@@ -1,4 +1,4 @@
-import ./helpers { between, number, report, small, summary }
+import ./helpers { between, notes, number, report, small, summary }
 
 test "late and repeated reports leave the gap, and the finding, as they were" {
   var ledger = Ledger.new(between(1, 100))
@@ -11,32 +11,69 @@ test "late and repeated reports leave the gap, and the finding, as they were" {
   expect ledger.findings.values() == ["first"]
 }
 
+test "a number stays with the version that first searched it, unless a later one finds it" {
+  var ledger = Ledger.new(between(1, 100))
+  ledger.add_report(report(1, 40, [(7, "first")]))
+  ledger.add_report(report(1, 50, [(7, "again"), (9, "missed")], version: 2))
+
+  expect summary(ledger)
+    == "1 to 8 searched, 9 searched by 2, 10 to 40 searched, 41 to 50 searched by 2, 51 to 100 to_do"
+  expect ledger.findings == notes([(7, "first"), (9, "missed")])
+  expect ledger.searched_from_start() == between(1, 50)
+}
+
 type Small = Int where -8 <= it <= 8
-type Change = search(Small, Small) | give_up(Small, Small) | reopen
+type Early = Int where 1 <= it <= 3
+type Change = search(Small, Small, Early, found: Set<Small>) | give_up(Small, Small) | reopen
 
-test "agrees with a plain list that has a state for each number" (changes: List<Change>) {
-  var ledger = Ledger.new(between(-6, 6)), model = List.filled(13, State.to_do)
-  for change in changes {
-    (a, b, state) = match change {
-      :search(a, b) => (a, b, State.searched)
-      :give_up(a, b) => (a, b, State.given_up)
-      :reopen => (-6, 6, State.to_do)
+// What the model knows about one number.
+data Entry { n: Int, standing: Standing = :to_do, finding: Text? = none }
+
+fn is_between(n: Int, a: Int, b: Int) -> Bool { min(a, b) <= n <= max(a, b) }
+
+fn Entry.follow(edit self, change: Change, note: Str) {
+  match change {
+    :search(a, b, version, found) => if is_between(@n, a, b) {
+      is_new_finding = found.any(n => n == @n) and @finding is none
+      if is_new_finding { @finding = note }
+      if is_new_finding or @standing is not :searched_by(_) { @standing = :searched_by(version) }
+    }
+    :give_up(a, b) => if is_between(@n, a, b) and @standing is :to_do { @standing = :given_up }
+    :reopen => if @standing is :given_up { @standing = :to_do }
+  }
+}
+
+fn follow(edit ledger: Ledger, change: Change, note: Str) {
+  match change {
+    :search(a, b, version, found) => {
+      var searched = report(min(a, b), max(a, b), version: version)
+      for n in found {
+        if is_between(n, a, b) and is_between(n, -6, 6) { searched.findings[number(n)] = note }
+      }
+
+      ledger.add_report(searched)
+    }
+    :give_up(a, b) => ledger.give_up(between(min(a, b), max(a, b)))
+    :reopen => ledger.reopen()
+  }
+}
+
+test "agrees with a plain list that has an entry for each number" (changes: List<Change>) {
+  var ledger = Ledger.new(between(-6, 6)), model = List.filled_by(13, i => Entry { n: i - 6 })
+  for at, change in changes {
+    follow(edit ledger, change, "note {at}")
+    for edit entry in model { entry.follow(change, "note {at}") }
+
+    listed = ledger.stretches.flat_map(each => List.filled(small(each.span.size()), each.standing))
+    expect listed == model.map(entry => entry.standing)
+    expect ledger.stretches.size == model.chunks_by(entry => entry.standing).size
+    for state in State.all {
+      expect ledger.count(state) == number(model.count(entry => entry.standing.state() == state))
     }
 
-    (first, last) = (min(a, b), max(a, b))
-    match state {
-      :searched => ledger.add_report(report(first, last))
-      :given_up => ledger.give_up(between(first, last))
-      :to_do => ledger.reopen()
-    }
+    for entry in model { expect ledger.findings.get(number(entry.n)) == entry.finding }
 
-    for n in max(first, -6)..=min(last, 6) {
-      if model[n + 6] is not :searched { model[n + 6] = state }
-    }
-
-    listed = ledger.stretches.flat_map(each => List.filled(small(each.span.size()), each.state))
-    expect listed == model
-    expect ledger.stretches.size == model.chunks_by(each => each).size
-    expect ledger.count(state) == number(model.count(each => each == state))
+    gap = model.first_where(entry => entry.standing is not :searched_by(_))?.n else 7
+    expect ledger.searched_from_start() == Span.of(number(-6), number(gap - 1))
   }
 }

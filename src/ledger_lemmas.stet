@@ -1,20 +1,21 @@
 // The lemmas that the ledger's proofs use.
 part of ledger
 
-// If `n` is outside the span, the stretch that has it is in the same state before and after.
-proof fn keeps_state(
+// If `n` is outside the span, the stretch that has it has the same standing before and after.
+proof fn keeps_standing(
   before: [Stretch],
   was_at: Int,
   after: [Stretch],
   at: Int,
   n: Integer,
   span: Span,
-  marked: State,
+  action: Action,
 ) {
   require are_in_order(before) and 0 <= was_at < before.size and before[was_at].span.covers(n)
   require 0 <= at < after.size and after[at].span.covers(n)
-  require is_in(after, n, after[at].state) == ends_up_in(before, span, marked, n, after[at].state)
-  claim span.covers(n) or after[at].state == before[was_at].state
+  require stands(after, n, after[at].standing)
+    == ends_up(before, span, action, n, after[at].standing)
+  claim span.covers(n) or after[at].standing == before[was_at].standing
 }
 
 // Putting `rebuilt` in place of `before[start..end]` keeps the stretches in order.
@@ -23,8 +24,8 @@ proof fn splice_runs_on(before: [Stretch], start: Int, end: Int, rebuilt: [Stret
   require are_in_order(rebuilt) and not rebuilt.is_empty()
   require run_on_from(rebuilt, before[start].span.first.value())
   require end_of(rebuilt, from) == end_of(before[..end], from)
-  require start == 0 or rebuilt[0].state == before[start].state
-  require end == before.size or rebuilt[rebuilt.size - 1].state == before[end - 1].state
+  require start == 0 or rebuilt[0].standing == before[start].standing
+  require end == before.size or rebuilt[rebuilt.size - 1].standing == before[end - 1].standing
 
   spec after = before[..start] + rebuilt + before[end..]
   claim run_on_from(after, from)
@@ -48,18 +49,18 @@ proof fn splice_marks(
   end: Int,
   rebuilt: [Stretch],
   span: Span,
-  marked: State,
+  action: Action,
 ) {
   require 0 <= start <= end <= before.size
   require every stretch in before[..start] { stretch.span.last.value() < span.first.value() }
   require every stretch in before[end..] { span.last.value() < stretch.span.first.value() }
-  require every n: Integer, state: State {
-    is_in(rebuilt, n, state) == ends_up_in(before[start..end], span, marked, n, state)
+  require every n: Integer, standing: Standing {
+    stands(rebuilt, n, standing) == ends_up(before[start..end], span, action, n, standing)
   }
 
-  claim every n: Integer, state: State {
-    is_in(before[..start] + rebuilt + before[end..], n, state)
-      == ends_up_in(before, span, marked, n, state)
+  claim every n: Integer, standing: Standing {
+    stands(before[..start] + rebuilt + before[end..], n, standing)
+      == ends_up(before, span, action, n, standing)
   }
 }
 
@@ -73,7 +74,7 @@ proof fn tally_of_stretch(stretches: [Stretch], state: State, from: Int, at: Int
 
   claim tally(stretches, state, from, until)
     == tally(stretches, state, from, first)
-      + if stretches[at].state == state { until - first } else { 0 }
+      + if stretches[at].state() == state { until - first } else { 0 }
 
   if first < until { tally_of_stretch(stretches, state, from, at, until - 1) }
 }

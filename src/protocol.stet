@@ -4,7 +4,7 @@
 //     found N NOTE    N is a finding. The note is optional.
 //     done N          The piece is searched through N, and each finding up to N has been printed.
 import big { Integer }
-import ./ledger { Findings, Report }
+import ./ledger { Findings, Report, Version }
 import ./span { Span, is_below, parse_number }
 
 pub type Message = found(Integer, Text) | done(Integer)
@@ -120,8 +120,8 @@ pub fn Progress.hear(edit self, message: Message) {
   }
 }
 
-// Hands over what has been confirmed since the last call.
-pub fn Progress.take_report(edit self) -> Report? {
+// Hands over what has been confirmed since the last call, as this version's work.
+pub fn Progress.take_report(edit self, version: Version) -> Report? {
   // A report covers only confirmed numbers, and has every finding that was held for them.
   claim if result is some(report) {
     every n: Integer {
@@ -133,7 +133,7 @@ pub fn Progress.take_report(edit self) -> Report? {
     }
   }
 
-  claim if result is some(report) { report.fits(@piece) }
+  claim if result is some(report) { report.fits(@piece) and report.version == version }
   claim every n: Integer {
     (result is some(report) and report.span.covers(n)) == (old self).owes(n) and not @owes(n)
   }
@@ -146,5 +146,5 @@ pub fn Progress.take_report(edit self) -> Report? {
   findings.retain((n, _) => span.has(n))
   @held.retain((n, _) => not span.has(n))
   @untaken = @next
-  Report { span, findings }
+  Report { span, findings, version }
 }

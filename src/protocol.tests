@@ -8,17 +8,17 @@ fn after(lines: [Str]) -> Progress {
 
 fn report_after(lines: [Str]) -> Report? {
   var progress = after(lines)
-  progress.take_report()
+  progress.take_report(1)
 }
 
 test "a finding is reported with the `done` that covers it, and not before" {
   var progress = after(["found 15 two words", "found 11", "done 12"])
-  expect progress.take_report() == report(10, 12, [(11, "")])
-  expect progress.take_report() is none
+  expect progress.take_report(1) == report(10, 12, [(11, "")])
+  expect progress.take_report(1) is none
   expect progress.remainder() == between(13, 20)
 
   progress.hear(parse("done 20"))
-  expect progress.take_report() == report(13, 20, [(15, "two words")])
+  expect progress.take_report(1) == report(13, 20, [(15, "two words")])
   expect progress.remainder() is none
 }
 
@@ -30,9 +30,9 @@ test "repeated and stale lines change nothing" {
 
 test "a finding that comes after its `done` is still reported" {
   var progress = after(["done 15"])
-  _ = progress.take_report()
+  _ = progress.take_report(1)
   progress.hear(parse("found 14 late"))
-  expect progress.take_report() == report(14, 15, [(14, "late")])
+  expect progress.take_report(1) == report(14, 15, [(14, "late")])
 }
 
 test "a worker can't speak for numbers outside its piece" {

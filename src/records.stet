@@ -4,7 +4,7 @@
 import big { Integer }
 import crc
 import json { Json }
-import ./ledger { Findings, Ledger, Report, are_found_numbers, found_numbers }
+import ./ledger { Findings, Ledger, Report, Version, are_found_numbers, found_numbers }
 import ./span { Span, is_below, parse_number }
 
 // What she asked for: a range, the worker's command line, and the folder that it runs in.
@@ -67,7 +67,9 @@ type SavedChange = searched(SavedReport) | given_up(SavedSpan) | unconfirmed(Map
 // Numbers are saved as text, because JSON's readers limit or round long ones.
 data SavedSpan { first: Text, last: Text }
 data SavedSearch { range: SavedSpan, command: CommandLine, folder: Text }
-data SavedReport { span: SavedSpan, found: Map<Text, Text> }
+
+// Version 1 is left out, as it is in journals from before there were versions.
+data SavedReport { span: SavedSpan, found: Map<Text, Text>, version: Version? }
 
 Record is Json { is_saved = true }
 
@@ -102,6 +104,7 @@ spec fn SavedChange.stands_for(self, change: Change) -> Bool {
     :searched(report) => self is :searched(saved)
       and saved.span.stands_for(report.span)
       and spell(saved.found, report.findings)
+      and (saved.version else 1) == report.version
     :unconfirmed(findings) => self is :unconfirmed(saved) and spell(saved, findings)
   }
 }
@@ -196,10 +199,11 @@ fn compacted(ledger: Ledger) -> List<Change> {
       change is not :unconfirmed(_) and change.fits(ledger.range)
     }
 
-    match stretch.state {
+    match stretch.standing {
       :to_do => {}
       :given_up => changes.push(:given_up(stretch.span))
-      :searched => changes.push(:searched(report_for(stretch.span, ledger, found)))
+      :searched_by(version) =>
+        changes.push(:searched(report_for(stretch.span, version, ledger, found)))
     }
   }
 
@@ -209,16 +213,17 @@ fn compacted(ledger: Ledger) -> List<Change> {
 }
 
 // `found` is the ledger's `found_numbers`, which are sorted just once for all the stretches.
-fn report_for(span: Span, ledger: Ledger, found: [Integer]) -> Report {
+fn report_for(span: Span, version: Version, ledger: Ledger, found: [Integer]) -> Report {
   proved require are_found_numbers(found, ledger.findings)
-  claim result.span == span
+  claim result.span == span and result.version == version
   claim every n: Integer {
     result.findings.get(n) == if span.covers(n) { ledger.findings.get(n) } else { none }
   }
 
   from = found.partition_point(number => is_below(number, span.first))
   until = found.partition_point(number => not is_below(span.last, number))
-  Report { span, findings: Map.of(found[from..until], number => (number, ledger.findings[number])) }
+  findings = Map.of(found[from..until], number => (number, ledger.findings[number]))
+  Report { span, findings, version }
 }
 
 pub fn read(journal: [u8]) -> Contents {
@@ -330,7 +335,8 @@ fn read_change(saved: SavedChange, range: Span) -> Change? {
     :given_up(span) => :given_up(try read_span_within(span, range))
     :searched(report) => {
       searched = try read_span_within(report.span, range)
-      :searched(Report { span: searched, findings: try read_findings(report.found, searched) })
+      findings = try read_findings(report.found, searched)
+      :searched(Report { span: searched, findings, version: report.version else 1 })
     }
     :unconfirmed(found) => :unconfirmed(try read_findings(found, range))
   }
@@ -388,6 +394,7 @@ fn saved_change(change: Change) -> SavedChange {
     :searched(report) => :searched(SavedReport {
       span: saved_span(report.span),
       found: saved_findings(report.findings),
+      version: if report.version == 1 { none } else { report.version },
     })
     :unconfirmed(findings) => :unconfirmed(saved_findings(findings))
   }

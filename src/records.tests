@@ -23,7 +23,8 @@ test "a line is what the README shows" {
 }
 
 type Small = Int where -20 <= it <= 20
-data Step { a: Small, b: Small, note: Text?, kind: Kind }
+data Step { a: Small, b: Small, note: Text?, kind: Kind, version: Early }
+type Early = Int where 1 <= it <= 3
 type Kind = searched | given_up | unconfirmed
 
 test "a journal and its compacted form both read back as the ledger" (steps: List<Step>) {
@@ -31,7 +32,7 @@ test "a journal and its compacted form both read back as the ledger" (steps: Lis
   var ledger = Ledger.new(range), journal = empty_journal(range)
   for step in steps {
     (first, last) = (min(step.a, step.b), max(step.a, step.b))
-    var searched = report(first, last)
+    var searched = report(first, last, version: step.version)
     if step.note is some(note) { searched.findings[number(step.a)] = note }
     change: Change = match step.kind {
       :searched => :searched(searched)

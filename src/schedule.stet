@@ -1,7 +1,7 @@
 // Decides who searches what. None of this is saved: whatever the ledger has to do, and no worker
 // has, is free. So a mistake here can waste time, but it can't leave a gap unnoticed.
 import big { Integer }
-import ./ledger { Ledger, Stretch }
+import ./ledger { Ledger, Stretch, Version }
 import ./protocol { Message, Progress }
 import ./records { Change }
 import ./span { Span, greater, is_below }
@@ -32,6 +32,8 @@ pub data Job {
 pub type Recall = overdue | not_wanted
 
 pub type Schedule {
+  // The version of every worker in this run.
+  pub readonly version: Version,
   timing: Timing,
   pub readonly jobs: Map<JobId, Job> = Map(),
   last_id: JobId = 0,
@@ -76,8 +78,8 @@ const max_growth = 16
 // A worker is a straggler once it has taken this many piece times, or just one if others are idle.
 const straggler_factor = 3
 
-pub fn Schedule.new(range: Span, timing: Timing) -> Schedule {
-  Schedule { range: proof_only(range), timing, piece_size: Integer.from_int(1) }
+pub fn Schedule.new(range: Span, version: Version, timing: Timing) -> Schedule {
+  Schedule { range: proof_only(range), version, timing, piece_size: Integer.from_int(1) }
 }
 
 pub fn Schedule.is_held(self, now: MonotonicTime) -> Bool {
@@ -122,9 +124,9 @@ pub fn Schedule.assign(edit self, ledger: Ledger, now: MonotonicTime) -> (JobId,
 fn Schedule.reconsider(edit self, ledger: Ledger) {
   draft = @draft.take() else return
   for tried in draft.stretches {
-    if tried.state is not :given_up { continue }
+    if tried.state() is not :given_up { continue }
     for open in ledger.stretches {
-      if open.state is :to_do and open.span.overlap(tried.span) is some(span) {
+      if open.state() is :to_do and open.span.overlap(tried.span) is some(span) {
         @suspects.push(Suspect.new(span))
       }
     }
@@ -137,7 +139,7 @@ fn Schedule.free_piece(self, ledger: Ledger) -> Span? {
 
   taken = @jobs.map((_, job) => copy (job.suspect?.span else job.progress.piece))
   for at, stretch in ledger.stretches {
-    if stretch.state is :to_do and first_untaken(stretch.span, taken) is some(free) {
+    if stretch.state() is :to_do and first_untaken(stretch.span, taken) is some(free) {
       // Pieces keep doubling inside a deadly run, so that even a vast one is soon crossed.
       size = greater(@piece_size, given_up_at_end(ledger.stretches[..at]))
       return up_to_cut(free.take_first(size), @cuts)
@@ -151,7 +153,7 @@ fn Schedule.free_piece(self, ledger: Ledger) -> Span? {
 fn given_up_at_end(stretches: [Stretch]) -> Integer {
   var count = Integer.from_int(0)
   for stretch in reverse stretches {
-    match stretch.state {
+    match stretch.state() {
       :searched => break
       :given_up => count = count.add(stretch.span.size())
       :to_do => {}
@@ -262,7 +264,7 @@ pub fn Schedule.finish(edit self, id: JobId, ledger: Ledger, now: MonotonicTime)
   }
 
   var job = @jobs.swap_remove(id) else panic("a job finishes only once")
-  if job.progress.take_report() is some(report) { @changes.push(:searched(report)) }
+  if job.progress.take_report(@version) is some(report) { @changes.push(:searched(report)) }
   if not job.progress.held.is_empty() { @changes.push(:unconfirmed(job.progress.held)) }
 
   searched = job.progress.confirmed_count()
@@ -339,7 +341,7 @@ pub fn Schedule.take_changes(edit self) -> List<Change> {
       if (old self).owes_finding(n) { @owes_finding(n) }
     }
 
-    if job.progress.take_report() is some(report) { @changes.push(:searched(report)) }
+    if job.progress.take_report(@version) is some(report) { @changes.push(:searched(report)) }
   }
 
   prove every _, job in @jobs {

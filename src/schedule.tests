@@ -6,7 +6,11 @@ type Desk { schedule: Schedule, ledger: Ledger, now: MonotonicTime }
 
 fn Desk.new(range: Span) -> Desk {
   timing = Timing { piece_time: 16s, patience: 10m }
-  Desk { schedule: Schedule.new(range, timing), ledger: Ledger.new(range), now: Clock.monotonic() }
+  Desk {
+    schedule: Schedule.new(range, 1, timing),
+    ledger: Ledger.new(range),
+    now: Clock.monotonic(),
+  }
 }
 
 fn Desk.save(edit self) {
@@ -149,7 +153,7 @@ fn Desk.search_all(
 }
 
 fn Desk.given_up(self) -> List<Span> {
-  @ledger.stretches.filter(stretch => stretch.state is :given_up).map(stretch => stretch.span)
+  @ledger.stretches.filter(stretch => stretch.state() is :given_up).map(stretch => stretch.span)
 }
 
 type Position = Int where 0 <= it <= 3000

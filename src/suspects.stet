@@ -47,8 +47,9 @@ fn samples(span: Span) -> List<Integer> {
 
 fn control_number(ledger: Ledger, end: End) -> Integer? {
   match end {
-    :lowest => copy ledger.stretches.first_where(stretch => stretch.state is :searched)?.span.first
-    :highest => copy ledger.stretches.last_where(stretch => stretch.state is :searched)?.span.last
+    :lowest =>
+      copy ledger.stretches.first_where(stretch => stretch.state() is :searched)?.span.first
+    :highest => copy ledger.stretches.last_where(stretch => stretch.state() is :searched)?.span.last
   }
 }
 
