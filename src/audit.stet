@@ -1,14 +1,17 @@
 // The audit's report, which is made from the journal alone.
 import big { Integer }
 import printf
-import ./ledger { Findings, Ledger, State, found_numbers }
-import ./records { Contents }
+import ./ledger { Findings, Ledger, Standing, found_numbers }
+import ./records { Contents, Search }
 import ./span { in_words }
 
-table label(state: State) -> Str {
-  :searched => "searched"
-  :given_up => "UNSEARCHED (kept killing workers)"
-  :to_do    => "UNSEARCHED (still to do)"
+fn label(standing: Standing, search: Search) -> Text {
+  match standing {
+    :searched_by(_) if search.workers.size == 1 => "searched"
+    :searched_by(version) => "searched by version {version}"
+    :given_up => "UNSEARCHED (kept killing workers)"
+    :to_do => "UNSEARCHED (still to do)"
+  }
 }
 
 pub fn report(contents: Contents) -> Text {
@@ -17,8 +20,10 @@ pub fn report(contents: Contents) -> Text {
 
   ledger = contents.ledger
   var text = "range: {ledger.range}\n"
-  text.add("worker: {printf.replace_control_chars(contents.search.command.join(" "))}\n\n")
-  for stretch in ledger.stretches { text.add("{label(stretch.state())}: {stretch.span}\n") }
+  text.add("{worker_lines(contents.search)}\n")
+  for stretch in ledger.stretches {
+    text.add("{label(stretch.standing, contents.search)}: {stretch.span}\n")
+  }
 
   text.add("\n")
   add_findings(edit text, "found", ledger.findings)
@@ -33,6 +38,17 @@ pub fn report(contents: Contents) -> Text {
   }
 
   text + verdict(ledger) + "\n"
+}
+
+fn worker_lines(search: Search) -> Text {
+  var text = ""
+  for at, worker in search.workers {
+    name = if search.workers.size == 1 { "worker" } else { "version {at + 1}" }
+    note = if worker.note.is_empty() { "" } else { " ({worker.note})" }
+    text.add("{name}: {printf.replace_control_chars(worker.command.join(" ") + note)}\n")
+  }
+
+  text
 }
 
 fn add_findings(edit text: Text, kind: Str, findings: Findings) {

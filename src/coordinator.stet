@@ -155,8 +155,8 @@ fn Coordinator.open(folder: Path, options: Options) -> Coordinator {
     folder,
     timing: options.timing,
     controls: chosen,
-    crew: Crew.new(opened.search, options.grace),
-    schedule: Schedule.new(opened.ledger.range, 1, options.timing),
+    crew: Crew.new(opened.search.latest_worker(), options.grace),
+    schedule: Schedule.new(opened.ledger.range, opened.search.latest_version(), options.timing),
     inherited: proof_only(opened.ledger),
     journal: opened,
     server: remote.Server.listen(folder),

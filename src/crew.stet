@@ -4,7 +4,7 @@ import exec
 import streams
 import system
 import ./protocol { Breach, Message }
-import ./records { Search }
+import ./records { Worker }
 import ./schedule { JobId }
 import ./span { Span }
 
@@ -17,7 +17,7 @@ pub CannotStart is Shown {
 }
 
 pub type Crew {
-  search: Search,
+  worker: Worker,
   // How long a worker has to report and exit, between SIGTERM and SIGKILL.
   grace: Duration,
   workers: children.Children<JobId>,
@@ -27,18 +27,18 @@ pub type Crew {
 
 const lowest_priority = 19
 
-pub fn Crew.new(search: Search, grace: Duration) -> Crew {
+pub fn Crew.new(worker: Worker, grace: Duration) -> Crew {
   // Workers get no input, so they need no room to queue it.
-  Crew { search, grace, workers: children.Children<JobId>.new(0) }
+  Crew { worker, grace, workers: children.Children<JobId>.new(0) }
 }
 
 pub fn Crew.start(edit self, id: JobId, piece: Span) {
-  program = @search.command[0]
-  arguments = @search.command[1..] + ["{piece.first}", "{piece.last}"]
+  program = @worker.command[0]
+  arguments = @worker.command[1..] + ["{piece.first}", "{piece.last}"]
   options = exec.Start {
     output: :pipe,
     error: :inherit,
-    folder: system.any_path(@search.folder),
+    folder: system.any_path(@worker.folder),
     priority: lowest_priority,
     // Whatever the worker starts ends with it, and all of them end with this program.
     group: :tree(0s),

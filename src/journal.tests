@@ -2,12 +2,16 @@ import system { FakeDisk, FakeLog }
 import tasks
 import ./helpers { between, number, report, small, summary }
 import ./ledger { found_numbers }
+import ./records { Worker }
 
 with Fs, Disk, FileInfo, FileControl = FakeDisk.new(), Log = FakeLog.new()
 
 fn create_search() {
   io.make_folders("hunt")
-  create("hunt", Search { range: between(1, 1000), command: ["worker"], folder: "/" })
+  create("hunt", Search {
+    range: between(1, 1000),
+    workers: [Worker { command: ["worker"], folder: "/" }],
+  })
 }
 
 // Each number is a finding, so the findings show whether they were saved with their completion.
@@ -149,7 +153,10 @@ test "a run doesn't write in a new search that has taken its folder" {
   var journal = Journal.open("hunt")
   io.remove_tree("hunt")
   io.make_folders("hunt")
-  create("hunt", Search { range: between(1, 1000), command: ["differ"], folder: "/" })
+  create("hunt", Search {
+    range: between(1, 1000),
+    workers: [Worker { command: ["differ"], folder: "/" }],
+  })
 
   expect record_number(edit journal, 1) fails Replaced {}
   expect summary(read("hunt").ledger) == "1 to 1000 to_do"

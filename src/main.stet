@@ -13,7 +13,7 @@ import ./background
 import ./controls { Workers }
 import ./coordinator
 import ./journal { writable_by_all }
-import ./records { Search }
+import ./records { Search, Worker }
 import ./remote
 import ./sample
 import ./schedule
@@ -80,7 +80,7 @@ const exit_incomplete: u8 = 3
 
 fn init(folder: Path, range: Span, command: records.CommandLine) -> u8 {
   io.make_private_folders(folder)
-  search = Search { range, command, folder: io.real_path(".") }
+  search = Search { range, workers: [Worker { command, folder: io.real_path(".") }] }
   journal.create(folder, search) catch io.Error { reason: :exists, .. } {
     fail error.other("{folder.display()} already has a search")
   }

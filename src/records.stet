@@ -1,18 +1,33 @@
 // The journal's format. Each line is a CRC-32 in hex, a space and one record in JSON. A line holds
 // completions together with their findings, so it's safe to lose any line but the first: its
-// numbers just go back to being unsearched.
+// numbers just go back to being unsearched. For the same reason, the first line has all the
+// versions of the worker, and each completion names its own.
 import big { Integer }
 import crc
 import json { Json }
 import ./ledger { Findings, Ledger, Report, Version, are_found_numbers, found_numbers }
 import ./span { Span, is_below, parse_number }
 
-// What she asked for: a range, the worker's command line, and the folder that it runs in.
-pub data Search { range: Span, command: CommandLine, folder: Text }
+// What she asked for: a range, and each version of the worker, oldest first.
+pub data Search { range: Span, workers: Versions }
+
+pub type Versions = List<Worker> where it.size > 0
+
+// A command line, the folder that it runs in, and her note on it, which may be empty.
+pub data Worker { command: CommandLine, folder: Text, note: Text = "" }
 
 pub type CommandLine = List<Text> where it.size > 0
 
+pub fn Search.latest_version(self) -> Version { @workers.size }
+
+pub fn Search.latest_worker(self) -> Worker { copy @workers[@workers.size - 1] }
+
 pub type Change = searched(Report) | given_up(Span) | unconfirmed(Findings)
+
+// Returns the version whose work this is, if it's a report.
+pub fn Change.version(self) -> Version? {
+  if self is :searched(report) { report.version } else { none }
+}
 
 pub spec fn Change.searches(self, n: Integer) -> Bool {
   self is :searched(report) and report.span.covers(n)
@@ -66,7 +81,9 @@ type SavedChange = searched(SavedReport) | given_up(SavedSpan) | unconfirmed(Map
 
 // Numbers are saved as text, because JSON's readers limit or round long ones.
 data SavedSpan { first: Text, last: Text }
-data SavedSearch { range: SavedSpan, command: CommandLine, folder: Text }
+
+// The command and the folder are version 1's, and `revisions` are any later versions.
+data SavedSearch { range: SavedSpan, command: CommandLine, folder: Text, revisions: List<Worker>? }
 
 // Version 1 is left out, as it is in journals from before there were versions.
 data SavedReport { span: SavedSpan, found: Map<Text, Text>, version: Version? }
@@ -154,10 +171,12 @@ pub proof fn changes_read_back(changes: List<Change>, range: Span) {
 
 // Returns a compacted journal: the search, and then a line for each compacted change.
 pub fn snapshot(search: Search, ledger: Ledger) -> Text {
+  revisions = search.workers[1..]
   saved = SavedSearch {
     range: saved_span(search.range),
-    command: search.command,
-    folder: search.folder,
+    command: search.workers[0].command,
+    folder: search.workers[0].folder,
+    revisions: if revisions.is_empty() { none } else { copy revisions },
   }
 
   var text = encode(:search(saved))
@@ -245,7 +264,10 @@ pub fn read(journal: [u8]) -> Contents {
     }
 
     if payload == json.encode(Record.end_of_snapshot).bytes { is_past_snapshot = true }
-    if read_changes(payload, search.range) is some(changes) {
+    if read_changes(payload, search.range) is some(changes)
+        and not changes.any(
+          change => change.version() is some(by) and by > search.latest_version()
+        ) {
       for change in changes { apply(edit ledger, change) }
     } else {
       damaged_lines.push(line_number)
@@ -289,7 +311,9 @@ fn decode(payload: [u8]) -> Record? {
 
 fn read_search(line: [u8]) -> Search? {
   :search(saved) = try decode(try checked_payload(line)) else return none
-  Search { range: try read_span(saved.range), command: saved.command, folder: saved.folder }
+  var workers: List<Worker> = [Worker { command: saved.command, folder: saved.folder }]
+  if saved.revisions is some(later) { workers.extend(later) }
+  Search { range: try read_span(saved.range), workers }
 }
 
 fn read_changes(payload: [u8], range: Span) -> List<Change>? {

@@ -1,7 +1,14 @@
 import ./helpers { between, notes, number, report, summary }
 
 fn search_of(range: Span) -> Search {
-  Search { range, command: ["./hunt", "a b"], folder: "/home" }
+  Search {
+    range,
+    workers: [
+      Worker { command: ["./hunt", "a b"], folder: "/home" },
+      Worker { command: ["./mended"], folder: "/new", note: "no overflow" },
+      Worker { command: ["./mended"], folder: "/newer" },
+    ],
+  }
 }
 
 fn empty_journal(range: Span) -> Text { snapshot(search_of(range), Ledger.new(range)) }
@@ -20,6 +27,22 @@ test "a line is what the README shows" {
       + "\n"
   expect line_for([:unconfirmed(notes([(41, "a counterexample")]))])[9..]
     == `{"changes":[{"unconfirmed":{"41":"a counterexample"}}]}` + "\n"
+}
+
+test "versions are written as the README shows, and a search with one doesn't mention them" {
+  var search = Search {
+    range: between(1, 9),
+    workers: [Worker { command: ["./old"], folder: "/a" }],
+  }
+
+  start = `{"search":{"range":{"first":"1","last":"9"},"command":["./old"],"folder":"/a"`
+  expect snapshot(search, Ledger.new(search.range)).lines()[0][9..] == start + `}}`
+
+  search.workers.push(Worker { command: ["./new"], folder: "/b", note: "mended" })
+  expect snapshot(search, Ledger.new(search.range)).lines()[0][9..]
+    == start + `,"revisions":[{"command":["./new"],"folder":"/b","note":"mended"}]}}`
+  expect line_for([:searched(report(1, 9, version: 2))])[9..]
+    == `{"changes":[{"searched":{"span":{"first":"1","last":"9"},"found":{},"version":2}}]}` + "\n"
 }
 
 type Small = Int where -20 <= it <= 20
@@ -136,7 +159,7 @@ test "whichever lines are changed, each is named unless a crash could have torn 
 }
 
 test "a record that makes no sense is damage, even with a good checksum" {
-  for nonsense in [report(90, 101), report(60, 70, [(71, "")])] {
+  for nonsense in [report(90, 101), report(60, 70, [(71, "")]), report(60, 70, version: 4)] {
     expect read(sample_journal() + line_for([:searched(nonsense)])).damaged_lines == [5]
   }
 
