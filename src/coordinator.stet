@@ -98,10 +98,7 @@ const save_interval = 1s
 pub fn run(folder: Path, options: Options, signals: sockets.SignalQueue) -> Ledger {
   claim never uses Schedule.hear except [Coordinator.hear_workers]
 
-  // A file's lock is lost if the file is removed, and on a network disk a folder's may not keep out
-  // other machines, so it takes both.
-  locks = (lock(folder, "{folder}/"), lock(folder, "{folder}/lock"))
-
+  locks = lock_folder(folder)
   var coordinator = Coordinator.open(folder, options)
   while not coordinator.is_finished() {
     coordinator.direct_workers()
@@ -122,6 +119,12 @@ pub fn run(folder: Path, options: Options, signals: sockets.SignalQueue) -> Ledg
   coordinator.server.finish()
   if has_tried_all { fail NothingConfirmed {} }
   coordinator.journal.ledger
+}
+
+// A file's lock is lost if the file is removed, and on a network disk a folder's may not keep out
+// other machines, so it takes both.
+pub fn lock_folder(folder: Path) -> (io.Lock, io.Lock) {
+  (lock(folder, "{folder}/"), lock(folder, "{folder}/lock"))
 }
 
 // The system releases the lock however this process ends, so it's never left stale.

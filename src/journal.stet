@@ -70,6 +70,19 @@ pub fn read(folder: Path) -> Contents {
   records.read(bytes)
 }
 
+// Writing a damaged journal afresh would hide the damage, so whoever will write it reads it by
+// this.
+pub fn read_undamaged(folder: Path) -> Contents {
+  contents = read(folder)
+  if not contents.damaged_lines.is_empty() { fail Damaged { lines: contents.damaged_lines } }
+  contents
+}
+
+// The caller has to hold the folder's lock. A crash leaves the old journal or the new one.
+pub fn rewrite(folder: Path, search: Search, ledger: Ledger) {
+  io.save(path_in(folder), records.snapshot(search, ledger))
+}
+
 // The caller has to hold the folder's lock. With `reopens`, what was given up is to do again.
 pub fn Journal.open(folder: Path, reopens: Bool = false, slack: Size = 1 << 20) -> Journal {
   // A run starts with exactly what the journal says was searched and found, even with `reopens`.
@@ -82,8 +95,7 @@ pub fn Journal.open(folder: Path, reopens: Bool = false, slack: Size = 1 << 20) 
     }
   }
 
-  var contents = read(folder)
-  if not contents.damaged_lines.is_empty() { fail Damaged { lines: contents.damaged_lines } }
+  var contents = read_undamaged(folder)
   if reopens { contents.ledger.reopen() }
 
   var journal = Journal {

@@ -18,6 +18,7 @@ import ./remote
 import ./sample
 import ./schedule
 import ./span { Span }
+import ./versions
 
 // Divides an integer search among worker processes, and records exactly what was searched.
 type Nogaps =
@@ -37,6 +38,8 @@ type Nogaps =
   | workers(folder: cli.File, count: Workers)
   // save the workers' progress, and end the coordinator
   | stop(folder: cli.File)
+  // record the next version of the worker, which runs then use. Put -- before its command
+  | revise(folder: cli.File, worker: records.CommandLine, Revise)
   // account for the entire range, from the journal alone
   | audit(folder: cli.File)
   // be a worker that hunts for a counterexample to the Collatz conjecture
@@ -53,12 +56,17 @@ data Run {
 
 type Interval = Duration where it >= 1ms, "has to be at least 1ms"
 
+data Revise {
+  note: Text = "",  // what has changed, for the audit to show
+}
+
 data Sample {
   steps: Size = 500,  // find the numbers that haven't fallen below themselves after this many steps
 }
 
 Nogaps is cli.Cli
 Run is cli.Cli
+Revise is cli.Cli { note as "--note TEXT" }
 Sample is cli.Cli
 
 // An integer on the command line. An Integer by itself would be limited to 5,000 digits.
@@ -159,6 +167,13 @@ fn warn_of_worker(folder: Path) {
   )
 }
 
+fn revise(folder: Path, command: records.CommandLine, note: Str) -> u8 {
+  require_own_search(folder)
+  version = versions.revise(folder, Worker { command, folder: io.real_path("."), note })
+  io.write_stdout("version: {version}\n")
+  exit_ok
+}
+
 fn ask(folder: Path, request: remote.Request) -> u8 {
   io.write_stdout(remote.ask(folder, request).text)
   exit_ok
@@ -201,6 +216,7 @@ fn run_command_line() -> u8 {
     :resume(folder) => ask(folder.path(), :resume)
     :workers(folder, count) => ask(folder.path(), :workers(count))
     :stop(folder) => ask(folder.path(), :stop)
+    :revise(folder, worker, options) => revise(folder.path(), worker, options.note)
     :audit(folder) => print_audit(folder.path())
     :sample(first, last, options) => run_sample(span_between(first, last), options)
   }

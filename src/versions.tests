@@ -1,0 +1,125 @@
+// Revising and revoking, by the real main on a simulated machine.
+import exec { Script }
+import server/scenarios {
+  CommandResult, check_concurrent, power_loss, read_file, run_command, start_command, wait,
+  write_file,
+}
+import ./helpers { between, notes, report }
+import ./scenes { audit_lines, with_machine }
+
+with scenarios
+
+fn journal_text() -> Text { read_file("hunt/journal") else panic("there's a search") }
+
+fn audit_text() -> Text { run_command("audit hunt").stdout }
+
+// Version 1 has searched up to 60, apart from 41, which is given up.
+fn begin_search() {
+  _ = run_command("init hunt 1 100 faulty")
+  write_file(
+    "hunt/journal",
+    journal_text() + records.line_for([
+      :unconfirmed(notes([(33, "early"), (36, "ghost"), (41, "deadly")])),
+      :searched(report(1, 40, [(7, "seven"), (33, "false")])),
+      :given_up(between(41, 41)),
+      :searched(report(42, 60, [(50, "fifty")])),
+    ]),
+  )
+}
+
+test "revise adds a version, and alters nothing that's searched, found or given up" {
+  with_machine(() => {
+    begin_search()
+    before = audit_text()
+    expect run_command("revise hunt --note 'overflow mended' -- new --note x")
+      == CommandResult { stdout: "version: 2\n" }
+    expect run_command("revise hunt --note '' -- faulty")
+      == CommandResult { stdout: "version: 3\n" }
+
+    listed = "version 1: faulty\nversion 2: new --note x (overflow mended)\nversion 3: faulty"
+    expect audit_text()
+      == before.replace("worker: faulty", listed).replace("searched: ", "searched by version 1: ")
+  })
+}
+
+test "a run uses the latest version, and `with no gaps` runs on across versions" {
+  with_machine(() => {
+    begin_search()
+    for worker in ["cursed", "steady"] { _ = run_command("revise hunt {worker}") }
+    expect run_command("run hunt").stdout.ends_with("searched 1 to 40 with no gaps, but not 41.\n")
+    expect run_command("run hunt --retry").stdout.ends_with("searched 1 to 100 with no gaps.\n")
+    expect audit_lines("searched by version ")
+      == ["1: 1 to 40", "3: 41", "1: 42 to 60", "3: 61 to 100"]
+    expect run_command("audit hunt").exit_code == 0
+  })
+}
+
+test "a version's note or command can't forge a line of the audit" {
+  with_machine(() => {
+    begin_search()
+    forged = each("\n", "\r", "\u{1b}") + "found: 8"
+    expect run_command("revise hunt --note '{forged}' -- '{forged}'").exit_code == 0
+    expect not audit_text().contains(forged)
+  })
+}
+
+fn expect_refusal(command: Str, code: Int, reason: Str) {
+  before = journal_text()
+  result = run_command(command)
+  expect result.exit_code == code and result.stdout == "" and result.stderr.contains(reason)
+  expect journal_text() == before
+}
+
+fn each_command() -> Text { "revise hunt steady" }
+
+test "a search isn't changed under a coordinator, even a paused one" {
+  with_machine(() => {
+    _ = run_command("init hunt 1 100 worker")
+    Exec.register("worker", Script { steps: [:sleep(1h)] })
+    _ = start_command("run hunt")
+    wait(1s)
+    if each(false, true) { _ = run_command("pause hunt") }
+    command = each_command()
+    expect_refusal(command, 1, "coordinator is working")
+
+    _ = run_command("stop hunt")
+    expect run_command(command).exit_code == 0
+  })
+}
+
+test "a damaged journal isn't changed" {
+  with_machine(() => {
+    begin_search()
+    write_file("hunt/journal", journal_text().replace(each("faulty", "snapshot"), "scribble"))
+    expect_refusal(each_command(), 1, "damaged")
+  })
+}
+
+test "revise needs a command" {
+  with_machine(() => {
+    begin_search()
+    expect_refusal(each("revise hunt", "revise hunt --note mended --"), 2, "WORKER")
+  })
+}
+
+test "whatever fails, revise is wholly done or not done at all" {
+  with_machine(() => {
+    begin_search()
+    (original, before) = (journal_text(), audit_text())
+    _ = run_command("revise hunt steady")
+    after = audit_text()
+    write_file("hunt/journal", original)
+    expect audit_text() == before
+
+    result = simulate(() => run_command("revise hunt steady"))
+    power_loss()
+    expect audit_text() == after or (audit_text() == before and result.exit_code != 0)
+  })
+}
+
+test "of two revisions at once, neither is lost" {
+  with_machine(() => {
+    begin_search()
+    check_concurrent("revise hunt a", "revise hunt b", reads: ["audit hunt"], busy: ["coordinator"])
+  })
+}
