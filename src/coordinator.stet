@@ -310,7 +310,13 @@ fn Coordinator.save(edit self, now: MonotonicTime) {
   claim if succeeds { @has_saved_all() }
 
   @saved_at = now
-  changes = @schedule.take_changes()
+
+  // Most trials add nothing. If one is on another version's number, saving it takes a compaction.
+  var changes = @schedule.take_changes()
+  changes.retain(change => {
+    not (change is :searched(report) and @journal.ledger.is_repeat(report.span, report.findings))
+  })
+
   if changes.is_empty() { return @journal.check() }
 
   news = changes.flat_map(change => @news_in(change))

@@ -133,6 +133,10 @@ pub fn Journal.record(edit self, changes: [Change]) {
     every change in changes { change.is_in(@ledger) }
   }
 
+  // If two lines gave a number to different versions, losing one could change whose it is.
+  is_contested =
+    changes.any(change => change is :searched(report) and @ledger.has_other_version(report))
+
   @append(records.line_for(changes))
   for at, change in changes {
     invariant every applied in changes[..at] { applied.is_in(@ledger) }
@@ -140,7 +144,7 @@ pub fn Journal.record(edit self, changes: [Change]) {
     records.apply(edit @ledger, change)
   }
 
-  if @size > 2 * @compacted_size + @slack { @compact() }
+  if is_contested or @size > 2 * @compacted_size + @slack { @compact() }
 }
 
 spec fn adds_only(before: Ledger, after: Ledger, changes: [Change]) -> Bool {

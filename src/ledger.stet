@@ -200,6 +200,22 @@ pub fn Ledger.unconfirmed(self) -> Findings {
   unconfirmed
 }
 
+// Whether `piece` is one searched number, as in a trial, and `findings` has nothing new for it.
+pub fn Ledger.is_repeat(self, piece: Span, findings: Findings) -> Bool {
+  piece.is_single()
+    and @is_searched(piece.first)
+    and (@findings.has(piece.first) or not findings.has(piece.first))
+}
+
+// Whether any of the report's numbers belongs to another version.
+pub fn Ledger.has_other_version(self, report: Report) -> Bool {
+  from = @stretches.partition_point(stretch => is_below(stretch.span.last, report.span.first))
+  until = @stretches.partition_point(stretch => not is_below(report.span.last, stretch.span.first))
+  @stretches[from..until].any(
+    stretch => stretch.standing is :searched_by(by) and by != report.version
+  )
+}
+
 fn Ledger.is_searched(self, n: Integer) -> Bool {
   claim result == @says(n, :searched)
 

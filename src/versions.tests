@@ -4,7 +4,7 @@ import server/scenarios {
   CommandResult, check_concurrent, power_loss, read_file, run_command, start_command, wait,
   write_file,
 }
-import ./helpers { between, notes, report }
+import ./helpers { between, notes, number, report, small }
 import ./scenes { audit_lines, with_machine }
 
 with scenarios
@@ -51,6 +51,57 @@ test "a run uses the latest version, and `with no gaps` runs on across versions"
     expect audit_lines("searched by version ")
       == ["1: 1 to 40", "3: 41", "1: 42 to 60", "3: 61 to 100"]
     expect run_command("audit hunt").exit_code == 0
+  })
+}
+
+// Version 2 dies at 41, so it's tried on 1, where it prints `trial` before its `done`.
+fn run_trial(trial: Str) {
+  Exec.register("cursed", Script { steps: [:stdout("{trial}done 1\n")] }, ["1", "1"])
+  _ = run_command("revise hunt cursed")
+  expect run_command("run hunt --retry --patience 5s --grace 1s --piece-time 2s").exit_code == 3
+}
+
+test "a trial leaves a number with its version, unless it confirms a new finding" {
+  with_machine(() => {
+    begin_search()
+    (trial, stretches) = each(("", "1: 1 to 40"), ("found 1 missed\n", "2: 1, 1: 2 to 40"))
+    run_trial(trial)
+    expect audit_lines("searched by version ").join(", ").starts_with("{stretches}, 1: 42 to 60")
+    expect audit_lines("found: ").has("1 missed") == not trial.is_empty()
+  })
+}
+
+// Returns each searched number, with its version and any finding.
+fn credits_in(text: Str) -> List<(Int, Version, Text?)> {
+  read = records.read(text).ledger
+  var credits = List<(Int, Version, Text?)>()
+  for stretch in read.stretches {
+    :searched_by(version) = stretch.standing else continue
+    for n in small(stretch.span.first)..=small(stretch.span.last) {
+      credits.push((n, version, copy read.findings.get(number(n))))
+    }
+  }
+
+  credits
+}
+
+// Whichever line is lost or damaged, a number that still counts has the same version and finding.
+fn expect_no_line_matters() {
+  whole = credits_in(journal_text())
+  lines = journal_text().lines().map(line => "{line}\n")
+  for at in 1..lines.size {
+    for damaged in ["", lines[at].replace("s", "z")] {
+      rest = lines[..at].join("") + damaged + lines[at + 1..].join("")
+      expect credits_in(rest).filter(credit => not whole.has(credit)) == []
+    }
+  }
+}
+
+test "after a trial, no lost or damaged line gives its number to the other version" {
+  with_machine(() => {
+    begin_search()
+    run_trial(each("", "found 1 missed\n"))
+    expect_no_line_matters()
   })
 }
 
