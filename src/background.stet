@@ -5,6 +5,7 @@ import io
 import sockets { Sockets }
 import tasks
 import unix { Process }
+import ./coordinator { idle_version_news }
 import ./main { exit_failed }
 import ./remote { Outlook }
 
@@ -20,8 +21,8 @@ const poll_interval = 20ms
 
 pub fn log_in(folder: Path) -> Path { "{folder}/log" }
 
-// Runs this program with `arguments`, and waits until it answers in `folder`. If nothing is
-// searched yet, it waits a little longer to see whether the worker works.
+// Runs this program with `arguments`, and waits until it answers in `folder`. If no number
+// belongs to the worker's latest version yet, it waits a little longer to see whether that works.
 pub fn start(folder: Path, arguments: [Text]) -> Outcome {
   // The process that it names is one that was found listening.
   claim if succeeds and result is :running(named, _) {
@@ -53,8 +54,10 @@ pub fn start(folder: Path, arguments: [Text]) -> Outcome {
   }
 
   outlook = await_confirmation(folder, () => Exec.has_ended(daemon))
-  if Exec.has_ended(daemon) and exit_code(daemon) == exit_failed {
-    return :ended(exit_failed, read_from(log, log_start))
+  if Exec.has_ended(daemon) {
+    logged = read_from(log, log_start)
+    if exit_code(daemon) == exit_failed { return :ended(exit_failed, logged) }
+    if logged.contains(idle_version_news) { return :running(pid, :doubtful) }
   }
 
   :running(pid, outlook)

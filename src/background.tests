@@ -48,3 +48,24 @@ test "start doesn't wait once an earlier run has searched a number" {
     expect_wait(0s, :confirmed)
   })
 }
+
+test "after a revision, start waits for a number of the new version's own" {
+  with_machine(() => {
+    Exec.register("worker", Script { steps: [:sleep(1h)] })
+    Exec.register_once("worker", Script { steps: [:stdout("done 1\n")] })
+    _ = run_command("init hunt 1 100 worker")
+    _ = start_command("run hunt --workers 1")
+    wait(1s)
+    _ = run_command("stop hunt")
+
+    // It survives only its trial on 1, which is version 1's. That worker may still be running.
+    (finding, lingers) = (each("", "found 1\n"), each(0s, 1h))
+    Exec.register("new", Script { steps: [:sleep(100ms)], code: 1 })
+    Exec.register("new", Script { steps: [:stdout("{finding}done 1\n"), :sleep(lingers)] }, ["1"])
+    _ = run_command("revise hunt new")
+    _ = start_command("run hunt")
+
+    // The trial comes after a piece and six samples, which each take a little over 100 ms.
+    if finding.is_empty() { expect_wait(2s, :doubtful) } else { expect_wait(800ms, :confirmed) }
+  })
+}

@@ -26,6 +26,9 @@ pub NothingConfirmed is Shown {
   }
 }
 
+// A run may end so soon that `start` can learn this only from its log.
+pub const idle_version_news = "the worker's latest version has searched no number of its own"
+
 type Coordinator {
   folder: Path,
   timing: Timing,
@@ -112,6 +115,9 @@ pub fn run(folder: Path, options: Options, signals: sockets.SignalQueue) -> Ledg
   // The ledger is about to go, so this is the last chance to write a removed journal again.
   coordinator.journal.check()
   has_tried_all = coordinator.has_tried_all()
+  if coordinator.schedule.version > 1 and coordinator.outlook() is :doubtful {
+    Log.line(unquoted_line(idle_version_news))
+  }
 
   // Whoever hears that it has stopped can start another at once.
   _ = take locks
@@ -244,10 +250,14 @@ fn Coordinator.status(self) -> Text {
 }
 
 fn Coordinator.outlook(self) -> remote.Outlook {
+  if @journal.ledger.has_work_by(@schedule.version) { return :confirmed }
+
   // What a running worker has confirmed may not be saved for another second or two.
-  if @journal.ledger.has_any(:searched)
-      or @schedule.jobs.any((_, job) => not job.progress.confirmed_count().is_zero()) {
-    return :confirmed
+  for _, job in @schedule.jobs {
+    if not job.progress.confirmed_count().is_zero()
+        and not @journal.ledger.is_repeat(job.progress.piece, job.progress.held) {
+      return :confirmed
+    }
   }
 
   if @controls.is_paused { :paused } else if @has_a_worker_ended { :doubtful } else { :unknown }

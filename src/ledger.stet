@@ -330,6 +330,10 @@ pub fn Ledger.has_any(self, state: State) -> Bool {
   @stretches.any(stretch => stretch.state() == state)
 }
 
+pub fn Ledger.has_work_by(self, version: Version) -> Bool {
+  @stretches.any(stretch => stretch.standing == :searched_by(version))
+}
+
 pub spec fn are_found_numbers(numbers: [Integer], findings: Findings) -> Bool {
   numbers.size == findings.size
     and (every n: Integer { numbers.has(n) == findings.has(n) })

@@ -154,7 +154,11 @@ fn start_search(folder: Path) -> u8 {
     }
     :ended(code, log) => {
       if code == exit_failed { io.print_error(log.trim_end()) } else { io.write_stdout(log) }
-      if log.contains("{coordinator.NothingConfirmed {}}") { warn_of_worker(folder) }
+      if log.contains("{coordinator.NothingConfirmed {}}")
+          or log.contains(coordinator.idle_version_news) {
+        warn_of_worker(folder)
+      }
+
       code
     }
   }

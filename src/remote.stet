@@ -13,12 +13,12 @@ pub type Request = status | pause | resume | workers(Workers) | stop | outlook
 
 // The reply to `outlook`, which `start` asks for to learn whether the worker works.
 pub type Outlook =
-  // A number is searched, or a worker has just confirmed one.
+  // A number belongs to the latest version, or will once what's just been confirmed is saved.
   | confirmed
   | paused
-  // No number is confirmed, and no worker has ended yet.
+  // The latest version has no number, and no worker has ended yet.
   | unknown
-  // No number is confirmed, though a worker has ended.
+  // The latest version has no number, though a worker has ended.
   | doubtful
 
 pub type ClientId = Int

@@ -42,3 +42,22 @@ for folder, worker in [("fails-at-once", "exit 1"), ("fails-later", "sleep 0.05;
     result = start(folder, 1, worker)
     assert result.returncode == 1 and result.stdout == "", result
     assert "no worker has confirmed" in result.stderr and f"{folder}/log" in result.stderr, result
+
+
+def check_revised(folder, last, worker, warns):
+    """Version 1 searches 1 and gives up the rest, which version 2 then tries again."""
+    nogaps("init", folder, 1, last, "--", "sh", "-c", ONLY_FIRST, "sh")
+    assert nogaps("run", folder).returncode == 3
+    assert nogaps("revise", folder, "--", "sh", "-c", worker, "sh").returncode == 0
+    result = nogaps("start", folder, "--retry")
+    nogaps("stop", folder)
+    assert (f"{folder}/log" in result.stderr) if warns else (result.stderr == ""), result
+
+
+ONLY_FIRST = "[ $1 = 1 ] && echo done 1"
+check_revised("revised-syntax-error", 9, "if", warns=True)
+check_revised("revised-works", 9, "echo done $1; sleep 60", warns=False)
+check_revised("revised-only-trials", 10**6, ONLY_FIRST, warns=True)
+
+# This daemon is likely to have ended before `start` has asked it anything.
+check_revised("revised-soon-over", 2, ONLY_FIRST, warns=True)
