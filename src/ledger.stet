@@ -39,8 +39,9 @@ pub type Ledger {
   pub readonly range: Span,
   pub readonly stretches: List<Stretch>,
   pub readonly findings: Findings,
-  // The first note for each number that a worker found and didn't confirm. It stays here once the
-  // number is searched, so that a report needn't go through them all. See `unconfirmed`.
+  // The first note for each number that a worker found and didn't confirm, or whose finding was
+  // revoked. It stays here once the number is searched, so that a report needn't go through them
+  // all. See `unconfirmed`.
   pub readonly sightings: Findings,
 }
   // Each number of the range is in exactly one stretch, and no other number is in any.
@@ -252,6 +253,24 @@ pub fn Ledger.reopen(edit self) {
   mark(edit @stretches, @range, :reopen)
 }
 
+// Puts this version's numbers in `span` back to be done, and makes their findings unconfirmed.
+pub fn Ledger.revoke(edit self, version: Version, span: Span) {
+  var revoked = copy @findings
+  revoked.retain((n, _) => is_named(@stretches, n, version, span))
+  @findings.retain((n, _) => not revoked.has(n))
+
+  // Being searched has hidden these, and they mustn't come back.
+  @sightings.retain((n, _) => not is_named(@stretches, n, version, span))
+  mark(edit @stretches, span, :revoke(version))
+  @add_unconfirmed(revoked)
+}
+
+fn is_named(stretches: [Stretch], n: Integer, version: Version, span: Span) -> Bool {
+  proved require are_in_order(stretches)
+
+  span.has(n) and standing_of(stretches, n) == :searched_by(version)
+}
+
 pub spec fn Ledger.how_many(self, state: State) -> Int {
   tally(@stretches, state, @range.first.value(), @range.last.value() + 1)
 }
@@ -351,7 +370,7 @@ pub fn found_numbers(findings: Findings) -> List<Integer> {
   numbers
 }
 
-type Action = search(Version) | take_over(Version) | give_up | reopen
+type Action = search(Version) | take_over(Version) | give_up | reopen | revoke(Version)
 
 fn Standing.after(self, action: Action) -> Standing {
   match action {
@@ -360,6 +379,7 @@ fn Standing.after(self, action: Action) -> Standing {
     :search(version) => :searched_by(version)
     :give_up => :given_up
     :reopen => :to_do
+    :revoke(version) => if self == :searched_by(version) { :to_do } else { self }
   }
 }
 

@@ -22,12 +22,33 @@ test "a number stays with the version that first searched it, unless a later one
   expect ledger.searched_from_start() == between(1, 50)
 }
 
+test "a revoked finding is unconfirmed, with its own note, until there's a new answer" {
+  var ledger = Ledger.new(between(1, 100))
+  ledger.add_unconfirmed(notes([(33, "early"), (36, "ghost"), (70, "still open")]))
+  ledger.add_report(report(1, 40, [(7, "seven"), (33, "false"), (40, "lucky")]))
+  ledger.add_report(report(41, 50, [(45, "sound")], version: 2))
+  ledger.revoke(1, between(30, 1000))
+  expect summary(ledger)
+    == "1 to 29 searched, 30 to 40 to_do, 41 to 50 searched by 2, 51 to 100 to_do"
+  expect ledger.unconfirmed() == notes([(33, "false"), (40, "lucky"), (70, "still open")])
+
+  ledger.add_report(report(30, 40, [(40, "checked")]))
+  expect ledger.findings == notes([(7, "seven"), (40, "checked"), (45, "sound")])
+  expect ledger.unconfirmed() == notes([(70, "still open")])
+}
+
 type Small = Int where -8 <= it <= 8
 type Early = Int where 1 <= it <= 3
-type Change = search(Small, Small, Early, found: Set<Small>) | give_up(Small, Small) | reopen
+
+type Change =
+  | search(Small, Small, Early, found: Set<Small>)
+  | give_up(Small, Small)
+  | reopen
+  | sight(Small)
+  | revoke(Small, Small, Early)
 
 // What the model knows about one number.
-data Entry { n: Int, standing: Standing = :to_do, finding: Text? = none }
+data Entry { n: Int, standing: Standing = :to_do, finding: Text? = none, unconfirmed: Text? = none }
 
 fn is_between(n: Int, a: Int, b: Int) -> Bool { min(a, b) <= n <= max(a, b) }
 
@@ -36,10 +57,18 @@ fn Entry.follow(edit self, change: Change, note: Str) {
     :search(a, b, version, found) => if is_between(@n, a, b) {
       is_new_finding = found.any(n => n == @n) and @finding is none
       if is_new_finding { @finding = note }
+      @unconfirmed = none
       if is_new_finding or @standing is not :searched_by(_) { @standing = :searched_by(version) }
     }
     :give_up(a, b) => if is_between(@n, a, b) and @standing is :to_do { @standing = :given_up }
     :reopen => if @standing is :given_up { @standing = :to_do }
+    :sight(n) => if n == @n and @standing is not :searched_by(_) and @unconfirmed is none {
+      @unconfirmed = note
+    }
+    :revoke(a, b, version) => if is_between(@n, a, b) and @standing == :searched_by(version) {
+      @standing = :to_do
+      @unconfirmed = @finding.take()
+    }
   }
 }
 
@@ -55,6 +84,8 @@ fn follow(edit ledger: Ledger, change: Change, note: Str) {
     }
     :give_up(a, b) => ledger.give_up(between(min(a, b), max(a, b)))
     :reopen => ledger.reopen()
+    :sight(n) => if is_between(n, -6, 6) { ledger.add_unconfirmed(notes([(n, note)])) }
+    :revoke(a, b, version) => ledger.revoke(version, between(min(a, b), max(a, b)))
   }
 }
 
@@ -71,7 +102,10 @@ test "agrees with a plain list that has an entry for each number" (changes: List
       expect ledger.count(state) == number(model.count(entry => entry.standing.state() == state))
     }
 
-    for entry in model { expect ledger.findings.get(number(entry.n)) == entry.finding }
+    for entry in model {
+      expect ledger.findings.get(number(entry.n)) == entry.finding
+      expect ledger.unconfirmed().get(number(entry.n)) == entry.unconfirmed
+    }
 
     gap = model.first_where(entry => entry.standing is not :searched_by(_))?.n else 7
     expect ledger.searched_from_start() == Span.of(number(-6), number(gap - 1))
