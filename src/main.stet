@@ -40,6 +40,8 @@ type Nogaps =
   | stop(folder: cli.File)
   // record the next version of the worker, which runs then use. Put -- before its command
   | revise(folder: cli.File, worker: records.CommandLine, Revise)
+  // put the numbers that a version of the worker searched back to do
+  | revoke(folder: cli.File, version: Number, Revoke)
   // account for the entire range, from the journal alone
   | audit(folder: cli.File)
   // be a worker that hunts for a counterexample to the Collatz conjecture
@@ -60,6 +62,11 @@ data Revise {
   note: Text = "",  // what has changed, for the audit to show
 }
 
+data Revoke {
+  from: Number?,  // the lowest number to revoke
+  to: Number?,    // the highest number to revoke
+}
+
 data Sample {
   steps: Size = 500,  // find the numbers that haven't fallen below themselves after this many steps
 }
@@ -67,6 +74,7 @@ data Sample {
 Nogaps is cli.Cli
 Run is cli.Cli
 Revise is cli.Cli { note as "--note TEXT" }
+Revoke is cli.Cli { from as "--from N", to as "--to N" }
 Sample is cli.Cli
 
 // An integer on the command line. An Integer by itself would be limited to 5,000 digits.
@@ -178,6 +186,17 @@ fn revise(folder: Path, command: records.CommandLine, note: Str) -> u8 {
   exit_ok
 }
 
+fn revoke(folder: Path, version: Number, bounds: Revoke) -> u8 {
+  if bounds.from is some(low) and bounds.to is some(high) and span.is_below(high.value, low.value) {
+    fail cli.invalid("nogaps", "--from is above --to")
+  }
+
+  require_own_search(folder)
+  revoked = versions.revoke(folder, version.value, bounds.from?.value, bounds.to?.value)
+  io.write_stdout("numbers revoked: {revoked.numbers}\nfindings revoked: {revoked.findings}\n")
+  exit_ok
+}
+
 fn ask(folder: Path, request: remote.Request) -> u8 {
   io.write_stdout(remote.ask(folder, request).text)
   exit_ok
@@ -221,6 +240,7 @@ fn run_command_line() -> u8 {
     :workers(folder, count) => ask(folder.path(), :workers(count))
     :stop(folder) => ask(folder.path(), :stop)
     :revise(folder, worker, options) => revise(folder.path(), worker, options.note)
+    :revoke(folder, version, bounds) => revoke(folder.path(), version, bounds)
     :audit(folder) => print_audit(folder.path())
     :sample(first, last, options) => run_sample(span_between(first, last), options)
   }

@@ -1,8 +1,8 @@
 // Revising and revoking, by the real main on a simulated machine.
 import exec { Script }
 import server/scenarios {
-  CommandResult, check_concurrent, power_loss, read_file, run_command, start_command, wait,
-  write_file,
+  CommandResult, check_all_or_nothing, check_concurrent, power_loss, read_file, run_command,
+  start_command, wait, write_file,
 }
 import ./helpers { between, notes, number, report, small }
 import ./scenes { audit_lines, with_machine }
@@ -121,7 +121,7 @@ fn expect_refusal(command: Str, code: Int, reason: Str) {
   expect journal_text() == before
 }
 
-fn each_command() -> Text { "revise hunt steady" }
+fn each_command() -> Text { each("revise hunt steady", "revoke hunt 1") }
 
 test "a search isn't changed under a coordinator, even a paused one" {
   with_machine(() => {
@@ -172,5 +172,98 @@ test "of two revisions at once, neither is lost" {
   with_machine(() => {
     begin_search()
     check_concurrent("revise hunt a", "revise hunt b", reads: ["audit hunt"], busy: ["coordinator"])
+  })
+}
+
+fn expect_revoked(arguments: Str, numbers: Int, findings: Int) {
+  expect run_command("revoke hunt {arguments}")
+    == CommandResult { stdout: "numbers revoked: {numbers}\nfindings revoked: {findings}\n" }
+}
+
+test "revoke's bounds are inclusive, default to the range's ends, and may lie outside it" {
+  with_machine(() => {
+    begin_search()
+    vast = "1" + "0".repeat(30)
+    (bounds, numbers, findings, left) = each(
+      ("", 59, 3, ""),
+      ("--from -{vast} --to {vast}", 59, 3, ""),
+      ("--from 33", 27, 2, "1 to 32"),
+      ("--to 7", 7, 1, "8 to 40, 42 to 60"),
+      ("--from 50 --to 50", 1, 1, "1 to 40, 42 to 49, 51 to 60"),
+      ("--from 41 --to 41", 0, 0, "1 to 40, 42 to 60"),
+      ("--from 101", 0, 0, "1 to 40, 42 to 60"),
+      ("--to 0", 0, 0, "1 to 40, 42 to 60"),
+    )
+
+    expect_revoked("1 {bounds}", numbers, findings)
+    expect audit_lines("searched: ").join(", ") == left
+    expect audit_lines("UNSEARCHED (kept killing workers): ") == ["41"]
+    expect_revoked("1 {bounds}", 0, 0)
+  })
+}
+
+test "revoke takes one version's work, even the latest's, and only the new answers then count" {
+  with_machine(() => {
+    begin_search()
+    _ = run_command("revise hunt steady")
+    _ = run_command("run hunt")
+    expect_revoked("1 --from 30", 30, 2)
+    expect_revoked("2 --to 70", 10, 1)
+    expect audit_lines("searched by version ") == ["1: 1 to 29", "2: 71 to 100"]
+    expect audit_lines("unconfirmed: ") == ["33 false", "41 deadly", "50 fifty", "70 round"]
+    expect_no_line_matters()
+
+    expect run_command("run hunt").exit_code == 3
+    expect audit_lines("searched by version ") == ["1: 1 to 29", "2: 30 to 40", "2: 42 to 100"]
+    expect audit_lines("found: ") == ["7 seven"] + List.filled_by(8, i => "{30 + 10 * i} round")
+    expect audit_lines("unconfirmed: ") == ["41 deadly"]
+    expect_no_line_matters()
+  })
+}
+
+test "a number that a trial took over outlasts its first version" {
+  with_machine(() => {
+    begin_search()
+    run_trial("found 1 missed\n")
+    expect_revoked("1", 58, 3)
+    expect audit_lines("found: ")[0] == "1 missed"
+  })
+}
+
+test "once all is revoked, a broken worker fails the run and gets nothing more given up" {
+  with_machine(() => {
+    begin_search()
+    expect_revoked("1", 59, 3)
+    Exec.register("faulty", Script { code: 2 })
+    result = run_command("run hunt")
+    expect result.exit_code == 1 and result.stderr.contains("no worker has confirmed a number")
+    expect audit_lines("numbers: ") == ["100 = 0 searched + 1 given up + 99 to do"]
+  })
+}
+
+test "revoke refuses a version that doesn't exist, and bounds that cross" {
+  with_machine(() => {
+    begin_search()
+    for version in ["2", "0", "-1", "9".repeat(30)] {
+      expect_refusal("revoke hunt {version}", 1, "there's no version {version}")
+    }
+
+    expect_refusal("revoke hunt one", 2, "has to be an integer")
+    expect_refusal("revoke hunt 1 --from 6 --to 5", 2, "--from is above --to")
+  })
+}
+
+test "whatever fails, revoke is wholly done or not done at all" {
+  with_machine(() => {
+    begin_search()
+    check_all_or_nothing("revoke hunt 1 --from 30", reads: ["audit hunt"])
+  })
+}
+
+test "a revocation isn't undone by another command at the same time" {
+  with_machine(() => {
+    begin_search()
+    other = each("revise hunt steady", "revoke hunt 1 --to 35")
+    check_concurrent(other, "revoke hunt 1 --from 30", reads: ["audit hunt"], busy: ["coordinator"])
   })
 }
