@@ -1,7 +1,7 @@
 #!/usr/bin/env python3
 """Has the built program, $PROGRAM, audit a journal of very many stretches, such as a `--retry` of
-many scattered numbers leaves. That has to be quick wherever each change falls. It starts in an
-empty folder."""
+many scattered numbers leaves. That has to be quick wherever each change falls, and so does
+revoking them. It starts in an empty folder."""
 import json
 import os
 import random
@@ -17,9 +17,9 @@ def line(record):
     return b"%08x %s\n" % (zlib.crc32(payload), payload)
 
 
-def searched(first, last):
+def searched(first, last, found=()):
     span = {"first": str(first), "last": str(last)}
-    return line({"changes": [{"searched": {"span": span, "found": {}}}]})
+    return line({"changes": [{"searched": {"span": span, "found": dict.fromkeys(found, "")}}]})
 
 
 def unconfirmed(number):
@@ -45,3 +45,18 @@ def check_audit(folder, gaps):
 check_audit("upward", range(GAPS))
 check_audit("downward", reversed(range(GAPS)))
 check_audit("scattered", random.Random(1).sample(range(GAPS), GAPS))
+
+
+def nogaps(command):
+    arguments = [os.environ["PROGRAM"], *command.split()]
+    return subprocess.run(arguments, capture_output=True, text=True, timeout=SECONDS).stdout
+
+
+nogaps(f"init faulty 0 {10 * GAPS - 1} worker")
+with open("faulty/journal", "ab") as faulty:
+    for start in range(0, 10 * GAPS, 10):
+        faulty.write(unconfirmed(start + 8) + searched(start, start + 8, range(start, start + 5)))
+
+assert nogaps("revise faulty mended") == "version: 2\n"
+assert nogaps("revoke faulty 1") == f"numbers revoked: {9 * GAPS}\nfindings revoked: {5 * GAPS}\n"
+assert nogaps("audit faulty").count("unconfirmed: ") == 5 * GAPS
