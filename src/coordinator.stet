@@ -323,10 +323,7 @@ fn Coordinator.save(edit self, now: MonotonicTime) {
 
   // Most trials add nothing. If one is on another version's number, saving it takes a compaction.
   var changes = @schedule.take_changes()
-  changes.retain(change => {
-    not (change is :searched(report) and @journal.ledger.is_repeat(report.span, report.findings))
-  })
-
+  changes.retain(change => not change.is_repeat(@journal.ledger))
   if changes.is_empty() { return @journal.check() }
 
   news = changes.flat_map(change => @news_in(change))

@@ -80,6 +80,22 @@ spec fn stands(stretches: [Stretch], n: Integer, standing: Standing) -> Bool {
   any stretch in stretches { stretch.span.covers(n) and stretch.standing == standing }
 }
 
+// The standing of the one stretch that has `n`.
+spec fn standing_at(stretches: [Stretch], n: Integer) -> Standing? {
+  claim if are_in_order(stretches) {
+    every standing: Standing { (result == standing) == stands(stretches, n, standing) }
+  }
+
+  claim if are_in_order(stretches) {
+    every state: State {
+      (result is some(standing) and standing.state() == state) == is_in(stretches, n, state)
+    }
+  }
+
+  last = stretches.last() else return none
+  if last.span.covers(n) { last.standing } else { standing_at(stretches[..stretches.size - 1], n) }
+}
+
 spec fn is_in(stretches: [Stretch], n: Integer, state: State) -> Bool {
   is_value_in(stretches, n.value(), state)
 }
@@ -105,8 +121,35 @@ spec fn is_listed(stretches: [Stretch], n: Integer) -> Bool {
 
 pub spec fn Ledger.says(self, n: Integer, state: State) -> Bool { is_in(@stretches, n, state) }
 
-pub spec fn Ledger.credits(self, n: Integer, version: Version) -> Bool {
-  stands(@stretches, n, :searched_by(version))
+pub spec fn Ledger.version_of(self, n: Integer) -> Version? {
+  if standing_at(@stretches, n) is some(:searched_by(version)) { version } else { none }
+}
+
+// Whether each number that's newly searched or newly found since `earlier` belongs to this version,
+// and each other number to the same one as before.
+pub spec fn Ledger.credits_news_to(self, version: Version, earlier: Ledger) -> Bool {
+  every n: Integer {
+    if (@says(n, :searched) and not earlier.says(n, :searched))
+        or (@findings.has(n) and not earlier.findings.has(n)) {
+      @version_of(n) == version
+    } else {
+      @version_of(n) == earlier.version_of(n)
+    }
+  }
+}
+
+pub spec fn Ledger.has_same_versions(self, other: Ledger) -> Bool {
+  every n: Integer { @version_of(n) == other.version_of(n) }
+}
+
+// A number belongs to a version just if it's searched, and no stretch gives it to any other.
+pub proof fn Ledger.has_one_version(self, n: Integer) {
+  claim (@version_of(n) is not none) == @says(n, :searched)
+  claim every stretch in @stretches {
+    if stretch.span.covers(n) and stretch.standing is :searched_by(version) {
+      @version_of(n) == version
+    }
+  }
 }
 
 pub spec fn Ledger.has_searched_some(self) -> Bool {
@@ -159,17 +202,44 @@ pub fn Ledger.add_report(edit self, report: Report) {
     @findings.get(n) == ((old @findings).get(n) else report.findings.get(n))
   }
 
+  claim @credits_news_to(report.version, old self)
   claim @range == old @range and @sightings == old @sightings
 
   mark(edit @stretches, report.span, :search(report.version))
   for number, note in report.findings {
-    if @findings.has(number) { continue }
-    @findings[number] = note
-
-    // A number goes with its finding, so that revoking a version takes just what it found.
-    if standing_of(@stretches, number) != :searched_by(report.version) {
-      mark(edit @stretches, Span.single(number), :take_over(report.version))
+    invariant every n: Integer {
+      @findings.get(n)
+        == ((old @findings).get(n) else if _rest.has(n) { none } else { report.findings.get(n) })
     }
+
+    invariant @credits_news_to(report.version, old self)
+
+    prove report.findings.get(number) == note
+    if not @findings.has(number) { @add_finding(number, note, report.version) }
+  }
+}
+
+// A number goes with its finding, so that revoking a version takes just what it found.
+fn Ledger.add_finding(edit self, number: Integer, note: Text, version: Version) {
+  proved require @says(number, :searched) and not @findings.has(number)
+  claim every n: Integer, state: State { @says(n, state) == (old self).says(n, state) }
+  claim every n: Integer {
+    @findings.get(n) == if n == number { note } else { (old @findings).get(n) }
+  }
+
+  claim every n: Integer {
+    @version_of(n) == if n == number { version } else { (old self).version_of(n) }
+  }
+
+  prove every n: Integer {
+    if n.value() == number.value() { n == number }
+  } by {
+    n.equals_by_value(number)
+  }
+
+  @findings[number] = note
+  if standing_of(@stretches, number) != :searched_by(version) {
+    mark(edit @stretches, Span.single(number), :take_over(version))
   }
 }
 
@@ -203,6 +273,14 @@ pub fn Ledger.unconfirmed(self) -> Findings {
 
 // Whether `piece` is one searched number, as in a trial, and `findings` has nothing new for it.
 pub fn Ledger.is_repeat(self, piece: Span, findings: Findings) -> Bool {
+  claim every n: Integer {
+    if result and piece.covers(n) {
+      @says(n, :searched) and (@findings.has(n) or not findings.has(n))
+    }
+  } by {
+    n.equals_by_value(piece.first)
+  }
+
   piece.is_single()
     and @is_searched(piece.first)
     and (@findings.has(piece.first) or not findings.has(piece.first))
@@ -224,8 +302,7 @@ fn Ledger.is_searched(self, n: Integer) -> Bool {
 }
 
 fn standing_of(stretches: [Stretch], n: Integer) -> Standing? {
-  proved require are_in_order(stretches)
-  claim every standing: Standing { (result == standing) == stands(stretches, n, standing) }
+  claim if are_in_order(stretches) { result == standing_at(stretches, n) }
 
   stretch = try stretches.get(stretches.partition_point(each => is_below(each.span.last, n)))
   if stretch.span.has(n) { stretch.standing } else { none }
@@ -240,6 +317,7 @@ pub fn Ledger.give_up(edit self, span: Span) {
 
   claim every n: Integer { not (span.covers(n) and @says(n, :to_do)) }
   claim @range == old @range and @findings == old @findings and @sightings == old @sightings
+  claim @has_same_versions(old self)
 
   mark(edit @stretches, span, :give_up)
 }
@@ -249,26 +327,63 @@ pub fn Ledger.reopen(edit self) {
   claim every n: Integer { @says(n, :searched) == (old self).says(n, :searched) }
   claim every n: Integer { not @says(n, :given_up) }
   claim @range == old @range and @findings == old @findings and @sightings == old @sightings
+  claim @has_same_versions(old self)
 
   mark(edit @stretches, @range, :reopen)
 }
 
 // Puts this version's numbers in `span` back to be done, and makes their findings unconfirmed.
 pub fn Ledger.revoke(edit self, version: Version, span: Span) {
+  claim every n: Integer {
+    if span.covers(n) and (old self).version_of(n) == version {
+      @has_taken_back(n, old self)
+    } else {
+      @agrees_on(n, old self)
+    }
+  }
+
+  claim @range == old @range
+
   var revoked = copy @findings
-  revoked.retain((n, _) => is_named(@stretches, n, version, span))
-  @findings.retain((n, _) => not revoked.has(n))
+  drop_notes(edit @findings, @stretches, version, span)
+  revoked.retain((n, _) => not @findings.has(n))
+  prove every n: Integer {
+    revoked.get(n) == if @findings.has(n) { none } else { (old @findings).get(n) }
+  }
 
   // Being searched has hidden these, and they mustn't come back.
-  @sightings.retain((n, _) => not is_named(@stretches, n, version, span))
+  drop_notes(edit @sightings, @stretches, version, span)
   mark(edit @stretches, span, :revoke(version))
+  prove every n, _ in @findings {
+    standing_at(@stretches, n) == standing_at(old @stretches, n)
+      and standing_at(@stretches, n) is some(:searched_by(_))
+  }
+
   @add_unconfirmed(revoked)
 }
 
-fn is_named(stretches: [Stretch], n: Integer, version: Version, span: Span) -> Bool {
-  proved require are_in_order(stretches)
+pub spec fn Ledger.has_taken_back(self, n: Integer, earlier: Ledger) -> Bool {
+  @says(n, :to_do) and not @findings.has(n) and @unconfirmed_note(n) == earlier.findings.get(n)
+}
 
-  span.has(n) and standing_of(stretches, n) == :searched_by(version)
+pub spec fn Ledger.agrees_on(self, n: Integer, other: Ledger) -> Bool {
+  standing_at(@stretches, n) == standing_at(other.stretches, n)
+    and @findings.get(n) == other.findings.get(n)
+    and @sightings.get(n) == other.sightings.get(n)
+}
+
+// Drops the notes on this version's numbers in `span`.
+fn drop_notes(edit notes: Findings, stretches: [Stretch], version: Version, span: Span) {
+  proved require are_in_order(stretches)
+  claim every n: Integer {
+    if span.covers(n) and standing_at(stretches, n) == :searched_by(version) {
+      not notes.has(n)
+    } else {
+      notes.get(n) == (old notes).get(n)
+    }
+  }
+
+  notes.retain((n, _) => not (span.has(n) and standing_of(stretches, n) == :searched_by(version)))
 }
 
 pub spec fn Ledger.how_many(self, state: State) -> Int {
@@ -404,8 +519,9 @@ fn mark(edit stretches: List<Stretch>, span: Span, action: Action) {
   proved require run_on_from(stretches, from)
   claim are_in_order(stretches) and run_on_from(stretches, from)
   claim end_of(stretches, from) == end_of(old stretches, from)
-  claim every n: Integer, standing: Standing {
-    stands(stretches, n, standing) == ends_up(old stretches, span, action, n, standing)
+  claim every n: Integer {
+    standing_at(stretches, n) == standing_at(old stretches, n)
+      .map(was => if span.covers(n) { was.after(action) } else { was })
   }
 
   // The list may be long, so this rebuilds only what the span meets, and a neighbor on each side

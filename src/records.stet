@@ -56,6 +56,13 @@ pub spec fn Change.is_in(self, ledger: Ledger) -> Bool {
     }
 }
 
+// Whether this is the report of a trial that adds nothing to the ledger.
+pub fn Change.is_repeat(self, ledger: Ledger) -> Bool {
+  claim if result and @fits(ledger.range) { @is_in(ledger) }
+
+  self is :searched(report) and ledger.is_repeat(report.span, report.findings)
+}
+
 pub spec fn Change.fits(self, range: Span) -> Bool {
   match self {
     :searched(report) => report.fits(range)
