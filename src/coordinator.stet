@@ -61,6 +61,10 @@ type Coordinator {
       @inherited.findings.get(n) == note or @schedule.heard.confirms_note(n, note)
     }
   }
+  // What this run has searched or found is the latest version's, and nothing else has changed
+  // hands.
+  claim @schedule.version == @journal.search.latest_version()
+  claim @journal.ledger.credits_news_to(@schedule.version, @inherited)
   // No number is newly given up while none is searched.
   claim every n: Integer {
     if @journal.ledger.says(n, :given_up) {

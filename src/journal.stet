@@ -2,7 +2,7 @@
 import big { Integer }
 import file_details
 import io
-import ./ledger { Ledger }
+import ./ledger { Ledger, credits_add_up }
 import ./records { Change, Contents, Search }
 
 pub type Journal {
@@ -18,6 +18,7 @@ pub type Journal {
 }
   claim @ledger.range == @search.range
   claim every method { @ledger.range == old @ledger.range }
+  claim every method { identical(@search, old @search) }
   claim every method except [record] { identical(@ledger, old @ledger) }
 
 pub data Damaged { lines: List<Int> }
@@ -92,6 +93,8 @@ pub fn Journal.open(folder: Path, reopens: Bool = false, slack: Size = 1 << 20) 
         and saved.damaged_lines.is_empty()
         and result.ledger.keeps(saved.ledger)
         and saved.ledger.keeps(result.ledger)
+        and result.ledger.has_same_versions(saved.ledger)
+        and identical(result.search, saved.search)
     }
   }
 
@@ -114,6 +117,7 @@ pub fn Journal.open(folder: Path, reopens: Bool = false, slack: Size = 1 << 20) 
 pub fn Journal.record(edit self, changes: [Change]) {
   // The journal's reader would take any other change for damage.
   proved require every change in changes { change.fits(@ledger.range) }
+  proved require every change in changes { change.credits_only(@search.latest_version()) }
 
   // Nothing counts until the line for these very changes has been added, and then synced.
   claim before records.apply(_, _) {
@@ -129,6 +133,7 @@ pub fn Journal.record(edit self, changes: [Change]) {
   // Even if this fails, nothing is lost, and nothing is added that the changes don't say.
   claim @ledger.keeps(old @ledger)
   claim adds_only(old @ledger, @ledger, changes)
+  claim @ledger.credits_news_to(@search.latest_version(), old @ledger)
   claim if succeeds {
     every change in changes { change.is_in(@ledger) }
   }
@@ -140,8 +145,12 @@ pub fn Journal.record(edit self, changes: [Change]) {
   @append(records.line_for(changes))
   for at, change in changes {
     invariant every applied in changes[..at] { applied.is_in(@ledger) }
+    invariant @ledger.keeps(old @ledger)
+    invariant @ledger.credits_news_to(@search.latest_version(), old @ledger)
 
+    spec before = @ledger
     records.apply(edit @ledger, change)
+    proof credits_add_up(old @ledger, before, @ledger, @search.latest_version())
   }
 
   if is_contested or @size > 2 * @compacted_size + @slack { @compact() }

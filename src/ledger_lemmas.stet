@@ -95,3 +95,9 @@ proof fn tallies_add_up(stretches: [Stretch], from: Int, size: Int) {
     tally_of_stretch(stretches, :to_do, from, size - 1, until)
   }
 }
+
+pub proof fn credits_add_up(first: Ledger, second: Ledger, third: Ledger, version: Version) {
+  require second.keeps(first) and second.credits_news_to(version, first)
+  require third.keeps(second) and third.credits_news_to(version, second)
+  claim third.credits_news_to(version, first)
+}

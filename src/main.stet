@@ -13,6 +13,7 @@ import ./background
 import ./controls { Workers }
 import ./coordinator
 import ./journal { writable_by_all }
+import ./ledger { Ledger }
 import ./records { Search, Worker }
 import ./remote
 import ./sample
@@ -230,6 +231,9 @@ fn span_between(first: Number, last: Number) -> Span {
 }
 
 fn run_command_line() -> u8 {
+  claim never uses Ledger.revoke except [revoke]
+  claim never uses journal.rewrite except [versions.revise, versions.revoke]
+
   match cli.read<Nogaps>("nogaps") {
     :init(folder, first, last, worker) => init(folder.path(), span_between(first, last), worker)
     :run(folder, flags) => run_search(folder.path(), flags)

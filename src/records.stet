@@ -29,6 +29,10 @@ pub fn Change.version(self) -> Version? {
   if self is :searched(report) { report.version } else { none }
 }
 
+pub spec fn Change.credits_only(self, version: Version) -> Bool {
+  if self is :searched(report) { report.version == version }
+}
+
 pub spec fn Change.searches(self, n: Integer) -> Bool {
   self is :searched(report) and report.span.covers(n)
 }
@@ -154,6 +158,10 @@ pub fn apply(edit ledger: Ledger, change: Change) {
     if ledger.says(n, :given_up) { (old ledger).says(n, :given_up) or change.gives_up(n) }
   }
 
+  claim every version: Version {
+    if change.credits_only(version) { ledger.credits_news_to(version, old ledger) }
+  }
+
   match change {
     :searched(report) => ledger.add_report(report)
     :given_up(span) => ledger.give_up(span)
@@ -213,6 +221,12 @@ fn compacted(ledger: Ledger) -> List<Change> {
   claim every change in result {
     every n: Integer {
       change.note_for(n) == if change.searches(n) { ledger.findings.get(n) } else { none }
+    }
+  }
+
+  claim every change in result {
+    every n: Integer {
+      if change.searches(n) { change.version() == ledger.version_of(n) }
     }
   }
 

@@ -58,6 +58,9 @@ pub type Schedule {
   claim every change in @changes { change.fits(@range) }
   claim if @draft is some(draft) { draft.range == @range }
   claim every method { @range == old @range }
+  // All that's reported is credited to this run's version.
+  claim every change in @changes { change.credits_only(@version) }
+  claim every method { @version == old @version }
   // Nothing is confirmed, held or reported that a worker didn't say.
   claim every id, job in @jobs { job.is_supported_by(@heard, id) }
   claim every change in @changes { @heard.supports(change) }
@@ -320,6 +323,7 @@ fn Schedule.hold(edit self, now: MonotonicTime) { @held_until = now + @timing.pi
 // Returns what the journal should record, which includes the progress of the running jobs.
 pub fn Schedule.take_changes(edit self) -> List<Change> {
   claim every change in result { change.fits(@range) and @heard.supports(change) }
+  claim every change in result { change.credits_only(@version) }
   claim every change in result {
     if change is :given_up(_) { (old self).is_giving_up() }
   }

@@ -10,6 +10,16 @@ import ./span { Span }
 
 // Records the next version of the worker, and returns its number.
 pub fn revise(folder: Path, worker: Worker) -> Version {
+  // It writes the ledger that it read, and the same versions with this one after them.
+  claim before journal.rewrite(_, search, ledger) {
+    last journal.read_undamaged(folder) returned saved
+      and identical(ledger, saved.ledger)
+      and search.range == saved.search.range
+      and search.workers == saved.search.workers + [worker]
+  }
+
+  claim if succeeds { journal.rewrite(folder, _, _) returned _ }
+
   _locks = coordinator.lock_folder(folder)
   var contents = journal.read_undamaged(folder)
   contents.search.workers.push(worker)
@@ -20,16 +30,42 @@ pub fn revise(folder: Path, worker: Worker) -> Version {
 pub data Revoked { numbers: Integer, findings: Int }
 
 // Puts the numbers of the version that she named back to do. A bound may lie outside the range.
-pub fn revoke(folder: Path, named: Integer, first: Integer?, last: Integer?) -> Revoked {
+pub fn revoke(folder: Path, named: Integer, lowest: Integer?, highest: Integer?) -> Revoked {
+  // It writes what it read, less exactly what she named.
+  claim before journal.rewrite(_, search, ledger) {
+    last journal.read_undamaged(folder) returned saved
+      and identical(search, saved.search)
+      and takes_back(saved.ledger, ledger, named.value(), lowest, highest)
+  }
+
+  claim if succeeds { journal.rewrite(folder, _, _) returned _ }
+
   _locks = coordinator.lock_folder(folder)
   var contents = journal.read_undamaged(folder)
   latest = contents.search.latest_version()
   version = existing_version(named, latest)
     else fail error.other("there's no version {named}. The latest is {latest}")
 
-  revoked = take_back(edit contents.ledger, version, first, last)
+  revoked = take_back(edit contents.ledger, version, lowest, highest)
   journal.rewrite(folder, contents.search, contents.ledger)
   revoked
+}
+
+spec fn takes_back(
+  earlier: Ledger,
+  ledger: Ledger,
+  version: Int,
+  lowest: Integer?,
+  highest: Integer?,
+) -> Bool {
+  every n: Integer {
+    if (earlier.version_of(n) is some(owner) and owner == version)
+        and (lowest else n).value() <= n.value() <= (highest else n).value() {
+      ledger.has_taken_back(n, earlier)
+    } else {
+      ledger.agrees_on(n, earlier)
+    }
+  }
 }
 
 fn existing_version(named: Integer, latest: Version) -> Version? {
@@ -37,9 +73,16 @@ fn existing_version(named: Integer, latest: Version) -> Version? {
   if version <= latest { version } else { none }
 }
 
-fn take_back(edit ledger: Ledger, version: Version, first: Integer?, last: Integer?) -> Revoked {
+fn take_back(
+  edit ledger: Ledger,
+  version: Version,
+  lowest: Integer?,
+  highest: Integer?,
+) -> Revoked {
+  claim takes_back(old ledger, ledger, version, lowest, highest)
+
   (numbers, findings) = (ledger.count(:searched), ledger.findings.size)
-  if Span.of(first else ledger.range.first, last else ledger.range.last) is some(span) {
+  if Span.of(lowest else ledger.range.first, highest else ledger.range.last) is some(span) {
     ledger.revoke(version, span)
   }
 
