@@ -33,7 +33,10 @@
 - `revise` and `revoke` hold the coordinator's locks, so a run or another of them is refused
   meanwhile. Even a refused one may leave the empty file `lock`. Neither reads controls.json.
 - Surviving a trial on an earlier version's number doesn't end `start`'s wait or stop its warning,
-  unless the number becomes the latest version's.
+  unless the number becomes the latest version's. A run after `revise` logs it if, at its end, a
+  worker has ended and the latest version still has no number.
+- If a crash comes just as a trial takes a number over, and that trial's line is lost before the next
+  run, it's as if the trial never happened: the number is its first version's, with no finding.
 - Progress is saved about once a second, and whenever a worker ends.
 - A pause and the worker count outlast a restart. The other options apply to one run.
 - If the pause and the worker count can't be read from controls.json, a run refuses to start.

@@ -26,9 +26,9 @@ cut, either one carries on from the journal. They take these options:
 | `--patience` | 10m | How long a single number may take. Raise it if yours can take longer |
 | `--retry` | | Try again what was given up, as after mending the worker |
 
-While nothing is searched, `start` waits up to two seconds for a confirmed number, unless the search
-is paused. If a worker has ended by then and none has confirmed anything, it warns you to look at
-the log.
+While no number belongs to the worker's latest version, as in a new search, `start` waits up to two
+seconds for one, unless the search is paused. If a worker has ended by then and there's still none,
+it warns you to look at the log.
 
 The audit needs only the journal, and can run at any time. It prints:
 
@@ -47,11 +47,40 @@ The audit needs only the journal, and can run at any time. It prints:
     Incomplete: searched 1 to 40 with no gaps, but not 41.
 
 An `unconfirmed:` line is a finding that a worker printed and never confirmed, perhaps because that
-very number killed it. It doesn't count, and it goes once the number is searched.
+very number killed it, or one that you revoked. It doesn't count, and it goes once the number is
+searched.
 
 `audit` exits with 0 if the whole range is searched, and with 3 if not. `run` exits with 0 if it
 finished or was asked to stop, and with 3 if all that's left was given up. An error, including a
 damaged journal, is 1, and a wrong command line is 2.
+
+## Changing the worker
+**Edits to the worker's files go unnoticed.** So whenever you change it, stop the search and record
+a new version, even if the command is the same. The command given to `init` is version 1, as is all
+the work in journals from before there were versions.
+
+    nogaps revise hunt --note "overflow mended" -- sh new.sh
+    nogaps revoke hunt 1 --from 30
+
+Runs use the latest version, in the folder where its `revise` ran. A searched number belongs to the
+version that first searched it. If a later one is tried on it and confirms a new finding there, it
+becomes that version's.
+
+`revoke` puts a version's numbers back to do, and says how many numbers and findings it took.
+`--from` and `--to` are inclusive, and default to the range's ends. The findings on those numbers
+become unconfirmed, and once a number is searched again, only the new answer counts. You can revoke
+the latest version too, and what it searches afterwards counts. What's given up stays so until
+`--retry`.
+
+Both commands refuse a folder in which a coordinator is working, even a paused one, and a folder or
+a journal that `run` would refuse. With several versions, the audit begins like this:
+
+    range: 1 to 100
+    version 1: sh old.sh
+    version 2: sh new.sh (overflow mended)
+
+    searched by version 1: 1 to 29
+    searched by version 2: 30 to 100
 
 ## Writing a worker
 Your command is started once for each piece, at niceness 19, with the piece's first and last numbers
@@ -99,13 +128,27 @@ When a worker ends, any findings that it didn't confirm are saved too:
 
     {"changes":[{"unconfirmed":{"41":"a counterexample"}}]}
 
+The first line has version 1's command and folder, and any later versions in `revisions`, oldest
+first. A completion names its version, unless that's 1:
+
+    {"search":{"range":{"first":"1","last":"9"},"command":["./old"],"folder":"/a","revisions":[{"command":["./new"],"folder":"/b","note":"mended"}]}}
+    {"changes":[{"searched":{"span":{"first":"1","last":"9"},"found":{},"version":2}}]}
+
+If several completions cover a number, it belongs to the first that has a finding for it, or else to
+the first of all. A build from before there were versions can't read a journal that has `revisions`.
+
 At each start, and whenever it has doubled and grown by 1 MiB, the journal is atomically replaced by
 one with a line for each stretch, and one for the unconfirmed findings. If the last line that was
 added since then can't be read, it's taken for an unfinished write, and dropped. Other damage is
 named by the audit, and stops the coordinator from starting. Whole lines that are missing aren't
 noticed, so you can delete any but the first, and its numbers are searched again.
 
+The journal is also replaced by `revise` and `revoke`, and just after a trial has taken a number
+over. So revoked work is in no completion, and losing a line can't bring it back.
+
 ## Limits
+- The journal keeps no history of revocations. If you restore it, or any of its lines, from a backup
+  made before a `revoke`, you have to revoke again.
 - Narrowing goes by samples. That's exact for one deadly number and for an unbroken run of them, but
   harmless numbers among deadly ones may be given up too.
 - A worker is believed, and nothing is searched twice to compare the answers. A `found` after its
@@ -134,24 +177,39 @@ answers are right.
 - A run starts with exactly the searched numbers and findings that were read from the journal, even
   with `--retry`. They stay, with the same notes, for the whole run. Unconfirmed findings keep their
   notes too.
+- What a run newly searches or finds belongs to the latest version. Every other number stays with
+  the version that was read from the journal.
 
 These start from the messages that the schedule accepts, each of which came from the parser. Reading
 and parsing every line, telling whose it is, ignoring a worker after a bad line, and when saves
-happen are only tested. So is that a worker's unconfirmed findings reach the journal when it ends.
+happen are only tested. So is that a worker's unconfirmed findings reach the journal when it ends,
+and that the command which runs is the latest version's.
 
 **The ledger:**
 - Each number of the range is in exactly one stretch, and each finding is on a searched number.
 - A report makes exactly its own numbers searched, however late or repeated it is. It loses no
   finding, and a number that's found again keeps its one note. Giving up and retrying never change
   what's searched or found.
+- Each searched number belongs to exactly one version. A report gives its version just the numbers
+  that it's the first to search or to find.
+
+**Revising and revoking,** from what they read in the journal to what they give it to write:
+- `revise` adds its version after the others, and leaves the ledger as it was.
+- `revoke` puts back to do exactly the named version's numbers within the bounds. Their findings
+  become unconfirmed, with the same notes, and they have no other unconfirmed finding. Every other
+  number keeps its state, its version and its notes. No other command revokes.
+
+Their refusals and the counts that `revoke` prints are only tested.
 
 **The journal:**
 - The changes that compaction makes say exactly what the ledger does, with each finding in the same
-  change as its number. They keep the unconfirmed findings of just the unsearched numbers.
+  change as its number and its version. They keep the unconfirmed findings of just the unsearched
+  numbers.
 - The JSON that's written for some changes reads back as those changes.
 
 Joining those into a file and reading it back are only tested: its lines, checksums and first
-record, torn ends and damage. So is what a crash or a power cut leaves on the disk.
+record, torn ends and damage. So is what a crash or a power cut leaves on the disk, and that a lost
+line neither brings revoked work back nor gives a number to another version.
 
 **The audit,** given the ledger that it read from the journal:
 - Its last line says "Complete" exactly when every number is searched. Otherwise it names the lowest
@@ -160,7 +218,7 @@ record, torn ends and damage. So is what a crash or a power cut leaves on the di
   time, and the three add up to its size.
 - It exits with 0 only if every number is searched and no line was found damaged.
 
-Its lists of stretches, findings and unconfirmed findings are only tested.
+Its lists of versions, stretches, findings and unconfirmed findings are only tested.
 
 **Starting:** the process that `start` names is one that it found listening on a socket.
 
