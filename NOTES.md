@@ -1,5 +1,10 @@
 # Notes
 
+## Open question
+Should `until` be able to end the range below a number that's searched? The ticket says that LAST may
+be lower, but that work and its findings would then leave the audit, which rule 3 forbids. So for now
+it's refused, and the message names the highest searched number. To end lower, `revoke` first.
+
 ## Rules that must always hold
 1. The audit accounts for every number of my range exactly once: searched, given up or still to do.
 2. A number counts as searched only if a worker said so, and only once that and its findings are on
@@ -17,7 +22,9 @@
     that it has.
 12. No crash, and no lost or damaged line of the journal, makes revoked work count again or credits
     work to the wrong version.
-13. A crash leaves `revise` or `revoke` wholly done or not done at all.
+13. A crash leaves `revise`, `revoke` or `until` wholly done or not done at all, and the journal
+    sound.
+14. Moving the end never makes a number count as searched that no worker confirmed.
 
 ## Other rules
 - A number has one finding, and keeps the first note that was recorded for it, until it's revoked.
@@ -27,11 +34,14 @@
 - A worker that prints any other line, one of over 1 MiB, or a number outside its piece is stopped,
   and nothing more that it says is believed. A last line with no newline is ignored.
 - A worker's exit code doesn't matter. Only its `done` lines do.
-- Version 1 runs in the folder where `init` ran. A search's range can't be changed, and a version
-  can't be changed or removed. Runs use the latest version even if all its work is revoked.
+- Version 1 runs in the folder where `init` ran. A range's first number can't be changed, and a
+  version can't be changed or removed. Runs use the latest version even if all its work is revoked.
 - `revoke` exits with 1 for any integer that isn't a version, even 0, and with 2 for other text.
-- `revise` and `revoke` hold the coordinator's locks, so a run or another of them is refused
-  meanwhile. Even a refused one may leave the empty file `lock`. Neither reads controls.json.
+- `revise`, `revoke` and `until` hold the coordinator's locks, so a run or another of them is refused
+  meanwhile. Even a refused one may leave the empty file `lock`. None of them reads controls.json.
+- `until` with the present last number doesn't write the journal, but is refused where `revise` is.
+- A number that leaves the range and later joins it again is to do, even if it had been given up.
+  Any unconfirmed finding on it is kept, and is listed only while the number is in the range.
 - Surviving a trial on an earlier version's number doesn't end `start`'s wait or stop its warning,
   unless the number becomes the latest version's. A run after `revise` logs it if, at its end, a
   worker has ended and the latest version still has no number.
