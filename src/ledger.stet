@@ -386,6 +386,52 @@ fn drop_notes(edit notes: Findings, stretches: [Stretch], version: Version, span
   notes.retain((n, _) => not (span.has(n) and standing_of(stretches, n) == :searched_by(version)))
 }
 
+// Makes `last` the range's last number. The numbers that join the range are to do. `past_end` keeps
+// the unconfirmed findings of those that leave it, and gives them back if they join it again.
+pub fn Ledger.move_end(edit self, last: Integer, edit past_end: Findings) {
+  range = Span.of(@range.first, last) else fail EndTooLow.below_first(@range.first)
+  if @stretches.last_where(stretch => stretch.state() is :searched) is some(highest)
+      and is_below(last, highest.span.last) {
+    fail EndTooLow.below_searched(highest.span.last)
+  }
+
+  for number, note in @sightings {
+    if not range.has(number) { past_end[number] = note }
+  }
+
+  @sightings.retain((n, _) => range.has(n))
+  @stretches = fitted(@stretches, range)
+  @range = range
+  @add_unconfirmed(past_end.filter((n, _) => range.has(n)))
+  past_end.retain((n, _) => not range.has(n))
+}
+
+// Each case has the number that the range can't end below.
+pub type EndTooLow = below_first(Integer) | below_searched(Integer)
+
+pub EndTooLow is Shown {
+  fn text(self) -> LogLine {
+    match self {
+      :below_first(first) => "the range can't end below its first number, which is {first}"
+      :below_searched(highest) => "the range can't end below {highest}, which is searched. Only `nogaps revoke` takes back what's searched"
+    }
+  }
+}
+
+// Returns the parts of the stretches that are in `range`, with any more of it as to do.
+fn fitted(before: [Stretch], range: Span) -> List<Stretch> {
+  var stretches = List<Stretch>()
+  for stretch in before {
+    if stretch.span.overlap(range) is some(part) { extend(edit stretches, part, stretch.standing) }
+  }
+
+  if range.above(before[before.size - 1].span.last) is some(part) {
+    extend(edit stretches, part, :to_do)
+  }
+
+  stretches
+}
+
 pub spec fn Ledger.how_many(self, state: State) -> Int {
   tally(@stretches, state, @range.first.value(), @range.last.value() + 1)
 }

@@ -37,6 +37,29 @@ test "a revoked finding is unconfirmed, with its own note, until there's a new a
   expect ledger.unconfirmed() == notes([(70, "still open")])
 }
 
+test "the end can't move below the first number, or below one that's searched" {
+  var ledger = Ledger.new(between(1, 100)), past_end = notes([])
+  expect ledger.move_end(number(0), edit past_end) fails :below_first(_)
+
+  ledger.add_report(report(60, 70))
+  expect ledger.move_end(number(each(1, 59, 60, 69)), edit past_end) fails :below_searched(_)
+  ledger.move_end(number(70), edit past_end)
+  expect summary(ledger) == "1 to 59 to_do, 60 to 70 searched"
+}
+
+test "a number that joins the range again is to do, with its unconfirmed finding" {
+  var ledger = Ledger.new(between(1, 100)), past_end = notes([])
+  ledger.give_up(between(40, 60))
+  ledger.add_unconfirmed(notes([(50, "stays"), (51, "returns"), (90, "waits")]))
+  ledger.move_end(number(50), edit past_end)
+  expect ledger.unconfirmed() == notes([(50, "stays")])
+
+  ledger.move_end(number(80), edit past_end)
+  expect summary(ledger) == "1 to 39 to_do, 40 to 50 given_up, 51 to 80 to_do"
+  expect ledger.unconfirmed() == notes([(50, "stays"), (51, "returns")])
+  expect past_end == notes([(90, "waits")])
+}
+
 type Small = Int where -8 <= it <= 8
 type Early = Int where 1 <= it <= 3
 
@@ -46,6 +69,7 @@ type Change =
   | reopen
   | sight(Small)
   | revoke(Small, Small, Early)
+  | move_end(Small)
 
 // What the model knows about one number.
 data Entry { n: Int, standing: Standing = :to_do, finding: Text? = none, unconfirmed: Text? = none }
@@ -69,32 +93,53 @@ fn Entry.follow(edit self, change: Change, note: Str) {
       @standing = :to_do
       @unconfirmed = @finding.take()
     }
+    :move_end(last) => if @n > last { @standing = :to_do }
   }
 }
 
-fn follow(edit ledger: Ledger, change: Change, note: Str) {
+fn follow(edit ledger: Ledger, edit past_end: Findings, change: Change, note: Str) {
   match change {
     :search(a, b, version, found) => {
       var searched = report(min(a, b), max(a, b), version: version)
       for n in found {
-        if is_between(n, a, b) and is_between(n, -6, 6) { searched.findings[number(n)] = note }
+        if is_between(n, a, b) and ledger.range.has(number(n)) {
+          searched.findings[number(n)] = note
+        }
       }
 
       ledger.add_report(searched)
     }
     :give_up(a, b) => ledger.give_up(between(min(a, b), max(a, b)))
     :reopen => ledger.reopen()
-    :sight(n) => if is_between(n, -6, 6) { ledger.add_unconfirmed(notes([(n, note)])) }
+    :sight(n) => if ledger.range.has(number(n)) { ledger.add_unconfirmed(notes([(n, note)])) }
     :revoke(a, b, version) => ledger.revoke(version, between(min(a, b), max(a, b)))
+    :move_end(last) => ledger.move_end(number(last), edit past_end)
   }
 }
 
 test "agrees with a plain list that has an entry for each number" (changes: List<Change>) {
-  var ledger = Ledger.new(between(-6, 6)), model = List.filled_by(13, i => Entry { n: i - 6 })
+  var ledger = Ledger.new(between(-6, 6)), past_end = notes([])
+  var entries = List.filled_by(15, i => Entry { n: i - 6 }), end = 6
   for at, change in changes {
-    follow(edit ledger, change, "note {at}")
-    for edit entry in model { entry.follow(change, "note {at}") }
+    if change is :move_end(last)
+        and (last < -6
+          or entries.any(entry => entry.n > last and entry.standing is :searched_by(_))) {
+      expect follow(edit ledger, edit past_end, change, "") fails _
+    } else {
+      follow(edit ledger, edit past_end, change, "note {at}")
+      for edit entry in entries {
+        if entry.n <= end { entry.follow(change, "note {at}") }
+      }
 
+      if change is :move_end(last) { end = last }
+    }
+
+    expect ledger.range == between(-6, end)
+    for entry in entries {
+      expect past_end.get(number(entry.n)) == if entry.n > end { entry.unconfirmed } else { none }
+    }
+
+    model = entries.filter(entry => entry.n <= end)
     listed = ledger.stretches.flat_map(each => List.filled(small(each.span.size()), each.standing))
     expect listed == model.map(entry => entry.standing)
     expect ledger.stretches.size == model.chunks_by(entry => entry.standing).size
@@ -107,7 +152,7 @@ test "agrees with a plain list that has an entry for each number" (changes: List
       expect ledger.unconfirmed().get(number(entry.n)) == entry.unconfirmed
     }
 
-    gap = model.first_where(entry => entry.standing is not :searched_by(_))?.n else 7
+    gap = model.first_where(entry => entry.standing is not :searched_by(_))?.n else (end + 1)
     expect ledger.searched_from_start() == Span.of(number(-6), number(gap - 1))
   }
 }
