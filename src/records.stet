@@ -9,7 +9,12 @@ import ./ledger { Findings, Ledger, Report, Version, are_found_numbers, found_nu
 import ./span { Span, is_below, parse_number }
 
 // What she asked for: a range, and each version of the worker, oldest first.
-pub data Search { range: Span, workers: Versions }
+pub data Search {
+  range: Span,
+  workers: Versions,
+  // The unconfirmed findings of numbers that have left the range, in case they join it again.
+  past_end: Findings = Map(),
+}
 
 pub type Versions = List<Worker> where it.size > 0
 
@@ -87,7 +92,12 @@ pub NotAJournal is Shown {
   }
 }
 
-type Record = search(SavedSearch) | changes(List<SavedChange>) | end_of_snapshot
+type Record =
+  | search(SavedSearch)
+  | changes(List<SavedChange>)
+  | end_of_snapshot
+  | unconfirmed_past_end(Map<Text, Text>)
+
 type SavedChange = searched(SavedReport) | given_up(SavedSpan) | unconfirmed(Map<Text, Text>)
 
 // Numbers are saved as text, because JSON's readers limit or round long ones.
@@ -184,7 +194,8 @@ pub proof fn changes_read_back(changes: List<Change>, range: Span) {
   claim read_changes(payload_for(changes), range) == changes
 }
 
-// Returns a compacted journal: the search, and then a line for each compacted change.
+// Returns a compacted journal: the search, a line for each compacted change, and one for any
+// unconfirmed findings past the range's end.
 pub fn snapshot(search: Search, ledger: Ledger) -> Text {
   revisions = search.workers[1..]
   saved = SavedSearch {
@@ -196,6 +207,9 @@ pub fn snapshot(search: Search, ledger: Ledger) -> Text {
 
   var text = encode(:search(saved))
   for change in compacted(ledger) { text.add(line_for([change])) }
+  if not search.past_end.is_empty() {
+    text.add(encode(:unconfirmed_past_end(saved_findings(search.past_end))))
+  }
 
   // Damage up to this line can't be taken for a torn end.
   text + encode(:end_of_snapshot)
@@ -270,7 +284,7 @@ pub fn read(journal: [u8]) -> Contents {
   claim if succeeds { result.ledger.range == result.search.range }
 
   (first_line, some(after_first)) = journal.cut('\n') else fail NotAJournal {}
-  search = read_search(first_line) else fail NotAJournal {}
+  var search = read_search(first_line) else fail NotAJournal {}
   var ledger = Ledger.new(search.range), damaged_lines = List<Int>(), unreadable = List<Int>()
   var rest = after_first, line_number = 1, is_past_snapshot = false
   while not rest.is_empty() {
@@ -290,6 +304,8 @@ pub fn read(journal: [u8]) -> Contents {
           change => change.version() is some(by) and by > search.latest_version()
         ) {
       for change in changes { apply(edit ledger, change) }
+    } else if read_past_end(payload, search.range) is some(findings) {
+      for number, note in findings { _ = search.past_end.get_or_insert(number, note) }
     } else {
       damaged_lines.push(line_number)
     }
@@ -337,6 +353,18 @@ fn read_search(line: [u8]) -> Search? {
   Search { range: try read_span(saved.range), workers }
 }
 
+fn read_past_end(payload: [u8], range: Span) -> Findings? {
+  :unconfirmed_past_end(found) = try decode(payload) else return none
+  var findings = Map<Integer, Text>()
+  for digits, note in found {
+    number = try parse_number(digits)
+    if not is_below(range.last, number) { return none }
+    findings[number] = note
+  }
+
+  findings
+}
+
 fn read_changes(payload: [u8], range: Span) -> List<Change>? {
   claim every written: List<Change> {
     if encodes(payload, written) and every change in written { change.fits(range) } {
@@ -349,7 +377,7 @@ fn read_changes(payload: [u8], range: Span) -> List<Change>? {
   }
 
   match try decode(payload) {
-    :search(_) => none
+    :search(_) | :unconfirmed_past_end(_) => none
     :end_of_snapshot => []
     :changes(saved) => {
       var changes = List<Change>()
