@@ -43,6 +43,8 @@ type Nogaps =
   | revise(folder: cli.File, worker: records.CommandLine, Revise)
   // put the numbers that a version of the worker searched back to do
   | revoke(folder: cli.File, version: Number, Revoke)
+  // make LAST the range's last number. It can't be below a number that's searched
+  | until(folder: cli.File, last: Number)
   // account for the entire range, from the journal alone
   | audit(folder: cli.File)
   // be a worker that hunts for a counterexample to the Collatz conjecture
@@ -198,6 +200,13 @@ fn revoke(folder: Path, version: Number, bounds: Revoke) -> u8 {
   exit_ok
 }
 
+fn move_end(folder: Path, last: Number) -> u8 {
+  require_own_search(folder)
+  range = versions.move_end(folder, last.value)
+  io.write_stdout("range: {range}\n")
+  exit_ok
+}
+
 fn ask(folder: Path, request: remote.Request) -> u8 {
   io.write_stdout(remote.ask(folder, request).text)
   exit_ok
@@ -232,7 +241,7 @@ fn span_between(first: Number, last: Number) -> Span {
 
 fn run_command_line() -> u8 {
   claim never uses Ledger.revoke except [revoke]
-  claim never uses journal.rewrite except [versions.revise, versions.revoke]
+  claim never uses journal.rewrite except [versions.revise, versions.revoke, versions.move_end]
 
   match cli.read<Nogaps>("nogaps") {
     :init(folder, first, last, worker) => init(folder.path(), span_between(first, last), worker)
@@ -245,6 +254,7 @@ fn run_command_line() -> u8 {
     :stop(folder) => ask(folder.path(), :stop)
     :revise(folder, worker, options) => revise(folder.path(), worker, options.note)
     :revoke(folder, version, bounds) => revoke(folder.path(), version, bounds)
+    :until(folder, last) => move_end(folder.path(), last)
     :audit(folder) => print_audit(folder.path())
     :sample(first, last, options) => run_sample(span_between(first, last), options)
   }

@@ -142,8 +142,8 @@ fn set_journal_mode(mode: Int) {
 }
 
 fn expect_refusal(reason: Str) {
-  expect run_command(each("run hunt", "start hunt", "revise hunt worker", "revoke hunt 1"))
-    == CommandResult { exit_code: 1, stderr: "nogaps: {reason}\n" }
+  command = each("run hunt", "start hunt", "revise hunt worker", "revoke hunt 1", "until hunt 20")
+  expect run_command(command) == CommandResult { exit_code: 1, stderr: "nogaps: {reason}\n" }
   expect read_file("hunt/lock") is none and read_file("hunt/log") is none
 }
 

@@ -91,3 +91,16 @@ fn take_back(
     findings: findings - ledger.findings.size,
   }
 }
+
+// Makes `last` the range's last number, and returns the new range.
+pub fn move_end(folder: Path, last: Integer) -> Span {
+  _locks = coordinator.lock_folder(folder)
+  var contents = journal.read_undamaged(folder)
+  if last != contents.search.range.last {
+    contents.ledger.move_end(last, edit contents.search.past_end)
+    contents.search.range = contents.ledger.range
+    journal.rewrite(folder, contents.search, contents.ledger)
+  }
+
+  contents.search.range
+}

@@ -1,4 +1,4 @@
-// Revising and revoking, by the real main on a simulated machine.
+// Revising, revoking and moving the range's end, by the real main on a simulated machine.
 import exec { Script }
 import server/scenarios {
   CommandResult, check_all_or_nothing, check_concurrent, power_loss, read_file, run_command,
@@ -121,7 +121,9 @@ fn expect_refusal(command: Str, code: Int, reason: Str) {
   expect journal_text() == before
 }
 
-fn each_command() -> Text { each("revise hunt steady", "revoke hunt 1") }
+fn each_command() -> Text {
+  each("revise hunt steady", "revoke hunt 1", "until hunt 200", "until hunt 100")
+}
 
 test "a search isn't changed under a coordinator, even a paused one" {
   with_machine(() => {
@@ -265,5 +267,139 @@ test "a revocation isn't undone by another command at the same time" {
     begin_search()
     other = each("revise hunt steady", "revoke hunt 1 --to 35")
     check_concurrent(other, "revoke hunt 1 --from 30", reads: ["audit hunt"], busy: ["coordinator"])
+  })
+}
+
+fn expect_moved(last: Int) {
+  expect run_command("until hunt {last}") == CommandResult { stdout: "range: 1 to {last}\n" }
+}
+
+test "until alters nothing but the end, and how much is to do" {
+  with_machine(() => {
+    begin_search()
+    _ = run_command("revise hunt steady")
+    (before, last) = (audit_text(), each(70, 200))
+    expect_moved(last)
+    expect audit_text() == before.replace("100", "{last}").replace("40 to do", "{last - 60} to do")
+  })
+}
+
+test "a run finishes at a lower end, and the latest version then searches on to a higher one" {
+  with_machine(() => {
+    _ = run_command("init hunt 1 100 steady")
+    expect_moved(25)
+    expect run_command("run hunt").stdout.ends_with("Complete: searched 1 to 25 with no gaps.\n")
+
+    expect_moved(40)
+    expect run_command("audit hunt").exit_code == 3
+    _ = run_command("revise hunt echoing")
+    expect run_command("run hunt").stdout.ends_with("Complete: searched 1 to 40 with no gaps.\n")
+    expect audit_lines("searched by version ") == ["1: 1 to 25", "2: 26 to 40"]
+    expect audit_lines("found: ") == ["10 round", "20 round", "30 round", "40 round"]
+    expect_no_line_matters()
+  })
+}
+
+test "revoke's bounds default to the new range's ends" {
+  with_machine(() => {
+    _ = run_command("init hunt 1 5 steady")
+    expect_moved(20)
+    _ = run_command("run hunt")
+    expect_revoked("1", 20, 2)
+  })
+}
+
+test "a pause and the worker count outlast until, and status counts by the new range" {
+  with_machine(() => {
+    _ = run_command("init hunt 1 100 worker")
+    Exec.register("worker", Script { steps: [:sleep(1h)] })
+    _ = start_command("run hunt --workers 3")
+    wait(1s)
+    for command in ["pause", "stop"] { _ = run_command("{command} hunt") }
+
+    expect_moved(200)
+    _ = start_command("run hunt")
+    wait(1s)
+    status = run_command("status hunt").stdout
+    expect status.starts_with("state: paused\nrange: 1 to 200\n")
+    expect status.contains("workers: 0 of 3\n") and status.contains("+ 200 to do\n")
+  })
+}
+
+test "naming the present last number doesn't touch the journal" {
+  with_machine(() => {
+    begin_search()
+    before = journal_text()
+    expect_moved(100)
+    expect journal_text() == before
+  })
+}
+
+test "until needs an integer that isn't below the first number" {
+  with_machine(() => {
+    _ = run_command("init hunt 5 90 steady")
+    expect_refusal("until hunt 4", 1, "its first number, which is 5")
+    expect_refusal("until hunt", 2, "LAST")
+    expect_refusal("until hunt {each("1e3", "7.5", "''")}", 2, "has to be an integer")
+  })
+}
+
+test "until takes back nothing that's searched, so a lower end needs a revoke first" {
+  with_machine(() => {
+    begin_search()
+    for last in [1, 41, 59] {
+      expect_refusal("until hunt {last}", 1, "can't end below 60, which is searched")
+    }
+
+    expect_moved(60)
+    expect_revoked("1 --from 41", 19, 1)
+    expect_moved(40)
+    expect audit_lines("Complete: ") == ["searched 1 to 40 with no gaps."]
+  })
+}
+
+test "unconfirmed findings past the end outlast other commands, and return with their numbers" {
+  with_machine(() => {
+    begin_search()
+    expect_revoked("1 --from 41", 19, 1)
+    expect_moved(40)
+    for command in ["run hunt --retry", "revise hunt steady", "revoke hunt 2"] {
+      expect run_command(command).exit_code == 0
+    }
+
+    expect audit_lines("unconfirmed: ") == []
+    expect_moved(45)
+    expect audit_lines("unconfirmed: ") == ["41 deadly"]
+    expect_moved(100)
+    expect audit_lines("unconfirmed: ") == ["41 deadly", "50 fifty"]
+    expect audit_lines("UNSEARCHED (still to do): ") == ["41 to 100"]
+  })
+}
+
+test "a higher end doesn't make a line count that spoke of numbers outside the range" {
+  with_machine(() => {
+    begin_search()
+    (sound, stray) = (journal_text(), records.line_for([:searched(report(101, 150))]))
+    write_file("hunt/journal", sound + stray)
+    expect_refusal("until hunt 200", 1, "damaged")
+
+    write_file("hunt/journal", sound + stray.trim_end())
+    expect_moved(200)
+    expect audit_lines("UNSEARCHED (still to do): ") == ["61 to 200"]
+  })
+}
+
+test "whatever fails, the search has its old end or its new one" {
+  with_machine(() => {
+    begin_search()
+    check_all_or_nothing("until hunt {each(70, 200)}", reads: ["audit hunt"])
+  })
+}
+
+test "a move of the end and another command at the same time don't undo each other" {
+  with_machine(() => {
+    begin_search()
+    other = each("until hunt 70", "revoke hunt 1 --to 35")
+    check_concurrent(other, "until hunt 200", reads: ["audit hunt"], busy: ["coordinator"])
   })
 }
