@@ -1,7 +1,7 @@
 #!/usr/bin/env python3
 """Has the built program, $PROGRAM, audit a journal of very many stretches, such as a `--retry` of
-many scattered numbers leaves. That has to be quick wherever each change falls, and so does
-revoking them. It starts in an empty folder."""
+many scattered numbers leaves. That has to be quick wherever each change falls, and so do
+revoking them and moving the range's end. It starts in an empty folder."""
 import json
 import os
 import random
@@ -60,3 +60,7 @@ with open("faulty/journal", "ab") as faulty:
 assert nogaps("revise faulty mended") == "version: 2\n"
 assert nogaps("revoke faulty 1") == f"numbers revoked: {9 * GAPS}\nfindings revoked: {5 * GAPS}\n"
 assert nogaps("audit faulty").count("unconfirmed: ") == 5 * GAPS
+
+for end, listed in [(9, 5), (10**30, 5 * GAPS)]:
+    assert nogaps(f"until faulty {end}") == f"range: 0 to {end}\n"
+    assert nogaps("audit faulty").count("unconfirmed: ") == listed
