@@ -389,21 +389,68 @@ fn drop_notes(edit notes: Findings, stretches: [Stretch], version: Version, span
 // Makes `last` the range's last number. The numbers that join the range are to do. `past_end` keeps
 // the unconfirmed findings of those that leave it, and gives them back if they join it again.
 pub fn Ledger.move_end(edit self, last: Integer, edit past_end: Findings) {
+  claim succeeds == (old self).may_end_at(last)
+  claim if succeeds { @range.first == old @range.first and @range.last == last }
+  claim if fails { identical(self, old self) }
+  claim @carries_over(old self)
+
+  // Wherever the end goes, no work is made up or taken back, and no unconfirmed finding is lost.
+  claim @has_same_work(old self)
+  claim @has_same_sightings(past_end, old self, old past_end)
+  claim if succeeds {
+    every n, _ in past_end { not @range.covers(n) }
+  }
+
   range = Span.of(@range.first, last) else fail EndTooLow.below_first(@range.first)
   if @stretches.last_where(stretch => stretch.state() is :searched) is some(highest)
       and is_below(last, highest.span.last) {
     fail EndTooLow.below_searched(highest.span.last)
   }
 
-  for number, note in @sightings {
-    if not range.has(number) { past_end[number] = note }
+  prove every n: Integer {
+    if @says(n, :searched) { range.covers(n) }
   }
 
-  @sightings.retain((n, _) => range.has(n))
+  regroup(edit @sightings, edit past_end, range)
   @stretches = fitted(@stretches, range)
   @range = range
-  @add_unconfirmed(past_end.filter((n, _) => range.has(n)))
-  past_end.retain((n, _) => not range.has(n))
+  prove every n: Integer {
+    is_in(@stretches, n, :searched) == is_in(old @stretches, n, :searched)
+  }
+}
+
+pub spec fn Ledger.may_end_at(self, last: Integer) -> Bool {
+  @range.first.value() <= last.value() and every n: Integer {
+    if @says(n, :searched) { n.value() <= last.value() }
+  }
+}
+
+// Whether each number of the range stands as it did in `earlier`, or is to do if it wasn't there.
+pub spec fn Ledger.carries_over(self, earlier: Ledger) -> Bool {
+  every n: Integer {
+    if @range.covers(n) {
+      standing_at(@stretches, n) == (standing_at(earlier.stretches, n) else :to_do)
+    }
+  }
+}
+
+// Whether the same numbers are searched, by the same versions and with the same findings.
+pub spec fn Ledger.has_same_work(self, other: Ledger) -> Bool {
+  @has_same_versions(other)
+    and @findings == other.findings
+    and every n: Integer { @says(n, :searched) == other.says(n, :searched) }
+}
+
+// Whether each number has the same sighting in both, be it in the ledger or past its end.
+pub spec fn Ledger.has_same_sightings(
+  self,
+  past_end: Findings,
+  other: Ledger,
+  past_other: Findings,
+) -> Bool {
+  every n: Integer {
+    (@sightings.get(n) else past_end.get(n)) == (other.sightings.get(n) else past_other.get(n))
+  }
 }
 
 // Each case has the number that the range can't end below.
@@ -418,10 +465,43 @@ pub EndTooLow is Shown {
   }
 }
 
+// Moves notes between the two, so that `inside` has just those in `range`.
+fn regroup(edit inside: Findings, edit outside: Findings, range: Span) {
+  claim every n: Integer {
+    (inside.get(n) else outside.get(n)) == ((old inside).get(n) else (old outside).get(n))
+  }
+
+  claim every n, _ in inside { range.covers(n) }
+  claim every n, _ in outside { not range.covers(n) }
+
+  for number, note in inside { outside[number] = note }
+  inside = outside.filter((n, _) => range.has(n))
+  outside.retain((n, _) => not range.has(n))
+}
+
 // Returns the parts of the stretches that are in `range`, with any more of it as to do.
 fn fitted(before: [Stretch], range: Span) -> List<Stretch> {
+  spec from = range.first.value()
+  proved require are_in_order(before) and run_on_from(before, from) and not before.is_empty()
+  claim are_in_order(result) and run_on_from(result, from)
+  claim end_of(result, from) == range.last.value() + 1
+  claim every n: Integer, standing: Standing {
+    stands(result, n, standing)
+      == (range.covers(n)
+        and (stands(before, n, standing)
+          or (n.value() >= end_of(before, from) and standing is :to_do)))
+  }
+
   var stretches = List<Stretch>()
-  for stretch in before {
+  for at, stretch in before {
+    invariant are_in_order(stretches) and run_on_from(stretches, from)
+    invariant end_of(stretches, from) == min(end_of(before[..at], from), range.last.value() + 1)
+    invariant every done in stretches { done.span.last.value() < end_of(stretches, from) }
+    invariant every n: Integer, standing: Standing {
+      stands(stretches, n, standing) == (range.covers(n) and stands(before[..at], n, standing))
+    }
+
+    prove stretch.span.first.value() == end_of(before[..at], from)
     if stretch.span.overlap(range) is some(part) { extend(edit stretches, part, stretch.standing) }
   }
 

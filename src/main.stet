@@ -241,6 +241,7 @@ fn span_between(first: Number, last: Number) -> Span {
 
 fn run_command_line() -> u8 {
   claim never uses Ledger.revoke except [revoke]
+  claim never uses Ledger.move_end except [move_end]
   claim never uses journal.rewrite except [versions.revise, versions.revoke, versions.move_end]
 
   match cli.read<Nogaps>("nogaps") {

@@ -15,6 +15,7 @@ pub fn revise(folder: Path, worker: Worker) -> Version {
     last journal.read_undamaged(folder) returned saved
       and identical(ledger, saved.ledger)
       and search.range == saved.search.range
+      and search.past_end == saved.search.past_end
       and search.workers == saved.search.workers + [worker]
   }
 
@@ -92,12 +93,30 @@ fn take_back(
   }
 }
 
-// Makes `last` the range's last number, and returns the new range.
-pub fn move_end(folder: Path, last: Integer) -> Span {
+// Makes `end` the range's last number, and returns the new range.
+pub fn move_end(folder: Path, end: Integer) -> Span {
+  // It writes the versions, the work and the unconfirmed findings that it read, with the new end.
+  claim before journal.rewrite(_, search, ledger) {
+    last journal.read_undamaged(folder) returned saved
+      and search.range == ledger.range
+      and ledger.range.first == saved.ledger.range.first
+      and ledger.range.last == end
+      and search.workers == saved.search.workers
+      and ledger.carries_over(saved.ledger)
+      and ledger.has_same_work(saved.ledger)
+      and ledger.has_same_sightings(search.past_end, saved.ledger, saved.search.past_end)
+  }
+
+  // It succeeds without writing just if that's the end already.
+  claim if succeeds {
+    last journal.read_undamaged(folder) returned saved
+      and (journal.rewrite(folder, _, _) returned _) == (end != saved.search.range.last)
+  }
+
   _locks = coordinator.lock_folder(folder)
   var contents = journal.read_undamaged(folder)
-  if last != contents.search.range.last {
-    contents.ledger.move_end(last, edit contents.search.past_end)
+  if end != contents.search.range.last {
+    contents.ledger.move_end(end, edit contents.search.past_end)
     contents.search.range = contents.ledger.range
     journal.rewrite(folder, contents.search, contents.ledger)
   }
