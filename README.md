@@ -82,6 +82,21 @@ a journal that `run` would refuse. With several versions, the audit begins like 
     searched by version 1: 1 to 29
     searched by version 2: 30 to 100
 
+## Moving the end
+To go further, or to have the search finish sooner, stop it and name a new last number:
+
+    nogaps until hunt 200
+
+That prints `range: 1 to 200`, and starts no worker. The numbers that join the range are to do, and
+the next run searches them with the latest version. You can move the end as often as you like.
+
+`until` exits with 1 wherever `revise` would refuse, and if the range would end below its first
+number or **below a number that's searched**. Only `revoke` takes work back, so to end at 200 when
+version 1 has gone past it, first run `nogaps revoke hunt 1 --from 201`.
+
+The audit lists nothing past the end, but the journal keeps any unconfirmed findings there, and
+they're listed again if their numbers rejoin the range. What was given up there rejoins as to do.
+
 ## Writing a worker
 Your command is started once for each piece, at niceness 19, with the piece's first and last numbers
 as two more arguments. It prints lines of two kinds, and sends anything else to standard error:
@@ -143,12 +158,19 @@ added since then can't be read, it's taken for an unfinished write, and dropped.
 named by the audit, and stops the coordinator from starting. Whole lines that are missing aren't
 noticed, so you can delete any but the first, and its numbers are searched again.
 
-The journal is also replaced by `revise` and `revoke`, and just after a trial has taken a number
-over. So revoked work is in no completion, and losing a line can't bring it back.
+The journal is also replaced by `revise`, `revoke` and `until`, and just after a trial has taken a
+number over. So revoked work is in no completion, and losing a line can't bring it back. The first
+line always has the present range. If `until` leaves unconfirmed findings past the end, they have a
+line of their own, which a build from before `until` takes for damage:
+
+    {"unconfirmed_past_end":{"41":"a counterexample"}}
 
 ## Limits
 - The journal keeps no history of revocations. If you restore it, or any of its lines, from a backup
-  made before a `revoke`, you have to revoke again.
+  made before a `revoke`, you have to revoke again. A restored journal also has the end that it had.
+- If `revise`, `revoke` or `until` fails after it has replaced the journal, because the last sync
+  fails or it can't print, it exits with 1 though the change may stand. The audit shows whether it
+  does.
 - Narrowing goes by samples. That's exact for one deadly number and for an unbroken run of them, but
   harmless numbers among deadly ones may be given up too.
 - A worker is believed, and nothing is searched twice to compare the answers. A `found` after its
@@ -200,6 +222,17 @@ and that the command which runs is the latest version's.
   number keeps its state, its version and its notes. No other command revokes.
 
 Their refusals and the counts that `revoke` prints are only tested.
+
+**Moving the end,** from what `until` reads in the journal to what it gives it to write:
+- The range ends at the number that you named, and keeps its first number and its versions.
+- Exactly the same numbers are searched, by the same versions and with the same findings. A number
+  that stays in the range keeps its state, and one that joins it is to do.
+- Each unconfirmed finding is kept with its note, even past the end.
+- The ledger refuses an end just if it's below the first number, or below one that's searched.
+- It succeeds without writing just if that's the end already.
+
+Its other refusals and what it prints are only tested, as is the journal's line of unconfirmed
+findings past the end.
 
 **The journal:**
 - The changes that compaction makes say exactly what the ledger does, with each finding in the same
