@@ -185,7 +185,7 @@ line of their own, which a build from before `until` takes for damage:
 
 ## What's proved
 `stet prove --list-claims` has the exact claims. A worker is believed, so none of them says that its
-answers are right.
+answers are right. That each command gets the numbers and options that you typed is only tested.
 
 **From a worker to the ledger,** which is the coordinator's record of what counts:
 - A number becomes searched only if a worker that was given it said `done` for it, and a finding is
@@ -194,26 +194,27 @@ answers are right.
 - No number is newly given up while none is searched.
 - Unless the run fails, each save puts in the ledger all that workers have confirmed so far, along
   with each finding that they've printed for those numbers.
-- A change counts only after its own line has been added to the journal, and a sync has then
-  succeeded. No change speaks of a number outside the range.
+- Nothing new counts until its line has been added to the journal, and a sync has then succeeded.
+  A run records nothing new about a number outside the range.
 - A run starts with exactly the searched numbers and findings that were read from the journal, even
   with `--retry`. They stay, with the same notes, for the whole run. Unconfirmed findings keep their
   notes too.
 - What a run newly searches or finds belongs to the latest version. Every other number stays with
   the version that was read from the journal.
 
-These start from the messages that the schedule accepts, each of which came from the parser. Reading
-and parsing every line, telling whose it is, ignoring a worker after a bad line, and when saves
-happen are only tested. So is that a worker's unconfirmed findings reach the journal when it ends,
-and that the command which runs is the latest version's.
+These proofs start from the coordinator's own record of each worker's piece, and of the lines that
+it accepted from that worker. So these steps are only tested:
+- Starting the latest version's command, with exactly that piece's first and last numbers.
+- Reading and parsing every line, telling whose it is, and ignoring a worker after a bad line.
+- When saves happen, and that a worker's unconfirmed findings reach the journal when it ends.
 
 **The ledger:**
 - Each number of the range is in exactly one stretch, and each finding is on a searched number.
-- A report makes exactly its own numbers searched, however late or repeated it is. It loses no
-  finding, and a number that's found again keeps its one note. Giving up and retrying never change
-  what's searched or found.
-- Each searched number belongs to exactly one version. A report gives its version just the numbers
-  that it's the first to search or to find.
+- A worker's report makes exactly its own numbers searched, however late or repeated it is. It loses
+  no finding, and a number that's found again keeps its first note. Giving up and retrying never
+  change what's searched or found.
+- Each searched number belongs to exactly one version: the first to confirm a finding on it, or else
+  the first to search it.
 
 **Revising and revoking,** from what they read in the journal to what they give it to write:
 - `revise` adds its version after the others, and leaves the ledger as it was.
@@ -228,21 +229,21 @@ Their refusals and the counts that `revoke` prints are only tested.
 - Exactly the same numbers are searched, by the same versions and with the same findings. A number
   that stays in the range keeps its state, and one that joins it is to do.
 - Each unconfirmed finding is kept with its note, even past the end.
-- The ledger refuses an end just if it's below the first number, or below one that's searched.
-- It succeeds without writing just if that's the end already.
+- An end is refused as too low exactly when it's below the first number, or below a searched one.
+- If `until` succeeds, it has written the journal, unless you named the end that it already had.
 
-Its other refusals and what it prints are only tested, as is the journal's line of unconfirmed
-findings past the end.
+The other refusals and what `until` prints are only tested.
 
 **The journal:**
-- The changes that compaction makes say exactly what the ledger does, with each finding in the same
-  change as its number and its version. They keep the unconfirmed findings of just the unsearched
-  numbers.
-- The JSON that's written for some changes reads back as those changes.
+- When the journal is replaced, its `changes` records say exactly what the ledger does, with each
+  finding in the same record as its number and its version. They keep the unconfirmed findings of
+  just the unsearched numbers.
+- The JSON of each `changes` record reads back as what was written.
 
-Joining those into a file and reading it back are only tested: its lines, checksums and first
-record, torn ends and damage. So is what a crash or a power cut leaves on the disk, and that a lost
-line neither brings revoked work back nor gives a number to another version.
+Joining the records into a file and reading it back are only tested. That includes the first line,
+which has the range and the versions, the line of unconfirmed findings past the end, checksums,
+unfinished writes and damage. What a crash or a power cut leaves on the disk is only tested too, as
+is that a lost line neither brings revoked work back nor gives a number to another version.
 
 **The audit,** given the ledger that it read from the journal:
 - Its last line says "Complete" exactly when every number is searched. Otherwise it names the lowest
@@ -253,10 +254,12 @@ line neither brings revoked work back nor gives a number to another version.
 
 Its lists of versions, stretches, findings and unconfirmed findings are only tested.
 
-**Starting:** the process that `start` names is one that it found listening on a socket.
+**Starting:** the process that `start` names is one that it found listening on a socket. That
+it's the coordinator which `start` launched for your folder is only tested.
 
 All the rest is only tested too: that unconfirmed work is handed out again and the search ends,
 sizing, splitting, narrowing, that a passing fault gets nothing given up, `start`'s wait and
 warning, the lock, who may use the folder, the journal and the socket, the log and the sample
 search. The tests run the real program on a simulated machine with kills, power cuts, failing disks
 and a second user, and the scripts in test/ use real processes and signals.
+REVIEWS.md has the bugs and gaps that a review found in spite of those tests.
