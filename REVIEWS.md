@@ -103,3 +103,92 @@ I saw each of these. README.md or NOTES.md names them, except where I say otherw
 - The sample search against Python, around 2^63 and at 10^30, and README.md's own worker.
 
 I didn't try power cuts, failing syncs or a second user.
+
+## 2027-01-06, a second review, at 772c7b5
+The code is the same as above. I looked where that review didn't, mostly at signals, a worker's
+surroundings and failing disks, and found two more bugs. The first loses a finding with no warning.
+
+### Bugs, worst first
+**5. Asking a worker to surrender also kills the programs that it's running. So a finding can be lost
+while the audit says "Complete".** This worker, w.sh, has another program test each number. On
+SIGTERM it finishes its number, prints `done` and exits, as README.md asks:
+
+    trap 'stop=1' TERM
+    for n in $(seq $1 $2); do
+      if sh check.sh $n; then echo found $n; fi
+      echo done $n
+      [ -z "$stop" ] || exit
+    done
+
+The only counterexample is 41, which takes five seconds to test:
+
+    echo '[ $1 = 41 ] && sleep 5' > check.sh
+    nogaps init h 1 100 -- sh w.sh
+    nogaps run h --piece-time 1s
+
+- Right: `findings: 1`, as with the default piece time. SPEC.md and README.md say that the worker is
+  signaled, and say nothing of its children. Run by hand and sent SIGTERM during 41, this worker
+  prints `found 41` and then `done 41`.
+- Seen, in four runs of four: `findings: 0`, "Complete: searched 1 to 100 with no gaps" and exit 0.
+  check.sh died of SIGTERM, and the worker took that for a "no". There's no `unconfirmed:` line.
+- With the default options, a plain `stop` during 41 loses it too. So does `pause`, with README.md's
+  Python worker changed to test `subprocess.run(…).returncode == 0`. Running check.sh under `setsid`
+  doesn't shield it.
+- A slow number is the likeliest to be interrupted, and may well be the counterexample. A worker
+  could tell a killed test from a "no", but nothing warns her that the coordinator kills it.
+- It also spoils a surrender through a pipeline. In `python3 … | tee -a copy`, Python's last `done`
+  met a broken pipe, so none of its piece counted. That only wastes work.
+- A cure has to weigh a shell wrapper that doesn't pass the signal on to the real worker.
+
+**6. Just after a large given-up stretch, pieces ignore the measured speed.** This only wastes time.
+Version 1 fails above 1000. Version 2 manages about 90 numbers a second, and reports only at the end:
+
+    echo '[ $1 -le 1000 ] && echo done $(($2 < 1000 ? $2 : 1000))' > old.sh
+    echo 'n=$1; while [ $n -le $2 ]; do sleep 0.01; n=$((n + 1)); done; echo done $2' > new.sh
+    nogaps init h 1 1000000000000 -- sh old.sh; nogaps run h
+    nogaps revise h -- sh new.sh; nogaps until h 2000000000000
+    timeout 150 nogaps run h --workers 1 --piece-time 1s & sleep 60; nogaps status h
+
+- Right: about 5,300 new numbers in that minute, as in a new folder for just the new numbers. SPEC.md
+  has pieces sized "from measured speed", and none of these numbers is deadly.
+- Seen: 19. The first piece had nearly 10^12 numbers, and `status` said `piece size: 1` beside one of
+  1.9 million. It recovered after about 95 piece times, which would be over 45 minutes at the
+  default. With four workers, it lost only about a seventh of the first 20 seconds' work.
+
+### More gaps for the owner to decide
+I saw each of these. Neither README.md nor NOTES.md names them, except where I say so.
+- **If the coordinator's standard error breaks, harmless numbers are given up.** A worker that logs
+  a line at every 50th number dies there, under `run h 2>&1 | head -1` or, in Python, `2>/dev/full`.
+  The run carries on, and lists 100, 150 and so on as "kept killing workers". `--retry` recovers
+  them. This is another way to bug 1's breach of rule 10.
+- **A copied project still runs the original's worker.** After `cp -a a b` and an edit to b/w.sh, a
+  run in b used a/w.sh, and said "Complete". NOTES.md has that rule, but the audit shows only
+  `worker: sh w.sh`, with no folder.
+- **Another search's journal lines count in this one,** if they fit its range. With them appended, a
+  search whose worker is `false` was "Complete". The message about damage suggests restoring lines
+  from a backup, and the wrong backup wouldn't be noticed.
+- **A `pause` that can't be saved ends the coordinator.** I made controls.json a folder. `pause` says
+  only that "the coordinator ended without answering".
+- **A removed socket isn't made again.** `stop` then says that no coordinator answers, and `start`
+  that one is working. SIGTERM still stops it.
+- **`start` on a paused search says only "started as process N",** though nothing will be searched.
+  The pause is named in the log and by `status`.
+- **A shared lock on the journal freezes the coordinator.** Under `flock -s h/journal sleep 8`,
+  `stop` waited until the lock was gone.
+
+### What else I tried, and found right
+- An I/O error injected into each sync of a short run, once and from several points on, and into the
+  journal's rename. Each run that met one exited with 1, every searched number had its finding, and
+  the next run completed.
+- A journal with a single line of 1.1 GB, and 300,000 findings printed in answer to SIGTERM.
+- About 60,000 workers and 2,000 calls of `status` in one run, with no growth in memory or open
+  files, while the program's own file was replaced.
+- Workers that stop themselves, close their output, run `kill 0`, or die at random on 30% of numbers.
+  A missing interpreter, a script with no `#!`, and a relative command run from another folder.
+- `nohup`, closed standard streams, suspending the coordinator for longer than the patience, and
+  `touch`, `chmod` and `ln` on a live journal. Workers get her environment and no stray open files.
+- Notes with NUL, CR, escapes and invalid UTF-8, empty bounds for `revoke`, and times of 1ms to
+  100,000 days.
+- Garbled, cut-off and abandoned requests on the socket, and a `status` reply of 3.9 MB.
+
+I didn't try real power cuts or a second user, which this machine doesn't allow.
