@@ -14,7 +14,7 @@ it's refused, and the message names the highest searched number. To end lower, `
 4. A late or repeated report never hides a gap, and never doubles a finding.
 5. Work that a dead, stuck or interrupted worker didn't confirm is handed out again.
 6. A range that keeps killing workers is reported as unsearched, and the rest still gets searched.
-7. Only one coordinator works in a folder, and no worker outlives it.
+7. Only one coordinator works in a folder, and no worker outlives it, nor do a worker's programs.
 8. An unconfirmed finding never makes a number searched, and never counts as a finding.
 9. No number is newly given up while none is searched. This comes before rule 6.
 10. If no number is deadly, one passing fault gets nothing given up, even at the start.
@@ -25,6 +25,8 @@ it's refused, and the message names the highest searched number. To end lower, `
 13. A crash leaves `revise`, `revoke` or `until` wholly done or not done at all, and the journal
     sound.
 14. Moving the end never makes a number count as searched that no worker confirmed.
+15. Stopping, pausing or splitting the search never costs me a finding from a worker that keeps the
+    protocol.
 
 ## Other rules
 - A number has one finding, and keeps the first note that was recorded for it, until it's revoked.
@@ -33,6 +35,7 @@ it's refused, and the message names the highest searched number. To end lower, `
   its own. It's saved however its worker ends, and is lost if the coordinator is killed before that.
 - A worker that prints any other line, one of over 1 MiB, or a number outside its piece is stopped,
   and nothing more that it says is believed. A last line with no newline is ignored.
+- A worker is asked to surrender only once, and gets SIGCONT too, in case it's suspended.
 - A worker's exit code doesn't matter. Only its `done` lines do.
 - Version 1 runs in the folder where `init` ran. A range's first number can't be changed, and a
   version can't be changed or removed. Runs use the latest version even if all its work is revoked.

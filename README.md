@@ -121,6 +121,13 @@ for n in range(first, last + 1):
             break
 ```
 
+SIGTERM goes only to the process that your command starts. The programs that it runs go on
+undisturbed until it exits or its grace is over, and then all are killed together. So a wrapper that
+dies of the signal takes the real worker with it, and what that hadn't confirmed is handed out again.
+To avoid that, end the wrapper with `exec`, as in `exec python3 search.py "$@"`, or have it pass
+SIGTERM to the worker alone and wait for it. Don't pass it to a whole process group, as `timeout`
+does without `--foreground`, since a worker may take a killed test for a "no".
+
 A worker that takes three piece times, or one while others are idle, is sent SIGTERM, and its
 remainder is split in two. If a worker ends without confirming anything, six samples from its piece
 are tried one at a time. If any survives, the piece is halved and handed out again. If all six die,

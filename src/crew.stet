@@ -23,6 +23,8 @@ pub type Crew {
   workers: children.Children<JobId>,
   // A reader for each worker that's still believed.
   readers: Map<JobId, streams.LineReader> = Map(),
+  // The workers whose grace has begun.
+  recalled: Set<JobId> = Set(),
 }
 
 const lowest_priority = 19
@@ -48,15 +50,25 @@ pub fn Crew.start(edit self, id: JobId, piece: Span) {
   if started is :not_runnable { fail CannotStart { program, reason: "it isn't a program" } }
   if started is :failed(cause) { fail CannotStart { program, reason: "{cause}" } }
 
-  if not @workers.add(id, started, forever, exec.StopOptions { grace: @grace }) {
-    panic("a job's id is never used twice")
-  }
+  // A stop goes to the worker's programs too, so it mustn't be one that the worker can outlive.
+  stop = exec.StopOptions { signal: :kill, grace: 0s }
+  if not @workers.add(id, started, forever, stop) { panic("a job's id is never used twice") }
 
   @readers[id] = streams.LineReader.new_fail_fast(protocol.max_line_bytes)
 }
 
-// Sends SIGTERM, and SIGKILL if the worker is still there when its grace is over.
-pub fn Crew.recall(edit self, id: JobId) { @workers.stop(id) }
+// Sends SIGTERM to the worker alone, since it could take the death of a program that it's running
+// for an answer. They're all killed together, when it exits or its grace is over.
+pub fn Crew.recall(edit self, id: JobId) {
+  if @recalled.has(id) { return }
+  worker = @workers.child(id) else return
+  @recalled.add(id)
+  @workers.set_time_limit(id, @grace)
+
+  // A worker that's suspended needs SIGCONT to answer. If a signal fails, the time limit ends it.
+  _ = Exec.signal(worker, :term, group: false)
+  _ = Exec.signal(worker, :cont, group: false)
+}
 
 // Recalls the worker, and ignores all that it says from now on.
 fn Crew.disbelieve(edit self, id: JobId) {
@@ -83,7 +95,8 @@ pub fn Crew.take_events(edit self, hear: fn(JobId, Message) fails Breach) -> Lis
       :exited(id, result) => {
         // A last line with no newline is dropped, since `done 12` may be the start of `done 125`.
         _ = @readers.swap_remove(id)
-        events.push(:ended(id, describe(result)))
+        events.push(:ended(id, describe(result.status, @recalled.has(id))))
+        _ = @recalled.swap_remove(id)
       }
       :error(_, _) | :writable(_) => panic("only a worker's output is a pipe")
     }
@@ -102,14 +115,14 @@ fn read_messages(
   }
 }
 
-fn describe(result: exec.RunResult) -> Text {
-  match result.status {
+fn describe(status: exec.ExitStatus, was_recalled: Bool) -> Text {
+  match status {
+    :exited(_) | :killed(_) if was_recalled => "was recalled"
     :exited(code) => "exited with code {code}"
     :killed(signal) => "died of signal {signal}"
-    :canceled if result.stop_result is some(:killed(9)) => "ignored SIGTERM and was killed"
-    :canceled => "was recalled"
+    :timed_out => "ignored SIGTERM and was killed"
     :needs_terminal => "tried to use the terminal"
     :failed(cause) => "was lost ({cause})"
-    :not_runnable | :timed_out | :too_large => panic("it started, and it has no limits")
+    :not_runnable | :canceled | :too_large => panic("it started, and only a time limit stops it")
   }
 }

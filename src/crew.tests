@@ -41,6 +41,31 @@ test "a worker that breaches is stopped, without waiting out its patience" {
   })
 }
 
+test "a worker that breaches during its grace gets no second SIGTERM, and no more time" {
+  with_machine(() => {
+    steps: List<ScriptStep> = [:sleep(8s), :stdout("fuond 7\n"), :sleep(1h)]
+    Exec.register("worker", Script { steps, ignores_signals: true })
+    _ = run_command("init hunt 7 7 worker")
+    coordinator = start_command("run hunt --grace 10s")
+    wait(1s)
+    coordinator.signal(:term)
+    expect coordinator.wait_for_exit(11s) == 0
+    expect Exec.signals.count(signal => signal is :term) == 1
+  })
+}
+
+test "the log says whether a recalled worker exited or had to be killed" {
+  with_machine(() => {
+    (ignores_signals, how) = each((false, "was recalled"), (true, "ignored SIGTERM and was killed"))
+    Exec.register("worker", Script { steps: [:sleep(1h)], ignores_signals })
+    _ = run_command("init hunt 7 7 worker")
+    coordinator = start_command("run hunt")
+    wait(1s)
+    _ = run_command("stop hunt")
+    expect coordinator.stderr().contains("the worker for 7 {how}, leaving 7")
+  })
+}
+
 test "what a worker confirmed before its breach still counts" {
   with_machine(() => {
     _ = search_seven(Script { steps: [:stdout("found 7 first\ndone 7\nbye\n")] })

@@ -39,3 +39,11 @@ expect_finding 10 w.sh --piece-time 100ms --grace 100ms
 # A wrapper dies of the signal, and doesn't pass it on.
 printf 'sh w.sh "$@"\nexit\n' > wrap.sh
 expect_finding 10 wrap.sh --piece-time 100ms
+
+# A worker that's suspended is woken to answer.
+cat > suspended.sh <<'END'
+trap 'echo "found $1"' TERM
+[ $1 = 1 ] && kill -STOP $$
+echo "done $2"
+END
+expect_finding 2 suspended.sh --patience 1s --grace 10m
