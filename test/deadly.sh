@@ -108,3 +108,28 @@ findings: 0
 numbers: 100 = 99 searched + 1 given up + 0 to do
 Incomplete: searched 1 to 40 with no gaps, but not 41.
 END
+
+# A passing fault spares the trivial number 1, and kills thirty workers that are given any other.
+rm -rf h fault
+"$PROGRAM" init h 1 40 sh w.sh
+cat > w.sh <<'END'
+if [ $1 -gt 10 ]; then touch fault; fi
+if [ $2 -gt 1 ] && [ -e fault ] && [ $(wc -l < fault) -lt 30 ]; then echo x >> fault; exit 1; fi
+echo "done $1"
+END
+expect 0 run h --workers 1 --piece-time 100ms <<'END'
+findings: 0
+numbers: 40 = 40 searched + 0 given up + 0 to do
+Complete: searched 1 to 40 with no gaps.
+END
+
+# Until the run has searched a number, it's enough that the worker manages the lowest.
+new_search
+echo '108b73a3 {"changes":[{"searched":{"span":{"first":"1","last":"10"},"found":{}}}]}' \
+  >> h/journal
+worker 'case $n in 10|11|41) exit 1;; esac'
+expect 3 run h --workers 1 --piece-time 200ms <<'END'
+findings: 0
+numbers: 100 = 98 searched + 2 given up + 0 to do
+Incomplete: searched 1 to 10 with no gaps, but not 11.
+END
