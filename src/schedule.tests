@@ -115,13 +115,14 @@ data Fault { after: u8, victims: u8 }
 
 // Runs the search with workers that die at the first number of `deadly` that they reach, and
 // returns how many it took. They end in an order that `seed` chooses, and only some report before
-// they die. During `fault`, they die whatever they're given.
+// they die. During `fault`, they die whatever they're given, unless it's one number of `spared`.
 fn Desk.search_all(
   edit self,
   deadly: [Span],
   workers: Size,
   seed: u64,
   fault: Fault? = none,
+  spared: [Span] = [],
 ) -> Int {
   var rng = random.new(seed), count = 0, ended = 0
   while @ledger.has_any(:to_do) and not @schedule.has_tried_all(@ledger) {
@@ -141,7 +142,8 @@ fn Desk.search_all(
     }
 
     if last != piece.last and rng.below(2) == 0 { last = piece.first.add_int(-1) }
-    if fault is some(passing) and 0 <= ended - passing.after < passing.victims {
+    is_spared = piece.is_single() and spared.any(span => span.has_all(piece))
+    if fault is some(passing) and 0 <= ended - passing.after < passing.victims and not is_spared {
       last = piece.first.add_int(-1)
     }
 
@@ -183,6 +185,35 @@ test "whenever a fault of the machine begins and ends, only deadly numbers are g
   _ = desk.search_all(deadly, workers, seed, fault)
   expect desk.given_up() == deadly
 }
+
+test "a fault that reaches the run's highest new number gets only deadly numbers given up" (
+  run: (Position, Position)?,
+  fault: Fault,
+  workers: Workers,
+  seed: u64,
+  earlier: Set<Earlier>,
+  spares: Set<Spared>,
+) {
+  var desk = Desk.new(between(-30, 3010))
+  if earlier.has(:below) { desk.ledger.add_report(report(-30, -21)) }
+  if earlier.has(:above) { desk.ledger.add_report(report(3001, 3010)) }
+  lowest_new = desk.search_a_piece(1ms)
+  latest = desk.search_a_piece(1ms)
+  spared = spares.keys().map(part => match part {
+    :lowest => between(-30, -30)
+    :highest => between(3010, 3010)
+    :lowest_new => lowest_new
+    :nearly_all_new => latest.below(latest.last) else panic("it has 16 numbers")
+  })
+
+  deadly: List<Span> = if run is some((a, b)) { [between(min(a, b), max(a, b))] } else { [] }
+  _ = desk.search_all(deadly, workers, seed, fault, spared)
+  expect desk.given_up() == deadly
+}
+
+// Where an earlier run searched, and which searched numbers a fault spares.
+type Earlier = below | above
+type Spared = lowest | highest | lowest_new | nearly_all_new
 
 test "however long a fault lasts at the very start, only deadly numbers are given up" (
   run: (Position, Position)?,
