@@ -1,10 +1,5 @@
 # Notes
 
-## Open question
-Should `until` be able to end the range below a number that's searched? The ticket says that LAST may
-be lower, but that work and its findings would then leave the audit, which rule 3 forbids. So for now
-it's refused, and the message names the highest searched number. To end lower, `revoke` first.
-
 ## Rules that must always hold
 1. The audit accounts for every number of my range exactly once: searched, given up or still to do.
 2. A number counts as searched only if a worker said so, and only once that and its findings are on
