@@ -9,10 +9,14 @@
 4. A late or repeated report never hides a gap, and never doubles a finding.
 5. Work that a dead, stuck or interrupted worker didn't confirm is handed out again.
 6. A range that keeps killing workers is reported as unsearched, and the rest still gets searched.
+   But while the worker fails its trial on what's searched too (rule 10), the search waits.
 7. Only one coordinator works in a folder, and no worker outlives it, nor do a worker's programs.
 8. An unconfirmed finding never makes a number searched, and never counts as a finding.
 9. No number is newly given up while none is searched. This comes before rule 6.
-10. If no number is deadly, one passing fault gets nothing given up, even at the start.
+10. If no number is deadly, one passing fault gets nothing given up, even at the start. Once a run
+    has newly searched some numbers, a piece is given up only if the worker still manages the
+    highest of them. A fault that spares that number can't be told from deadly numbers. Until the
+    run has searched one, nor can a fault that spares the lowest or the highest searched number.
 11. Each searched number belongs to exactly one version, which confirmed it and printed any finding
     that it has.
 12. No crash, and no lost or damaged line of the journal, makes revoked work count again or credits
@@ -31,6 +35,8 @@
 - A worker that prints any other line, one of over 1 MiB, or a number outside its piece is stopped,
   and nothing more that it says is believed. A last line with no newline is ignored.
 - A worker is asked to surrender only once, and gets SIGCONT too, in case it's suspended.
+- If other workers search higher during a piece's last trials, those are repeated with the new highest
+  number. That's done only once, so that a deadly piece is reported while the search goes on.
 - A worker's exit code doesn't matter. Only its `done` lines do.
 - Version 1 runs in the folder where `init` ran. A range's first number can't be changed, and a
   version can't be changed or removed. Runs use the latest version even if all its work is revoked.

@@ -131,9 +131,10 @@ does without `--foreground`, since a worker may take a killed test for a "no".
 A worker that takes three piece times, or one while others are idle, is sent SIGTERM, and its
 remainder is split in two. If a worker ends without confirming anything, six samples from its piece
 are tried one at a time. If any survives, the piece is halved and handed out again. If all six die,
-the worker is given the lowest number that's searched, and if that fails, the highest. If it manages
-either, and both ends of the piece then die again, the piece is given up. If it fails on both, the
-fault isn't the range's, so the search waits and keeps trying.
+the worker is given the highest number that this run has newly searched. If it still manages that,
+and both ends of the piece then die again, the piece is given up. If it doesn't, the fault isn't the
+range's, so the search waits and keeps trying. Until the run has searched a number, the worker is
+given the lowest that's searched, and if that fails, the highest, and either will do.
 
 Until some number is searched, nothing is given up, since the worker may simply be broken. The
 search tries further and further along, and comes back once a number is confirmed. If the whole
@@ -180,6 +181,11 @@ line of their own, which a build from before `until` takes for damage:
   does.
 - Narrowing goes by samples. That's exact for one deadly number and for an unbroken run of them, but
   harmless numbers among deadly ones may be given up too.
+- A fault that spares the highest number that the run has newly searched can't be told from deadly
+  numbers, so it can get harmless ones given up. Until the run has searched one, so can a fault that
+  spares the lowest or the highest searched number. `--retry` takes them up again.
+- If the worker never again manages the run's highest new number, the search may wait for good at
+  the next deadly one. `status` says that it's waiting. Stop it and start it again to carry on.
 - A worker is believed, and nothing is searched twice to compare the answers. A `found` after its
   `done` is recorded, with a warning in the log, but a crash between the two lines can lose it.
 - The journal names the command that runs, so `run` and `start` refuse a folder or a journal that

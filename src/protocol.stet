@@ -63,6 +63,8 @@ pub spec fn Progress.owes(self, n: Integer) -> Bool {
 
 pub fn Progress.confirmed_count(self) -> Integer { @next.sub(@piece.first) }
 
+pub fn Progress.last_confirmed(self) -> Integer? { copy @piece.below(@next)?.last }
+
 pub fn Progress.remainder(self) -> Span? {
   claim every n: Integer {
     (result is some(rest) and rest.covers(n)) == (@piece.covers(n) and not @has_confirmed(n))

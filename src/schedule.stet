@@ -42,6 +42,8 @@ pub type Schedule {
   cuts: List<Integer> = [],
   // The suspects that are waiting for a worker.
   suspects: List<Suspect> = [],
+  // The highest number that this run had newly searched, when a worker last ended.
+  newest: Integer? = none,
   // Until a number is searched, a deadly span can't be told from a broken worker. So it's given up
   // only in this copy of the ledger, which sends the pieces further along.
   draft: Ledger? = none,
@@ -54,7 +56,8 @@ pub type Schedule {
 }
   // Nothing outside the range is handed out or reported.
   claim every _, job in @jobs { job.is_within(@range) }
-  claim every suspect in @suspects { suspect.span.is_within(@range) }
+  claim every suspect in @suspects { suspect.is_within(@range) }
+  claim if @newest is some(number) { @range.covers(number) }
   claim every change in @changes { change.fits(@range) }
   claim if @draft is some(draft) { draft.range == @range }
   claim every method { @range == old @range }
@@ -266,6 +269,7 @@ pub fn Schedule.finish(edit self, id: JobId, ledger: Ledger, now: MonotonicTime)
     }
   }
 
+  @newest = highest_new(@newest, @jobs)
   var job = @jobs.swap_remove(id) else panic("a job finishes only once")
   if job.progress.take_report(@version) is some(report) { @changes.push(:searched(report)) }
   if not job.progress.held.is_empty() { @changes.push(:unconfirmed(job.progress.held)) }
@@ -283,6 +287,23 @@ pub fn Schedule.finish(edit self, id: JobId, ledger: Ledger, now: MonotonicTime)
   }
 }
 
+// Returns the highest of `known` and the numbers that these jobs have newly searched.
+fn highest_new(take known: Integer?, jobs: Map<JobId, Job>) -> Integer? {
+  claim if result is some(number) {
+    old known == number or any _, job in jobs { job.progress.piece.covers(number) }
+  }
+
+  var highest = known
+  for _, job in jobs {
+    is_control = job.suspect is some(suspect) and not suspect.span.has_all(job.progress.piece)
+    if job.progress.last_confirmed() is some(last) and not is_control {
+      highest = greater(last, highest else last)
+    }
+  }
+
+  highest
+}
+
 pub spec fn Schedule.is_untouched(self, id: JobId) -> Bool {
   @jobs.get(id) is some(job) and every n: Integer { not job.progress.owes(n) }
 }
@@ -297,9 +318,9 @@ pub fn Schedule.withdraw(edit self, id: JobId, now: MonotonicTime) {
 }
 
 fn Schedule.judge(edit self, suspect: Suspect, survived: Bool, ledger: Ledger, now: MonotonicTime) {
-  proved require suspect.span.is_within(@range) and ledger.range == @range
+  proved require suspect.is_within(@range) and ledger.range == @range
 
-  match suspect.judge(survived, ledger) {
+  match suspect.judge(survived, ledger, @newest) {
     :undecided(next) => @suspects.push(next)
     :worker_is_broken(next) => {
       @suspects.push(next)
@@ -366,8 +387,7 @@ fn resized(size: Integer, searched: Integer, elapsed: Duration, piece_time: Dura
 }
 
 spec fn Job.is_within(self, range: Span) -> Bool {
-  @progress.piece.is_within(range)
-    and if @suspect is some(suspect) { suspect.span.is_within(range) }
+  @progress.piece.is_within(range) and if @suspect is some(suspect) { suspect.is_within(range) }
 }
 
 spec fn Job.is_supported_by(self, heard: Transcript, id: JobId) -> Bool {

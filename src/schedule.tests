@@ -1,5 +1,5 @@
 import random
-import ./helpers { between, number, report, summary }
+import ./helpers { between, number, report, small, summary }
 
 // A schedule with a ledger for its journal, and a clock that only the test moves.
 type Desk { schedule: Schedule, ledger: Ledger, now: MonotonicTime }
@@ -199,11 +199,11 @@ test "a fault that reaches the run's highest new number gets only deadly numbers
   if earlier.has(:above) { desk.ledger.add_report(report(3001, 3010)) }
   lowest_new = desk.search_a_piece(1ms)
   latest = desk.search_a_piece(1ms)
-  spared = spares.keys().map(part => match part {
+  spared = spares.keys().filter_map(part => match part {
     :lowest => between(-30, -30)
-    :highest => between(3010, 3010)
+    :highest => if earlier.has(:above) { between(3010, 3010) } else { none }
     :lowest_new => lowest_new
-    :nearly_all_new => latest.below(latest.last) else panic("it has 16 numbers")
+    :nearly_all_new => latest.below(latest.last)
   })
 
   deadly: List<Span> = if run is some((a, b)) { [between(min(a, b), max(a, b))] } else { [] }
@@ -327,16 +327,68 @@ test "a search that's waiting carries on once either end of what's searched surv
   expect summary(desk.ledger) == "1 to 100 searched"
 }
 
+// Returns the number of the next trial, and has its worker survive or die.
+fn Desk.try_one(edit self, survives: Bool) -> Int {
+  (id, piece) = @assign()
+  @finish_at(id, if survives { piece.last } else { piece.first.add_int(-1) })
+  small(piece.first)
+}
+
+// The next piece dies, and then its six samples.
+fn Desk.kill_samples(edit self) {
+  for _ in 0..7 { _ = @try_one(survives: false) }
+}
+
+test "while the worker fails on the run's highest new number, the search waits and tries just that" {
+  var desk = Desk.new(between(1, 100))
+  desk.ledger.add_report(report(90, 100))
+  for _ in 0..2 { _ = desk.search_a_piece(1ms) }
+  desk.kill_samples()
+  for _ in 0..5 {
+    expect desk.try_one(survives: false) == 17 and desk.schedule.is_held(desk.now)
+    desk.now += 16s
+  }
+
+  _ = desk.search_all([between(41, 41)], 1, seed: 1)
+  expect desk.given_up() == [between(41, 41)]
+}
+
+test "surviving a control isn't searching a new number" {
+  var desk = Desk.new(between(1, 100))
+  desk.ledger.add_report(report(1, 10))
+  desk.kill_samples()
+  expect [false, true, false].map(survives => desk.try_one(survives)) == [1, 10, 11]
+
+  desk.kill_samples()
+  expect desk.try_one(survives: true) == 1
+}
+
+test "if a running worker gets further during the trials, its number is the control, once" {
+  var desk = Desk.new(between(1, 33))
+  desk.ledger.add_report(report(1, 1))
+  if each(false, true) { _ = desk.search_a_piece(1h) } else { desk.ledger.add_report(report(2, 2)) }
+
+  desk.schedule.piece_size = number(16)
+  (running, _) = desk.assign()
+  desk.kill_samples()
+  _ = desk.try_one(survives: true)
+  desk.schedule.hear(running, :done(number(5)), desk.now)
+  expect [false, false].map(survives => desk.try_one(survives)) == [19, 33]
+
+  manages = each(false, true)
+  expect desk.try_one(survives: manages) == 5 and desk.given_up() == []
+  expect desk.schedule.is_held(desk.now) == not manages
+  if not manages { return }
+
+  desk.schedule.hear(running, :done(number(6)), desk.now)
+  expect [false, false].map(survives => desk.try_one(survives)) == [19, 33]
+  expect desk.given_up() == [between(19, 33)]
+}
+
 test "a piece isn't blamed if the worker is mended just after its last sample died" {
   var desk = Desk.new(between(1, 17))
   _ = desk.search_a_piece(1ms)
-
-  // The piece dies, and then its six samples.
-  for _ in 0..7 {
-    (id, piece) = desk.assign()
-    desk.finish_at(id, piece.first.add_int(-1))
-  }
-
+  desk.kill_samples()
   _ = desk.search_all([], 1, seed: 1)
   expect summary(desk.ledger) == "1 to 17 searched"
 }
@@ -345,7 +397,7 @@ test "a piece isn't blamed for one deadly end, whichever of its trials a fault k
   var desk = Desk.new(between(1, 17))
   _ = desk.search_a_piece(1ms)
 
-  // The piece is 2 to 17. It can take ten trials: six samples, two controls and both ends.
+  // The piece is 2 to 17. It can take nine trials: six samples, a control and both ends.
   end = each(2, 17)
   fault = Fault { after: u8(each(0..3)), victims: u8(each(0..12)) }
   _ = desk.search_all([between(end, end)], 1, seed: 1, fault: fault)

@@ -54,11 +54,13 @@ test "a run uses the latest version, and `with no gaps` runs on across versions"
   })
 }
 
-// Version 2 dies at 41, so it's tried on 1, where it prints `trial` before its `done`.
+// Version 2 dies at 41 before it has searched anything, so it's tried on 1, where it prints `trial`
+// before its `done`.
 fn run_trial(trial: Str) {
   Exec.register("cursed", Script { steps: [:stdout("{trial}done 1\n")] }, ["1", "1"])
   _ = run_command("revise hunt cursed")
-  expect run_command("run hunt --retry --patience 5s --grace 1s --piece-time 2s").exit_code == 3
+  options = "--retry --workers 1 --patience 5s --grace 1s --piece-time 2s"
+  expect start_command("run hunt {options}").wait_for_exit(5m) == 3
 }
 
 test "a trial leaves a number with its version, unless it confirms a new finding" {
