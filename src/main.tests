@@ -91,6 +91,44 @@ test "the audit mentions an unfinished write, which is no error" with scenarios 
   })
 }
 
+fn finding_line(n: Int) -> Text { records.line_for([:searched(report(n, n, [(n, "x")]))]) }
+
+test "only the last of several unreadable lines passes for an unfinished write" with scenarios {
+  with_machine(() => {
+    spoiled = [2, 3, 4, 5].map(n => "x" + finding_line(n)[1..]).join("")
+    (ending, damaged) =
+      each((spoiled, "4 5 6"), (finding_line(2).replace(`"x"`, `"y"`) + "2c877", "4"))
+
+    _ = run_command("init hunt 1 5 sh w.sh")
+    add_to_journal(finding_line(1) + ending)
+    named = damaged.words()
+      .map(line => "DAMAGED: line {line} of the journal can't be read, and counts for nothing.\n")
+
+    expect run_command("audit hunt") == CommandResult {
+      exit_code: 1,
+      stdout: """
+        range: 1 to 5
+        worker: sh w.sh
+
+        searched: 1
+        UNSEARCHED (still to do): 2 to 5
+
+        found: 1 x
+        findings: 1
+        numbers: 5 = 1 searched + 0 given up + 4 to do
+        {named.join("")}The journal ends in an unfinished write, which counts for nothing.
+        Incomplete: searched 1 with no gaps, but not 2.
+
+        """,
+    }
+
+    before = read_file("hunt/journal")
+    refused = run_command(each("until hunt 2", "revise hunt new", "revoke hunt 1", "run hunt"))
+    expect refused.exit_code == 1 and refused.stdout == "" and refused.stderr.contains("damaged")
+    expect read_file("hunt/journal") == before
+  })
+}
+
 test "a compacted journal that's cut short is named as damaged, and left as it is" with scenarios {
   with_machine(() => {
     _ = run_command("init hunt 1 9 worker")
