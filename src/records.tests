@@ -158,6 +158,48 @@ test "whichever lines are changed, each is named unless a crash could have torn 
   expect read(lines.join("")).damaged_lines == expected
 }
 
+// What has become of a line that was added to the snapshot.
+type Fate = intact | changed(at: u8, to: u8) | cut(size: u8) | replaced(List<u8>)
+
+fn Fate.apply(self, line: [u8]) -> List<u8> {
+  var left = copy line
+  match self {
+    :intact => {}
+    :changed(at, to) => left[at % line.size] = to
+    :cut(size) => left.truncate(size % line.size)
+    :replaced(bytes) => left = bytes
+  }
+
+  left
+}
+
+test "whatever becomes of the added lines, each but the very last either counts or is named" (
+  fates: List<Fate>,
+) {
+  range = between(0, 2 * fates.size)
+  var added = List<u8>(), written = List<Text>()
+  for index, fate in fates {
+    added.append(fate.apply(stretch_line(index)))
+    written.push(stretch_line(index))
+  }
+
+  // Damage can split a line or join two, so these are the lines as they now stand.
+  var lines = added.split('\n').map(line => concat([line, "\n"]))
+  unended = lines.pop() else panic("a split has a last part")
+  if unended.size > 1 { lines.push(unended[..unended.size - 1]) }
+
+  var unreadable = List<Int>()
+  for index, line in lines {
+    if not written.any(whole => whole.bytes == line) { unreadable.push(index + 3) }
+  }
+
+  last = lines.size + 2
+  contents = read(concat([empty_journal(range), added]))
+  expect contents.damaged_lines == unreadable.filter(line => line != last)
+  expect contents.is_torn == unreadable.has(last)
+  expect contents.ledger.count(:searched) == number(lines.size - unreadable.size)
+}
+
 test "a record that makes no sense is damage, even with a good checksum" {
   for nonsense in [report(90, 101), report(60, 70, [(71, "")]), report(60, 70, version: 4)] {
     expect read(sample_journal() + line_for([:searched(nonsense)])).damaged_lines == [5]
