@@ -26,6 +26,8 @@
 14. Moving the end never makes a number count as searched that no worker confirmed.
 15. Stopping, pausing or splitting the search never costs me a finding from a worker that keeps the
     protocol.
+16. Only the journal's very last line can pass for an unfinished write. Any other that can't be read
+    is named as damage, and no command erases it.
 
 ## Other rules
 - A number has one finding, and keeps the first note that was recorded for it, until it's revoked.

@@ -161,10 +161,11 @@ If several completions cover a number, it belongs to the first that has a findin
 the first of all. A build from before there were versions can't read a journal that has `revisions`.
 
 At each start, and whenever it has doubled and grown by 1 MiB, the journal is atomically replaced by
-one with a line for each stretch, and one for the unconfirmed findings. If the last line that was
-added since then can't be read, it's taken for an unfinished write, and dropped. Other damage is
-named by the audit, and stops the coordinator from starting. Whole lines that are missing aren't
-noticed, so you can delete any but the first, and its numbers are searched again.
+one with a line for each stretch, and one for the unconfirmed findings. If the very last line was
+added since then and can't be read, it's taken for an unfinished write, and dropped. Any other line
+that can't be read is damage, which the audit names, and which stops every command that would write
+the journal. Whole lines that are missing aren't noticed, so you can delete any but the first, and
+its numbers are searched again.
 
 The journal is also replaced by `revise`, `revoke` and `until`, and just after a trial has taken a
 number over. So revoked work is in no completion, and losing a line can't bring it back. The first
@@ -179,6 +180,9 @@ line of their own, which a build from before `until` takes for damage:
 - If `revise`, `revoke` or `until` fails after it has replaced the journal, because the last sync
   fails or it can't print, it exits with 1 though the change may stand. The audit shows whether it
   does.
+- If a crash leaves what looks like several lines at the journal's end, all but the last are called
+  damage, and you have to delete them to go on. And damage that wipes out the newlines between the
+  last lines makes one line of them, which passes for an unfinished write.
 - Narrowing goes by samples. That's exact for one deadly number and for an unbroken run of them, but
   harmless numbers among deadly ones may be given up too.
 - A fault that spares the highest number that the run has newly searched can't be told from deadly

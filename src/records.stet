@@ -285,16 +285,17 @@ pub fn read(journal: [u8]) -> Contents {
 
   (first_line, some(after_first)) = journal.cut('\n') else fail NotAJournal {}
   var search = read_search(first_line) else fail NotAJournal {}
-  var ledger = Ledger.new(search.range), damaged_lines = List<Int>(), unreadable = List<Int>()
+  var ledger = Ledger.new(search.range), damaged_lines = List<Int>(), is_torn = false
   var rest = after_first, line_number = 1, is_past_snapshot = false
   while not rest.is_empty() {
     (line, after) = rest.cut('\n')
     (rest, line_number) = (after else "", line_number + 1)
 
-    // Each line is synced before the next is begun, so no crash can explain those before this.
-    if has_checksum(line) { damaged_lines.append(replace(edit unreadable, [])) }
     payload = (if after is none { none } else { checked_payload(line) }) else {
-      unreadable.push(line_number)
+      // A snapshot is saved whole or not at all, and each line that's added to it is synced before
+      // the next is begun. So only the last of those can be torn.
+      is_torn = is_past_snapshot and rest.is_empty()
+      if not is_torn { damaged_lines.push(line_number) }
       continue
     }
 
@@ -311,10 +312,7 @@ pub fn read(journal: [u8]) -> Contents {
     }
   }
 
-  // A snapshot is saved whole or not at all, so only a line that was added to it can be torn.
-  if not is_past_snapshot { damaged_lines.append(replace(edit unreadable, [])) }
-
-  Contents { search, ledger, damaged_lines, is_torn: not unreadable.is_empty() }
+  Contents { search, ledger, damaged_lines, is_torn }
 }
 
 const checksum_digits = 8
@@ -324,12 +322,6 @@ fn checksum(payload: [u8]) -> Text { Int(crc.crc32(0, payload)).hex(checksum_dig
 fn encode(record: Record) -> Text { with_checksum(json.encode(record)) }
 
 fn with_checksum(payload: Str) -> Text { "{checksum(payload)} {payload}\n" }
-
-// Whether the line begins as a record does, even if its checksum is wrong.
-fn has_checksum(line: [u8]) -> Bool {
-  (sum, payload) = line.cut(' ')
-  payload is not none and sum.size == checksum_digits and sum.parse_digits(16) is not none
-}
 
 fn checked_payload(line: [u8]) -> [u8]? {
   (sum, some(payload)) = line.cut(' ') else return none

@@ -86,11 +86,14 @@ test "wherever the last write is cut, it's dropped whole" {
   journal = sample_journal()
   last_line_at = (journal[..journal.size - 1].find_last('\n') else panic("it has lines")) + 1
   for size in last_line_at + 1..journal.size {
-    for leftovers in ["", "\0\0\0", "older\nbytes\n"] {
+    for leftovers in ["", "\0\0\0", "older\n", "older\nbytes\n"] {
       contents = read(journal[..size] + leftovers)
       expect summary(contents.ledger) == "1 to 10 searched, 11 given_up, 12 to 100 to_do"
       expect contents.ledger.findings.size == 1
-      expect contents.is_torn and contents.damaged_lines == []
+
+      // Leftovers that look like a second line can't be told from damage to the first.
+      expect contents.is_torn
+      expect contents.damaged_lines == if leftovers.count("\n") > 1 { [4] } else { [] }
     }
   }
 }
