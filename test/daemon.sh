@@ -75,6 +75,12 @@ grep -q "can't start the worker" err
 test "$(stat -c %a unmasked/journal)" = 664
 expect_exit 0 "$PROGRAM" run unmasked
 
+# Nor does a run, when its journal is removed. Its workers still get her umask.
+"$PROGRAM" init removed 1 2 -- sh -c 'rm -f removed/journal; umask > mask; echo done $0'
+(umask 0 && expect_exit 0 "$PROGRAM" run removed --workers 1)
+test "$(stat -c %a removed/journal) $(cat mask)" = '664 0000'
+expect_exit 0 "$PROGRAM" start removed
+
 # A worker that never ends its line is cut off.
 "$PROGRAM" init endless 1 1 -- sh -c 'cat /dev/zero' sh
 expect_exit 1 "$PROGRAM" run endless
