@@ -148,6 +148,44 @@ test "a journal that's removed during a run is written again" {
   expect found_numbers(read("hunt").ledger.findings) == [number(1), number(2)]
 }
 
+// These are all the ways in which a journal gets written, and the way to lose one first.
+type Deed = opens | records | checks | rewrites | is_removed
+
+fn perform(edit journal: Journal, deed: Deed) {
+  match deed {
+    :opens => if exists("hunt") { journal = Journal.open("hunt", slack: 0) }
+    :records => record_number(edit journal, 1)
+    :checks => journal.check()
+    :rewrites => rewrite("hunt", journal.search, journal.ledger)
+    :is_removed => io.remove("hunt/journal")
+  }
+}
+
+fn expect_no_open_journal() { expect not exists("hunt") or (mode_in("hunt") & 0o002) == 0 }
+
+type Umask = Int where 0 <= it <= 0o077
+
+test "whatever the umask, and whenever the power fails, no journal is writable by every user" (
+  umask: Umask,
+  deeds: List<Deed>,
+  changes: u8,
+  seed: u8,
+) {
+  Disk.default_umask = umask
+  Disk.power_loss_after = changes
+  {
+    create_search()
+    var journal = Journal.open("hunt", slack: 0)
+    for deed in deeds {
+      expect_no_open_journal()
+      perform(edit journal, deed) catch Replaced(_) {}
+    }
+  } catch io.Error(_) {}
+
+  Disk.restart(seed)
+  expect_no_open_journal()
+}
+
 test "a run doesn't write in a new search that has taken its folder" {
   create_search()
   var journal = Journal.open("hunt")
