@@ -28,6 +28,7 @@
     protocol.
 16. Only the journal's very last line can pass for an unfinished write. Any other that can't be read
     is named as damage, and no command erases it.
+17. No journal that the program makes is writable by every user, whatever the umask.
 
 ## Other rules
 - A number has one finding, and keeps the first note that was recorded for it, until it's revoked.
@@ -62,10 +63,11 @@
   run's log and exits with 1.
 - If a run's first worker can't be started, the run fails. Later on, it tries again each piece time.
 - If the journal can't be written, or something else changes it, the coordinator exits with an
-  error. A journal that's merely removed during a run is written again, even during a pause.
+  error. A journal that's merely removed during a run is written again, even during a pause. It
+  gets the mode that the umask allows, less writing by every user. Workers get the umask unchanged.
 - The journal names the command that runs, so `run` and `start` refuse a folder that's another
   user's, or that any user can write in. They also refuse a journal whose mode lets any user write
-  it, whatever the folder's mode. `init` makes no such journal, whatever the umask.
+  it, whatever the folder's mode.
 - Only the coordinator's own user may use the socket. It takes one line: `status`, `pause`, `resume`,
   `workers N`, `stop`, or `outlook`, which is for `start`. A folder whose relative path is over 90
   bytes has to be named absolutely.

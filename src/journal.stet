@@ -2,6 +2,7 @@
 import big { Integer }
 import file_details
 import io
+import unix { ProcessControl }
 import ./ledger { Ledger, credits_add_up }
 import ./records { Change, Contents, Search }
 
@@ -49,12 +50,41 @@ pub fn mode_in(folder: Path) -> Int {
 
 // Fails with `exists` if the folder already has a search.
 pub fn create(folder: Path, search: Search) {
+  _umask = tighten_umask()
   io.save_new(path_in(folder), records.snapshot(search, Ledger.new(search.range)))
+  close_to_others(path_in(folder))
+}
 
-  // A loose umask mustn't make a journal that a run would refuse.
-  mode = mode_in(folder)
-  if (mode & writable_by_all) != 0 {
-    file_details.set_metadata(io.open_to_write(path_in(folder)), mode: mode - writable_by_all)
+fn save(path: Path, snapshot: Str) {
+  _umask = tighten_umask()
+  io.save(path, snapshot)
+  close_to_others(path)
+}
+
+// This makes an empty journal if there's none.
+fn open_to_add(path: Path, take since: io.Bookmark? = none) -> io.Appender {
+  _umask = tighten_umask()
+  io.open_appender(path, since)
+}
+
+// Her own umask comes back when this is dropped, since workers inherit it.
+unique type TightUmask { usual: Int where 0 <= it <= 0o777 } cleanup restore_umask(usual)
+
+fn restore_umask(usual: Int) { _ = ProcessControl.umask(usual) }
+
+// Keeps a new file from being writable by every user, even for a moment.
+fn tighten_umask() -> TightUmask {
+  usual = ProcessControl.umask(0o777)
+  _ = ProcessControl.umask(usual | writable_by_all)
+  TightUmask { usual }
+}
+
+// The umask has no say if a file takes its mode from the one that it replaces, or from an ACL.
+fn close_to_others(path: Path) {
+  details = file_details.metadata(path, follow: true) else return
+  if (details.mode & writable_by_all) != 0 {
+    file = io.open_to_write(path, create: false)
+    file_details.set_metadata(file, mode: details.mode - writable_by_all)
   }
 }
 
@@ -81,7 +111,7 @@ pub fn read_undamaged(folder: Path) -> Contents {
 
 // The caller has to hold the folder's lock. A crash leaves the old journal or the new one.
 pub fn rewrite(folder: Path, search: Search, ledger: Ledger) {
-  io.save(path_in(folder), records.snapshot(search, ledger))
+  save(path_in(folder), records.snapshot(search, ledger))
 }
 
 // The caller has to hold the folder's lock. With `reopens`, what was given up is to do again.
@@ -208,7 +238,7 @@ fn Journal.take_turn(edit self) -> io.Appender {
   }
 
   // Another file may be another search's, in which these numbers mustn't count as searched.
-  file = io.open_appender(@path, @bookmark.take())
+  file = open_to_add(@path, @bookmark.take())
   if file.change is not :same { fail Replaced {} }
   file
 }
@@ -216,7 +246,7 @@ fn Journal.take_turn(edit self) -> io.Appender {
 // Replaces the journal with a short one that says the same. A crash leaves one or the other.
 fn Journal.compact(edit self) {
   snapshot = records.snapshot(@search, @ledger)
-  io.save(@path, snapshot)
+  save(@path, snapshot)
   (@size, @compacted_size) = (snapshot.size, snapshot.size)
-  @bookmark = io.open_appender(@path).into_bookmark()
+  @bookmark = open_to_add(@path).into_bookmark()
 }

@@ -1,10 +1,12 @@
-import system { FakeDisk, FakeLog }
+import system { Disks, FakeDisk, FakeLog }
 import tasks
+import unix { FakeProcess }
 import ./helpers { between, number, report, small, summary }
 import ./ledger { found_numbers }
 import ./records { Worker }
 
-with Fs, Disk, FileInfo, FileControl = FakeDisk.new(), Log = FakeLog.new()
+with Fs, Disk, FileInfo, FileControl, Disks = FakeDisk.new(), Log = FakeLog.new()
+with ProcessControl = FakeProcess.new()
 
 fn create_search() {
   io.make_folders("hunt")
@@ -161,7 +163,10 @@ fn perform(edit journal: Journal, deed: Deed) {
   }
 }
 
-fn expect_no_open_journal() { expect not exists("hunt") or (mode_in("hunt") & 0o002) == 0 }
+fn expect_no_open_journal() {
+  mode = if exists("hunt") { mode_in("hunt") } else { 0 }
+  expect (mode & 0o002) == 0
+}
 
 type Umask = Int where 0 <= it <= 0o077
 
@@ -184,6 +189,25 @@ test "whatever the umask, and whenever the power fails, no journal is writable b
 
   Disk.restart(seed)
   expect_no_open_journal()
+}
+
+test "a new journal gets all else that her umask allows, and the umask is left as it was" {
+  (umask, mode) = each((0, 0o664), (0o022, 0o644), (0o060, 0o604), (0o077, 0o600))
+  Disk.default_umask = umask
+  create_search()
+  expect mode_in("hunt") == mode
+
+  var journal = Journal.open("hunt")
+  io.remove("hunt/journal")
+  record_number(edit journal, 1)
+  expect mode_in("hunt") == mode and ProcessControl.umask(0) == umask
+}
+
+test "a journal isn't writable by every user, even if the one that it replaces was" {
+  create_search()
+  file_details.set_metadata(io.open_to_write("hunt/journal"), mode: 0o666)
+  _ = Journal.open("hunt")
+  expect mode_in("hunt") == 0o664
 }
 
 test "a run doesn't write in a new search that has taken its folder" {
