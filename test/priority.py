@@ -1,15 +1,25 @@
 #!/usr/bin/env python3
 """Has the built program, $PROGRAM, search on one CPU beside other work, which has to get nearly all
-of it. It starts in an empty folder."""
+of it. However the search is launched, only its own processes may lose priority. It starts in an
+empty folder."""
+import itertools
 import os
+import shutil
 import subprocess
 import time
+from concurrent.futures import ThreadPoolExecutor
 from pathlib import Path
 
 PROGRAM = os.environ["PROGRAM"]
 
-# It notes its process, and then keeps a CPU busy for a minute at most.
-WORKER = "ulimit -t 60; echo $$ > $0.new; mv $0.new $0.pid; while :; do :; done"
+# Each notes its process, and then keeps a CPU busy or sleeps, for a minute or two at most.
+NOTE = "echo $$ > $0.new; mv $0.new $0.pid"
+WORKER = f"ulimit -t 60; {NOTE}; while :; do :; done"
+SLEEPER = f"{NOTE}; exec sleep 120"
+
+# Linux makes users take turns to change a session's priority, unless they have this capability.
+CAN_DROP = os.getuid() == 0 and shutil.which("setpriv")
+UNPRIVILEGED = "setpriv --bounding-set=-sys_admin" if CAN_DROP else ""
 
 
 def nogaps(*arguments):
@@ -52,5 +62,45 @@ def check_share():
         loop.kill()
         nogaps("stop", "shared")
 
+
+def niceness(pid):
+    """Returns the process's own, and its session's."""
+    session = Path(f"/proc/{pid}/autogroup").read_text().split()[-1]
+    return os.getpriority(os.PRIO_PROCESS, pid), int(session)
+
+
+def check_launch(folder, command, launcher):
+    """A shell in a session of its own has another job, and launches the search."""
+    nogaps("init", folder, "1", "9", "--", "sh", "-c", SLEEPER, folder)
+    script = f'sleep 120 & echo $!; {launcher} "$0" {command} {folder} --workers=1 >/dev/null; :'
+    shell = subprocess.Popen(
+        ["sh", "-c", script, PROGRAM], stdout=subprocess.PIPE, start_new_session=True)
+    job = int(shell.stdout.readline())
+    try:
+        first = take_worker(folder)
+        if command == "start":
+            assert shell.wait(timeout=60) == 0
+        seen = [niceness(first)]
+        nogaps("pause", folder)
+        while Path(f"/proc/{first}").exists():
+            time.sleep(0.05)
+        nogaps("resume", folder)
+        seen.append(niceness(take_worker(folder)))
+
+        assert seen == [(19, 19 if command == "start" else 0)] * 2, (command, launcher, seen)
+        assert niceness(job) == (USUAL[0], 0), (command, launcher)
+        assert niceness(os.getpid()) == USUAL, (command, launcher)
+    finally:
+        os.kill(job, 9)
+        nogaps("stop", folder)
+
+
+# Without this file, Linux doesn't group processes by session.
+if Path("/proc/self/autogroup").exists():
+    USUAL = niceness(os.getpid())
+    launchers = ["", "exec", "setsid -w", UNPRIVILEGED, f"exec {UNPRIVILEGED}"]
+    cases = list(itertools.product(["start", "run"], launchers))
+    with ThreadPoolExecutor(len(cases)) as pool:
+        list(pool.map(lambda at: check_launch(f"h{at}", *cases[at]), range(len(cases))))
 
 check_share()
