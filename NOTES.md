@@ -29,6 +29,8 @@
 16. Only the journal's very last line can pass for an unfinished write. Any other that can't be read
     is named as damage, and no command erases it.
 17. No journal that the program makes is writable by every user, whatever the umask.
+18. After `start`, my other work gets over nine tenths of a CPU that it shares with the search, where
+    the system allows that. The search runs either way, and no other process of mine loses priority.
 
 ## Other rules
 - A number has one finding, and keeps the first note that was recorded for it, until it's revoked.

@@ -30,6 +30,10 @@ While no number belongs to the worker's latest version, as in a new search, `sta
 seconds for one, unless the search is paused. If a worker has ended by then and there's still none,
 it warns you to look at the log.
 
+The search gives way to your other work. Workers run at niceness 19, and before `start` returns, it
+lowers the daemon's whole session to 19 too, since Linux may share a CPU between sessions first. So
+on a busy machine, the daemon is slower to answer, above all while it replaces a large journal.
+
 The audit needs only the journal, and can run at any time. It prints:
 
     range: 1 to 100
@@ -198,6 +202,14 @@ line of their own, which a build from before `until` takes for damage:
 - The audit writes nothing, so it can't tell if a line is only in memory. That takes a failed sync,
   after which the coordinator is killed, or can neither cut the line off nor write the journal
   afresh. A power cut then puts that line's numbers back to do.
+- With `kernel.sched_autogroup_enabled` at 1, niceness counts only within a session. `start` lowers
+  the daemon's by having /bin/sh write to /proc/PID/autogroup, which then shows `nice 19`. Where the
+  system won't allow that, or `start` gets SIGKILL first, the search still runs, with no warning, and
+  may take as much of a CPU as any other session.
+- `run` never lowers its session, which may hold other work of yours. So with that setting, it gives
+  way only to work in its own session: not to another terminal's, and under `setsid` to none. Use
+  `start` for that. A program that a worker puts in a session of its own doesn't give way either,
+  and Linux's control groups can override all of this.
 - The worker count has no limit, but too many for the open files allowed can end a run.
 
 ## What's proved

@@ -2,10 +2,11 @@
 import error
 import exec
 import io
-import sockets { Sockets }
+import sockets { Signals, Sockets }
 import tasks
 import unix { Process }
 import ./coordinator { idle_version_news }
+import ./crew { lowest_priority }
 import ./main { exit_failed }
 import ./remote { Outlook }
 
@@ -18,6 +19,10 @@ pub type Outcome =
 const confirmation_wait = 2s
 
 const poll_interval = 20ms
+
+// Linux refuses to change a session's priority this soon after it last changed any.
+const lowering_interval = 100ms
+const lowering_attempts = 20
 
 pub fn log_in(folder: Path) -> Path { "{folder}/log" }
 
@@ -33,8 +38,26 @@ pub fn start(folder: Path, arguments: [Text]) -> Outcome {
     fail error.other("another coordinator is working in {folder.display()}")
   }
 
+  // The daemon gives way only once the wait is over, or on a busy machine it would tell nothing in
+  // time. But it runs on however the wait ends, so it has to give way even after Ctrl-C.
+  log_start = io.stat(log_in(folder))?.size else 0
+  (outcome, signal) = sockets.until_signal([:int, :term, :hup], 5s, () => {
+    daemon = launch(folder, arguments)
+    awaited = await_daemon(folder, daemon, log_start) catch e {
+      give_way(daemon)
+      fail e
+    }
+
+    give_way(daemon)
+    awaited
+  })
+
+  if signal is some(received) { Signals.exit_with_signal(received) }
+  outcome
+}
+
+fn launch(folder: Path, arguments: [Text]) -> exec.ChildId {
   log = log_in(folder)
-  log_start = io.stat(log)?.size else 0
   :ok(program) = Process.program_path() else fail error.other("can't find this program's file")
   options = exec.Start {
     output: :file(log, :append),
@@ -44,6 +67,12 @@ pub fn start(folder: Path, arguments: [Text]) -> Outcome {
 
   :started(daemon) = exec.start_detached(exec.any_program(program, arguments), options)
     else fail error.other("can't start {program} with its output in {log.display()}")
+
+  daemon
+}
+
+fn await_daemon(folder: Path, daemon: exec.Child, log_start: Size) -> Outcome {
+  log = log_in(folder)
 
   // The socket opens once the journal has been read, which takes longer the more it holds. If
   // another coordinator answers, it won a race for the lock, and this one is about to end.
@@ -61,6 +90,23 @@ pub fn start(folder: Path, arguments: [Text]) -> Outcome {
   }
 
   :running(pid, outlook)
+}
+
+fn give_way(daemon: exec.Child) {
+  // Once it has ended, its process ID may be another's.
+  if not Exec.has_ended(daemon) { as_cleanup(() => lower_session(Exec.pid(daemon))) }
+}
+
+// Linux may share a CPU equally between sessions, whatever their processes' niceness, so this
+// lowers the priority of a whole session. If the system won't have it, the search runs as it is.
+fn lower_session(leader: Int) {
+  // Stet's own calls don't write in /proc. The shell fails only if it can open the file.
+  script = `true > "$1" || exit 0; echo "$2" > "$1"`
+  arguments: List<Text> = ["-c", script, "sh", "/proc/{leader}/autogroup", "{lowest_priority}"]
+  for _ in 0..lowering_attempts {
+    result = exec.run(exec.any_program("/bin/sh", arguments)) catch _ { return }
+    if result.status is :exited(0) or tasks.sleep(lowering_interval) is not :woke { return }
+  }
 }
 
 fn exit_code(daemon: exec.Child) -> u8 {

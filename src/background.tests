@@ -69,3 +69,20 @@ test "after a revision, start waits for a number of the new version's own" {
     if finding.is_empty() { expect_wait(2s, :doubtful) } else { expect_wait(800ms, :confirmed) }
   })
 }
+
+test "lowering a session is tried again while it's refused, and never fails or waits long" {
+  with_machine(() => {
+    Exec.only_scripts = true
+    refusals = each(0, 3, 100)
+    has_shell = each(true, false)
+    if has_shell {
+      for _ in 0..refusals { Exec.register_once("/bin/sh", Script { code: 1 }) }
+      Exec.register("/bin/sh", Script {})
+    }
+
+    began_at = Clock.monotonic()
+    main_host().run_function(() => lower_session(77))
+    expect Clock.monotonic() - began_at < 3s
+    if has_shell { expect Exec.calls.size == min(refusals + 1, 20) }
+  })
+}

@@ -27,7 +27,7 @@ pub type Crew {
   recalled: Set<JobId> = Set(),
 }
 
-const lowest_priority = 19
+pub const lowest_priority = 19
 
 pub fn Crew.new(worker: Worker, grace: Duration) -> Crew {
   // Workers get no input, so they need no room to queue it.

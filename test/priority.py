@@ -5,6 +5,7 @@ empty folder."""
 import itertools
 import os
 import shutil
+import signal
 import subprocess
 import time
 from concurrent.futures import ThreadPoolExecutor
@@ -69,17 +70,19 @@ def niceness(pid):
     return os.getpriority(os.PRIO_PROCESS, pid), int(session)
 
 
-def check_launch(folder, command, launcher):
+def check_launch(folder, command, launcher, is_interrupted=False):
     """A shell in a session of its own has another job, and launches the search."""
     nogaps("init", folder, "1", "9", "--", "sh", "-c", SLEEPER, folder)
-    script = f'sleep 120 & echo $!; {launcher} "$0" {command} {folder} --workers=1 >/dev/null; :'
+    script = f'sleep 120 >&- & echo $!; {launcher} "$0" {command} {folder} --workers=1; :'
     shell = subprocess.Popen(
         ["sh", "-c", script, PROGRAM], stdout=subprocess.PIPE, start_new_session=True)
     job = int(shell.stdout.readline())
     try:
         first = take_worker(folder)
+        if is_interrupted:
+            os.killpg(shell.pid, signal.SIGINT)
         if command == "start":
-            assert shell.wait(timeout=60) == 0
+            shell.stdout.read()  # This ends when `start` does.
         seen = [niceness(first)]
         nogaps("pause", folder)
         while Path(f"/proc/{first}").exists():
@@ -100,6 +103,7 @@ if Path("/proc/self/autogroup").exists():
     USUAL = niceness(os.getpid())
     launchers = ["", "exec", "setsid -w", UNPRIVILEGED, f"exec {UNPRIVILEGED}"]
     cases = list(itertools.product(["start", "run"], launchers))
+    cases.append(("start", "exec", True))  # She presses Ctrl-C while it waits for a number.
     with ThreadPoolExecutor(len(cases)) as pool:
         list(pool.map(lambda at: check_launch(f"h{at}", *cases[at]), range(len(cases))))
 
