@@ -287,8 +287,10 @@ Its lists of versions, stretches, findings and unconfirmed findings are only tes
 it's the coordinator which `start` launched for your folder is only tested.
 
 All the rest is only tested too: that unconfirmed work is handed out again and the search ends,
-sizing, splitting, narrowing, that a passing fault gets nothing given up, `start`'s wait and
-warning, the lock, who may use the folder, the journal and the socket, the log and the sample
-search. The tests run the real program on a simulated machine with kills, power cuts, failing disks
-and a second user, and the scripts in test/ use real processes and signals.
-REVIEWS.md has the bugs and gaps that a review found in spite of those tests.
+sizing, splitting, narrowing, that a passing fault gets nothing given up, that a surrender leaves a
+worker's programs alone, giving way to your other work, `start`'s wait and warning, the lock, who
+may use the folder, the journal and the socket, the log and the sample search. The tests run the
+real program on a simulated machine with kills, power cuts, failing disks and a second user, and the
+scripts in test/ use real processes and signals.
+REVIEWS.md has the bugs and gaps that reviews found in spite of those tests. Its bugs 4 and 6 are
+still open.

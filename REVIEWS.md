@@ -1,4 +1,5 @@
 # Reviews
+Bugs 1, 2, 3 and 5 have since been mended. Bugs 4 and 6 haven't.
 
 ## 2027-01-06, at 0ebe1a5
 I found four bugs. None of them makes a number count as searched that no worker confirmed.
