@@ -65,9 +65,10 @@ def check_share():
 
 
 def niceness(pid):
-    """Returns the process's own, and its session's."""
-    session = Path(f"/proc/{pid}/autogroup").read_text().split()[-1]
-    return os.getpriority(os.PRIO_PROCESS, pid), int(session)
+    """Returns the process's own, and its session's. The session that the system boots in has none,
+    and this script may be run in that one."""
+    group = Path(f"/proc/{pid}/autogroup").read_text().split()
+    return os.getpriority(os.PRIO_PROCESS, pid), int(group[-1]) if group else None
 
 
 def check_launch(folder, command, launcher, is_interrupted=False):
