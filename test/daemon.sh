@@ -2,6 +2,7 @@
 # Runs the built program, $PROGRAM, as a daemon with real workers, signals and a socket. It starts in
 # an empty folder.
 set -eu
+. "$(dirname "$0")/helpers.sh"
 
 # wait_for TEST...: waits up to thirty seconds for the test to pass.
 wait_for() {
@@ -13,14 +14,6 @@ wait_for() {
   exit 1
 }
 
-expect_exit() {
-  expected=$1
-  shift
-  code=0
-  "$@" > out 2> err || code=$?
-  [ "$code" = "$expected" ] || { echo "$*: exit code $code, not $expected: $(cat err)"; exit 1; }
-}
-
 status_has() { "$PROGRAM" status "$1" | grep -q "$2"; }
 is_gone() { ! grep -qs '^State:.[^Z]' "/proc/$1/status"; }
 trap 'for each in sample stubborn; do "$PROGRAM" stop $each > /dev/null 2>&1 || true; done' EXIT
@@ -28,9 +21,9 @@ trap 'for each in sample stubborn; do "$PROGRAM" stop $each > /dev/null 2>&1 || 
 # The sample search, over a range that it will never finish, and whose numbers are 6,001 digits long.
 first=1$(printf '%06000d' 0)
 "$PROGRAM" init sample "$first" "${first}000" -- "$PROGRAM" sample
-expect_exit 0 "$PROGRAM" start sample --workers 2
-expect_exit 1 "$PROGRAM" start sample
-expect_exit 1 "$PROGRAM" run sample
+expect_exit 0 start sample --workers 2
+expect_exit 1 start sample
+expect_exit 1 run sample
 grep -q 'another coordinator' err
 wait_for status_has sample "^Incomplete: searched $first to "
 python3 - <<'END'
@@ -49,8 +42,8 @@ wait_for status_has sample '^workers: 0 of 1'
 "$PROGRAM" resume sample
 wait_for status_has sample '^workers: 1 of 1'
 "$PROGRAM" stop sample
-expect_exit 1 "$PROGRAM" status sample
-expect_exit 3 "$PROGRAM" audit sample
+expect_exit 1 status sample
+expect_exit 3 audit sample
 
 # Of two starts at once, one wins, and the other says that it didn't.
 python3 - <<'END'
@@ -67,23 +60,23 @@ END
 
 # A daemon that can't get going says why.
 "$PROGRAM" init typo 1 9 ./missing
-expect_exit 1 "$PROGRAM" start typo
+expect_exit 1 start typo
 grep -q "can't start the worker" err
 
 # Whatever her umask, `init` doesn't make a journal that `run` would refuse.
 (umask 0 && "$PROGRAM" init unmasked 1 1 -- sh -c 'echo done 1')
 test "$(stat -c %a unmasked/journal)" = 664
-expect_exit 0 "$PROGRAM" run unmasked
+expect_exit 0 run unmasked
 
 # Nor does a run, when its journal is removed. Its workers still get her umask.
 "$PROGRAM" init removed 1 2 -- sh -c 'rm -f removed/journal; umask > mask; echo done $0'
-(umask 0 && expect_exit 0 "$PROGRAM" run removed --workers 1)
+(umask 0 && expect_exit 0 run removed --workers 1)
 test "$(stat -c %a removed/journal) $(cat mask)" = '664 0000'
-expect_exit 0 "$PROGRAM" start removed
+expect_exit 0 start removed
 
 # A worker that never ends its line is cut off.
 "$PROGRAM" init endless 1 1 -- sh -c 'cat /dev/zero' sh
-expect_exit 1 "$PROGRAM" run endless
+expect_exit 1 run endless
 grep -q 'printed a line of over 1 MiB' err
 
 # This worker ignores SIGTERM, and has a child. It runs where `init` did, wherever `start` does.
@@ -115,7 +108,7 @@ read -r worker child niceness < ids
 kill -KILL "$daemon"
 wait_for is_gone "$worker"
 wait_for is_gone "$child"
-expect_exit 0 "$PROGRAM" start stubborn --grace 200ms
+expect_exit 0 start stubborn --grace 200ms
 
 # Once a stop is answered, another run can start, even while the last lingers for an idle client.
 python3 - <<'END'

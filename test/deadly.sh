@@ -2,6 +2,7 @@
 # Runs the built program, $PROGRAM, on 1 to 100 with real workers that die in various ways. It
 # starts in an empty folder.
 set -eu
+. "$(dirname "$0")/helpers.sh"
 
 new_search() {
   rm -rf h
@@ -18,16 +19,6 @@ while [ \$n -le \$2 ]; do
   n=\$((n+1))
 done
 END
-}
-
-# expect CODE ARGUMENT...: runs the program, which has to print just what this is given as input.
-expect() {
-  expected=$1
-  shift
-  code=0
-  timeout 60 "$PROGRAM" "$@" < /dev/null > out 2> err || code=$?
-  [ "$code" = "$expected" ] || { echo "$*: exit code $code, not $expected: $(tail err)"; exit 1; }
-  diff - out
 }
 
 # A counterexample that kills its worker is listed until its number is searched.

@@ -2,17 +2,8 @@
 # Has the built program, $PROGRAM, revise and revoke with real workers, in journals from before there
 # were versions. It starts in an empty folder.
 set -eu
+. "$(dirname "$0")/helpers.sh"
 umask 077
-
-# expect CODE ARGUMENT...: runs the program, which has to print just what this is given as input.
-expect() {
-  expected=$1
-  shift
-  code=0
-  timeout 60 "$PROGRAM" "$@" < /dev/null > out 2> err || code=$?
-  [ "$code" = "$expected" ] || { echo "$*: exit code $code, not $expected: $(tail err)"; exit 1; }
-  diff - out
-}
 
 # A mended worker takes over, and searches again some of what the faulty one did.
 mkdir -m 700 h
