@@ -378,6 +378,20 @@ test "unconfirmed findings past the end outlast other commands, and return with 
   })
 }
 
+test "until writes the unconfirmed findings that were past the end before the others" {
+  with_machine(() => {
+    _ = run_command("init hunt 1 100 worker")
+    write_file(
+      "hunt/journal",
+      journal_text() + records.line_for([:unconfirmed(notes([(20, ""), (90, ""), (10, "")]))]),
+    )
+    expect_moved(50)
+    (last, kind) = each((5, "unconfirmed_past_end"), (100, "unconfirmed"))
+    expect_moved(last)
+    expect journal_text().contains(`"` + kind + `":{"90":"","20":"","10":""}`)
+  })
+}
+
 test "a higher end doesn't make a line count that spoke of numbers outside the range" {
   with_machine(() => {
     begin_search()

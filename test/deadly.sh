@@ -124,3 +124,28 @@ findings: 0
 numbers: 100 = 98 searched + 2 given up + 0 to do
 Incomplete: searched 1 to 10 with no gaps, but not 11.
 END
+
+# If the daemon has soon tried the whole range in vain, `start` fails and points to the log.
+cat > h/journal <<'END'
+8c6ea855 {"search":{"range":{"first":"7","last":"7"},"command":["sh","w.sh"],"folder":"."}}
+79e2fdc7 "end_of_snapshot"
+END
+echo 'exit 1' > w.sh
+expect 1 start h --workers 1 < /dev/null
+grep -q 'h/log' err
+
+# A worker that garbles a line is replaced. A finding needs no note.
+cat > h/journal <<'END'
+28202dc3 {"search":{"range":{"first":"1","last":"9"},"command":["sh","w.sh"],"folder":"."}}
+79e2fdc7 "end_of_snapshot"
+END
+cat > w.sh <<'END'
+if [ ! -e once ]; then touch once; echo "fuond 1"; elif [ $1 = 1 ]; then echo "found 1"; fi
+echo "done $2"
+END
+expect 0 run h --workers 1 <<'END'
+findings: 1
+numbers: 9 = 9 searched + 0 given up + 0 to do
+Complete: searched 1 to 9 with no gaps.
+END
+grep -q 'printed' err

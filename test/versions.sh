@@ -114,3 +114,17 @@ findings: 2
 numbers: 21 = 21 searched + 0 given up + 0 to do
 Complete: searched -10 to 10 with no gaps.
 END
+
+# The log says so if the latest version manages only its trial on another version's number.
+cat > h/journal <<'END'
+e6c572d0 {"search":{"range":{"first":"1","last":"2"},"command":["sh","w.sh"],"folder":".","revisions":[{"command":["sh","new.sh"],"folder":".","note":""}]}}
+79e2fdc7 "end_of_snapshot"
+9f8dd9dd {"changes":[{"searched":{"span":{"first":"1","last":"1"},"found":{}}}]}
+END
+echo '[ $1 = 1 ] && echo done 1' > new.sh
+expect 3 run h --workers 1 <<'END'
+findings: 0
+numbers: 2 = 1 searched + 1 given up + 0 to do
+Incomplete: searched 1 with no gaps, but not 2.
+END
+grep -q 'latest' err
