@@ -27,7 +27,7 @@ pub fn report(contents: Contents) -> Text {
 
   text.add("\n")
   add_findings(edit text, "found", ledger.findings)
-  add_findings(edit text, "unconfirmed", ledger.unconfirmed())
+  add_findings(edit text, "unconfirmed", ledger.listed_unconfirmed())
   text.add(totals(ledger))
   for line in contents.damaged_lines {
     text.add("DAMAGED: line {line} of the journal can't be read, and counts for nothing.\n")

@@ -259,7 +259,7 @@ fn Coordinator.outlook(self) -> remote.Outlook {
   // What a running worker has confirmed may not be saved for another second or two.
   for _, job in @schedule.jobs {
     if not job.progress.confirmed_count().is_zero()
-        and not @journal.ledger.is_repeat(job.progress.piece, job.progress.held) {
+        and not @journal.ledger.is_repeat(job.progress.piece, job.progress.unconfirmed) {
       return :confirmed
     }
   }
@@ -300,7 +300,7 @@ fn Coordinator.finish(edit self, id: JobId, how: Str, now: MonotonicTime) {
   progress = @schedule.jobs[id].progress
   if progress.remainder() is some(rest) { @log_worker(id, "{how}, leaving {rest}") }
 
-  for number, _ in progress.held {
+  for number, _ in progress.unconfirmed {
     if not progress.has_confirmed(number) {
       @log_worker(id, "found {number}, but didn't confirm it")
     }

@@ -41,8 +41,8 @@ pub type Ledger {
   pub readonly findings: Findings,
   // The first note for each number that a worker found and didn't confirm, or whose finding was
   // revoked. It stays here once the number is searched, so that a report needn't go through them
-  // all. See `unconfirmed`.
-  pub readonly sightings: Findings,
+  // all. See `listed_unconfirmed`.
+  pub readonly unconfirmed: Findings,
 }
   // Each number of the range is in exactly one stretch, and no other number is in any.
   claim are_in_order(@stretches)
@@ -52,7 +52,7 @@ pub type Ledger {
   claim end_of(@stretches, @range.first.value()) == @range.last.value() + 1
   // Each finding is on a searched number. Compaction would drop any other.
   claim every n, _ in @findings { is_in(@stretches, n, :searched) }
-  claim every n, _ in @sightings { @range.covers(n) }
+  claim every n, _ in @unconfirmed { @range.covers(n) }
 
 // The number after the last stretch, or `start` if there's none.
 spec fn end_of(stretches: [Stretch], start: Int) -> Int {
@@ -156,7 +156,8 @@ pub spec fn Ledger.has_searched_some(self) -> Bool {
   any n: Integer { @says(n, :searched) }
 }
 
-// Whether all that was searched, found or sighted in `earlier` still is, with the same notes.
+// Whether it has all of `earlier`'s searched numbers, findings and unconfirmed findings, with the
+// same notes.
 pub spec fn Ledger.keeps(self, earlier: Ledger) -> Bool {
   (every n: Integer {
     if earlier.says(n, :searched) { @says(n, :searched) }
@@ -165,12 +166,12 @@ pub spec fn Ledger.keeps(self, earlier: Ledger) -> Bool {
       if earlier.findings.get(n) is some(note) { @findings.get(n) == note }
     }
     and every n: Integer {
-      if earlier.sightings.get(n) is some(note) { @sightings.get(n) == note }
+      if earlier.unconfirmed.get(n) is some(note) { @unconfirmed.get(n) == note }
     }
 }
 
 pub fn Ledger.new(range: Span) -> Ledger {
-  claim result.range == range and result.findings.is_empty() and result.sightings.is_empty()
+  claim result.range == range and result.findings.is_empty() and result.unconfirmed.is_empty()
   claim every n: Integer {
     not result.says(n, :searched) and not result.says(n, :given_up)
   }
@@ -179,7 +180,7 @@ pub fn Ledger.new(range: Span) -> Ledger {
     range,
     stretches: [Stretch { span: range, standing: :to_do }],
     findings: Map(),
-    sightings: Map(),
+    unconfirmed: Map(),
   }
 }
 
@@ -203,7 +204,7 @@ pub fn Ledger.add_report(edit self, report: Report) {
   }
 
   claim @credits_news_to(report.version, old self)
-  claim @range == old @range and @sightings == old @sightings
+  claim @range == old @range and @unconfirmed == old @unconfirmed
 
   mark(edit @stretches, report.span, :search(report.version))
   for number, note in report.findings {
@@ -247,26 +248,26 @@ fn Ledger.add_finding(edit self, number: Integer, note: Text, version: Version) 
 pub fn Ledger.add_unconfirmed(edit self, unconfirmed: Findings) {
   proved require every n, _ in unconfirmed { @range.covers(n) }
   claim every n: Integer {
-    @sightings.get(n) == ((old @sightings).get(n) else unconfirmed.get(n))
+    @unconfirmed.get(n) == ((old @unconfirmed).get(n) else unconfirmed.get(n))
   }
 
   claim identical(@stretches, old @stretches)
   claim @range == old @range and @findings == old @findings
 
   for number, note in unconfirmed {
-    if not @sightings.has(number) { @sightings[number] = note }
+    if not @unconfirmed.has(number) { @unconfirmed[number] = note }
   }
 }
 
-pub spec fn Ledger.unconfirmed_note(self, n: Integer) -> Text? {
-  if @says(n, :searched) { none } else { @sightings.get(n) }
+pub spec fn Ledger.listed_note(self, n: Integer) -> Text? {
+  if @says(n, :searched) { none } else { @unconfirmed.get(n) }
 }
 
-// Returns the unconfirmed findings whose numbers are still unsearched.
-pub fn Ledger.unconfirmed(self) -> Findings {
-  claim every n: Integer { result.get(n) == @unconfirmed_note(n) }
+// Returns the unconfirmed findings that the audit lists, whose numbers are still unsearched.
+pub fn Ledger.listed_unconfirmed(self) -> Findings {
+  claim every n: Integer { result.get(n) == @listed_note(n) }
 
-  var unconfirmed = @sightings
+  var unconfirmed = @unconfirmed
   unconfirmed.retain((n, _) => not @is_searched(n))
   unconfirmed
 }
@@ -316,7 +317,7 @@ pub fn Ledger.give_up(edit self, span: Span) {
   }
 
   claim every n: Integer { not (span.covers(n) and @says(n, :to_do)) }
-  claim @range == old @range and @findings == old @findings and @sightings == old @sightings
+  claim @range == old @range and @findings == old @findings and @unconfirmed == old @unconfirmed
   claim @has_same_versions(old self)
 
   mark(edit @stretches, span, :give_up)
@@ -326,7 +327,7 @@ pub fn Ledger.give_up(edit self, span: Span) {
 pub fn Ledger.reopen(edit self) {
   claim every n: Integer { @says(n, :searched) == (old self).says(n, :searched) }
   claim every n: Integer { not @says(n, :given_up) }
-  claim @range == old @range and @findings == old @findings and @sightings == old @sightings
+  claim @range == old @range and @findings == old @findings and @unconfirmed == old @unconfirmed
   claim @has_same_versions(old self)
 
   mark(edit @stretches, @range, :reopen)
@@ -352,7 +353,7 @@ pub fn Ledger.revoke(edit self, version: Version, span: Span) {
   }
 
   // Being searched has hidden these, and they mustn't come back.
-  drop_notes(edit @sightings, @stretches, version, span)
+  drop_notes(edit @unconfirmed, @stretches, version, span)
   mark(edit @stretches, span, :revoke(version))
   prove every n, _ in @findings {
     standing_at(@stretches, n) == standing_at(old @stretches, n)
@@ -363,13 +364,13 @@ pub fn Ledger.revoke(edit self, version: Version, span: Span) {
 }
 
 pub spec fn Ledger.has_taken_back(self, n: Integer, earlier: Ledger) -> Bool {
-  @says(n, :to_do) and not @findings.has(n) and @unconfirmed_note(n) == earlier.findings.get(n)
+  @says(n, :to_do) and not @findings.has(n) and @listed_note(n) == earlier.findings.get(n)
 }
 
 pub spec fn Ledger.agrees_on(self, n: Integer, other: Ledger) -> Bool {
   standing_at(@stretches, n) == standing_at(other.stretches, n)
     and @findings.get(n) == other.findings.get(n)
-    and @sightings.get(n) == other.sightings.get(n)
+    and @unconfirmed.get(n) == other.unconfirmed.get(n)
 }
 
 // Drops the notes on this version's numbers in `span`.
@@ -396,7 +397,7 @@ pub fn Ledger.move_end(edit self, last: Integer, edit past_end: Findings) {
 
   // Wherever the end goes, no work is made up or taken back, and no unconfirmed finding is lost.
   claim @has_same_work(old self)
-  claim @has_same_sightings(past_end, old self, old past_end)
+  claim @has_same_unconfirmed(past_end, old self, old past_end)
   claim if succeeds {
     every n, _ in past_end { not @range.covers(n) }
   }
@@ -411,7 +412,7 @@ pub fn Ledger.move_end(edit self, last: Integer, edit past_end: Findings) {
     if @says(n, :searched) { range.covers(n) }
   }
 
-  regroup(edit @sightings, edit past_end, range)
+  regroup(edit @unconfirmed, edit past_end, range)
   @stretches = fitted(@stretches, range)
   @range = range
   prove every n: Integer {
@@ -441,15 +442,15 @@ pub spec fn Ledger.has_same_work(self, other: Ledger) -> Bool {
     and every n: Integer { @says(n, :searched) == other.says(n, :searched) }
 }
 
-// Whether each number has the same sighting in both, be it in the ledger or past its end.
-pub spec fn Ledger.has_same_sightings(
+// Whether each number has the same unconfirmed finding in both, in the ledger or past its end.
+pub spec fn Ledger.has_same_unconfirmed(
   self,
   past_end: Findings,
   other: Ledger,
   past_other: Findings,
 ) -> Bool {
   every n: Integer {
-    (@sightings.get(n) else past_end.get(n)) == (other.sightings.get(n) else past_other.get(n))
+    (@unconfirmed.get(n) else past_end.get(n)) == (other.unconfirmed.get(n) else past_other.get(n))
   }
 }
 

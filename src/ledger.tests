@@ -30,11 +30,11 @@ test "a revoked finding is unconfirmed, with its own note, until there's a new a
   ledger.revoke(1, between(30, 1000))
   expect summary(ledger)
     == "1 to 29 searched, 30 to 40 to_do, 41 to 50 searched by 2, 51 to 100 to_do"
-  expect ledger.unconfirmed() == notes([(33, "false"), (40, "lucky"), (70, "still open")])
+  expect ledger.listed_unconfirmed() == notes([(33, "false"), (40, "lucky"), (70, "still open")])
 
   ledger.add_report(report(30, 40, [(40, "checked")]))
   expect ledger.findings == notes([(7, "seven"), (40, "checked"), (45, "sound")])
-  expect ledger.unconfirmed() == notes([(70, "still open")])
+  expect ledger.listed_unconfirmed() == notes([(70, "still open")])
 }
 
 test "the end can't move below the first number, or below one that's searched" {
@@ -52,11 +52,11 @@ test "a number that joins the range again is to do, with its unconfirmed finding
   ledger.give_up(between(40, 60))
   ledger.add_unconfirmed(notes([(50, "stays"), (51, "returns"), (90, "waits")]))
   ledger.move_end(number(50), edit past_end)
-  expect ledger.unconfirmed() == notes([(50, "stays")])
+  expect ledger.listed_unconfirmed() == notes([(50, "stays")])
 
   ledger.move_end(number(80), edit past_end)
   expect summary(ledger) == "1 to 39 to_do, 40 to 50 given_up, 51 to 80 to_do"
-  expect ledger.unconfirmed() == notes([(50, "stays"), (51, "returns")])
+  expect ledger.listed_unconfirmed() == notes([(50, "stays"), (51, "returns")])
   expect past_end == notes([(90, "waits")])
 }
 
@@ -67,7 +67,7 @@ type Change =
   | search(Small, Small, Early, found: Set<Small>)
   | give_up(Small, Small)
   | reopen
-  | sight(Small)
+  | leave_unconfirmed(Small)
   | revoke(Small, Small, Early)
   | move_end(Small)
 
@@ -86,7 +86,9 @@ fn Entry.follow(edit self, change: Change, note: Str) {
     }
     :give_up(a, b) => if is_between(@n, a, b) and @standing is :to_do { @standing = :given_up }
     :reopen => if @standing is :given_up { @standing = :to_do }
-    :sight(n) => if n == @n and @standing is not :searched_by(_) and @unconfirmed is none {
+    :leave_unconfirmed(n) => if n == @n
+        and @standing is not :searched_by(_)
+        and @unconfirmed is none {
       @unconfirmed = note
     }
     :revoke(a, b, version) => if is_between(@n, a, b) and @standing == :searched_by(version) {
@@ -111,7 +113,9 @@ fn follow(edit ledger: Ledger, edit past_end: Findings, change: Change, note: St
     }
     :give_up(a, b) => ledger.give_up(between(min(a, b), max(a, b)))
     :reopen => ledger.reopen()
-    :sight(n) => if ledger.range.has(number(n)) { ledger.add_unconfirmed(notes([(n, note)])) }
+    :leave_unconfirmed(n) => if ledger.range.has(number(n)) {
+      ledger.add_unconfirmed(notes([(n, note)]))
+    }
     :revoke(a, b, version) => ledger.revoke(version, between(min(a, b), max(a, b)))
     :move_end(last) => ledger.move_end(number(last), edit past_end)
   }
@@ -149,7 +153,7 @@ test "agrees with a plain list that has an entry for each number" (changes: List
 
     for entry in model {
       expect ledger.findings.get(number(entry.n)) == entry.finding
-      expect ledger.unconfirmed().get(number(entry.n)) == entry.unconfirmed
+      expect ledger.listed_unconfirmed().get(number(entry.n)) == entry.unconfirmed
     }
 
     gap = model.first_where(entry => entry.standing is not :searched_by(_))?.n else (end + 1)

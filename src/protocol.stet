@@ -41,17 +41,18 @@ pub type Progress {
   next: Integer,
   // The first number that `take_report` hasn't handed over.
   untaken: Integer,
-  // The findings that `take_report` hasn't handed over.
-  pub readonly held: Findings,
+  // Each finding waits here until `take_report` hands it over, along with the `done` that covers
+  // it.
+  pub readonly unconfirmed: Findings,
 }
   claim @piece.first.value() <= @untaken.value() <= @next.value() <= @piece.last.value() + 1
-  claim every n, _ in @held { @untaken.value() <= n.value() <= @piece.last.value() }
+  claim every n, _ in @unconfirmed { @untaken.value() <= n.value() <= @piece.last.value() }
 
 pub fn Progress.new(piece: Span) -> Progress {
-  claim result.piece == piece and result.held.is_empty()
+  claim result.piece == piece and result.unconfirmed.is_empty()
   claim every n: Integer { not result.has_confirmed(n) }
 
-  Progress { piece, next: piece.first, untaken: piece.first, held: Map() }
+  Progress { piece, next: piece.first, untaken: piece.first, unconfirmed: Map() }
 }
 
 pub fn Progress.has_confirmed(self, n: Integer) -> Bool { @piece.has(n) and is_below(n, @next) }
@@ -81,9 +82,10 @@ pub fn Progress.hear(edit self, message: Message) {
         or (succeeds and message is :done(last) and @piece.covers(n) and n.value() <= last.value()))
   }
 
-  // A finding is held with its note. None that was held is dropped or changed, and none is made up.
+  // A finding is kept with its note. No other is dropped or changed, and none is made up.
   claim every n: Integer {
-    @held.get(n) == ((old @held).get(n) else if succeeds { message.note_for(n) } else { none })
+    @unconfirmed.get(n)
+      == ((old @unconfirmed).get(n) else if succeeds { message.note_for(n) } else { none })
   }
 
   // What's newly confirmed is owed, and so is a finding that comes after its `done`.
@@ -111,7 +113,7 @@ pub fn Progress.hear(edit self, message: Message) {
       // A finding that comes after its `done` is too precious to drop, so it's reported again from
       // there.
       if is_below(n, @untaken) { @untaken = n }
-      if not @held.has(n) { @held[n] = note }
+      if not @unconfirmed.has(n) { @unconfirmed[n] = note }
     }
     :done(last) => {
       // The number before the piece is allowed, and means that nothing is done yet.
@@ -124,13 +126,13 @@ pub fn Progress.hear(edit self, message: Message) {
 
 // Hands over what has been confirmed since the last call, as this version's work.
 pub fn Progress.take_report(edit self, version: Version) -> Report? {
-  // A report covers only confirmed numbers, and has every finding that was held for them.
+  // A report covers only confirmed numbers, and has every finding that was printed for them.
   claim if result is some(report) {
     every n: Integer {
       if report.span.covers(n) {
-        @has_confirmed(n) and report.findings.get(n) == (old @held).get(n)
+        @has_confirmed(n) and report.findings.get(n) == (old @unconfirmed).get(n)
       } else {
-        not report.findings.has(n) and @held.get(n) == (old @held).get(n)
+        not report.findings.has(n) and @unconfirmed.get(n) == (old @unconfirmed).get(n)
       }
     }
   }
@@ -144,9 +146,9 @@ pub fn Progress.take_report(edit self, version: Version) -> Report? {
   claim @piece == old @piece and @next == old @next
 
   span = try Span.of(@untaken, @next.add_int(-1))
-  var findings = @held
+  var findings = @unconfirmed
   findings.retain((n, _) => span.has(n))
-  @held.retain((n, _) => not span.has(n))
+  @unconfirmed.retain((n, _) => not span.has(n))
   @untaken = @next
   Report { span, findings, version }
 }

@@ -52,7 +52,7 @@ pub spec fn Change.unconfirmed_note(self, n: Integer) -> Text? {
   if self is :unconfirmed(findings) { findings.get(n) } else { none }
 }
 
-// Whether the ledger has all that this change searched, found and sighted.
+// Whether the ledger has this change's searched numbers, findings and unconfirmed findings.
 pub spec fn Change.is_in(self, ledger: Ledger) -> Bool {
   (every n: Integer {
     if @searches(n) { ledger.says(n, :searched) }
@@ -61,7 +61,7 @@ pub spec fn Change.is_in(self, ledger: Ledger) -> Bool {
       if @note_for(n) is not none { ledger.findings.has(n) }
     }
     and every n: Integer {
-      if @unconfirmed_note(n) is not none { ledger.sightings.has(n) }
+      if @unconfirmed_note(n) is not none { ledger.unconfirmed.has(n) }
     }
 }
 
@@ -161,7 +161,7 @@ pub fn apply(edit ledger: Ledger, change: Change) {
   }
 
   claim every n: Integer {
-    ledger.sightings.get(n) == ((old ledger).sightings.get(n) else change.unconfirmed_note(n))
+    ledger.unconfirmed.get(n) == ((old ledger).unconfirmed.get(n) else change.unconfirmed_note(n))
   }
 
   claim every n: Integer {
@@ -227,8 +227,7 @@ fn compacted(ledger: Ledger) -> List<Change> {
   }
 
   claim every n: Integer, note: Text {
-    (any change in result { change.unconfirmed_note(n) == note })
-      == (ledger.unconfirmed_note(n) == note)
+    (any change in result { change.unconfirmed_note(n) == note }) == (ledger.listed_note(n) == note)
   }
 
   // Each finding is in the change that covers its number, so the two are kept or lost together.
@@ -261,7 +260,7 @@ fn compacted(ledger: Ledger) -> List<Change> {
     }
   }
 
-  unconfirmed = ledger.unconfirmed()
+  unconfirmed = ledger.listed_unconfirmed()
   if not unconfirmed.is_empty() { changes.push(:unconfirmed(unconfirmed)) }
   changes
 }

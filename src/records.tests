@@ -72,7 +72,7 @@ test "a journal and its compacted form both read back as the ledger" (steps: Lis
     expect contents.search == search_of(range)
     expect contents.ledger.stretches == ledger.stretches
     expect contents.ledger.findings == ledger.findings
-    expect contents.ledger.unconfirmed() == ledger.unconfirmed()
+    expect contents.ledger.listed_unconfirmed() == ledger.listed_unconfirmed()
     expect contents.damaged_lines == [] and not contents.is_torn
   }
 }
@@ -219,7 +219,7 @@ test "unconfirmed findings past the end have a line of their own, and stay out o
 
   contents = read(journal)
   expect contents.search == search and contents.damaged_lines == []
-  expect contents.ledger.sightings.is_empty()
+  expect contents.ledger.unconfirmed.is_empty()
 }
 
 test "a line of findings past the end is damage if any of them isn't" {

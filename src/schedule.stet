@@ -64,7 +64,7 @@ pub type Schedule {
   // All that's reported is credited to this run's version.
   claim every change in @changes { change.credits_only(@version) }
   claim every method { @version == old @version }
-  // Nothing is confirmed, held or reported that a worker didn't say.
+  // Nothing is confirmed, found or reported that a worker didn't say.
   claim every id, job in @jobs { job.is_supported_by(@heard, id) }
   claim every change in @changes { @heard.supports(change) }
   claim every method except [hear] { @heard == old @heard }
@@ -272,7 +272,9 @@ pub fn Schedule.finish(edit self, id: JobId, ledger: Ledger, now: MonotonicTime)
   @newest = highest_new(@newest, @jobs)
   var job = @jobs.swap_remove(id) else panic("a job finishes only once")
   if job.progress.take_report(@version) is some(report) { @changes.push(:searched(report)) }
-  if not job.progress.held.is_empty() { @changes.push(:unconfirmed(job.progress.held)) }
+  if not job.progress.unconfirmed.is_empty() {
+    @changes.push(:unconfirmed(job.progress.unconfirmed))
+  }
 
   searched = job.progress.confirmed_count()
   is_excused = job.recall is some(:not_wanted)
@@ -395,15 +397,15 @@ spec fn Job.is_supported_by(self, heard: Transcript, id: JobId) -> Bool {
     if @progress.has_confirmed(n) { heard.confirms(n) }
   })
     and every n: Integer {
-      if @progress.held.get(n) is some(note) { heard.job_has_note(id, n, note) }
+      if @progress.unconfirmed.get(n) is some(note) { heard.job_has_note(id, n, note) }
     }
 }
 
-// A finding stays held at least until it's confirmed, so a `done` can't be reported without it.
+// A finding is kept at least until it's confirmed, so a `done` can't be reported without it.
 spec fn Job.has_heard(self, heard: Transcript, id: JobId) -> Bool {
   (every n: Integer { @progress.has_confirmed(n) == heard.job_confirms(id, n) })
     and every n: Integer {
-      if heard.job_finds(id, n) { @progress.held.has(n) or @progress.has_confirmed(n) }
+      if heard.job_finds(id, n) { @progress.unconfirmed.has(n) or @progress.has_confirmed(n) }
     }
 }
 
@@ -419,7 +421,7 @@ pub spec fn Schedule.owes(self, n: Integer) -> Bool {
 
 pub spec fn Schedule.owes_finding(self, n: Integer) -> Bool {
   (any change in @changes { change.note_for(n) is not none })
-    or any _, job in @jobs { job.progress.owes(n) and job.progress.held.has(n) }
+    or any _, job in @jobs { job.progress.owes(n) and job.progress.unconfirmed.has(n) }
 }
 
 // Whether it owes all that `earlier` did, and all that workers have confirmed since.

@@ -104,7 +104,7 @@ pub fn move_end(folder: Path, end: Integer) -> Span {
       and search.workers == saved.search.workers
       and ledger.carries_over(saved.ledger)
       and ledger.has_same_work(saved.ledger)
-      and ledger.has_same_sightings(search.past_end, saved.ledger, saved.search.past_end)
+      and ledger.has_same_unconfirmed(search.past_end, saved.ledger, saved.search.past_end)
   }
 
   // It succeeds without writing just if that's the end already.
