@@ -198,6 +198,12 @@ spec fn adds_only(before: Ledger, after: Ledger, changes: [Change]) -> Bool {
       }
     }
     and every n: Integer {
+      if after.unconfirmed.has(n) {
+        before.unconfirmed.has(n)
+          or any change in changes { change.unconfirmed_note(n) is not none }
+      }
+    }
+    and every n: Integer {
       if after.says(n, :given_up) {
         before.says(n, :given_up) or any change in changes { change.gives_up(n) }
       }

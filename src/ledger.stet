@@ -40,8 +40,8 @@ pub type Ledger {
   pub readonly stretches: List<Stretch>,
   pub readonly findings: Findings,
   // The first note for each number that a worker found and didn't confirm, or whose finding was
-  // revoked. It stays here once the number is searched, so that a report needn't go through them
-  // all. See `listed_unconfirmed`.
+  // revoked. It stays here if the number leaves the range, in case it joins it again. It also stays
+  // once the number is searched, so that a report needn't go through them all.
   pub readonly unconfirmed: Findings,
 }
   // Each number of the range is in exactly one stretch, and no other number is in any.
@@ -52,7 +52,7 @@ pub type Ledger {
   claim end_of(@stretches, @range.first.value()) == @range.last.value() + 1
   // Each finding is on a searched number. Compaction would drop any other.
   claim every n, _ in @findings { is_in(@stretches, n, :searched) }
-  claim every n, _ in @unconfirmed { @range.covers(n) }
+  claim every n, _ in @unconfirmed { @range.first.value() <= n.value() }
 
 // The number after the last stretch, or `start` if there's none.
 spec fn end_of(stretches: [Stretch], start: Int) -> Int {
@@ -246,7 +246,7 @@ fn Ledger.add_finding(edit self, number: Integer, note: Text, version: Version) 
 
 // Keeps findings that no `done` covered. They count for nothing, and a number keeps its first note.
 pub fn Ledger.add_unconfirmed(edit self, unconfirmed: Findings) {
-  proved require every n, _ in unconfirmed { @range.covers(n) }
+  proved require every n, _ in unconfirmed { @range.first.value() <= n.value() }
   claim every n: Integer {
     @unconfirmed.get(n) == ((old @unconfirmed).get(n) else unconfirmed.get(n))
   }
@@ -260,16 +260,22 @@ pub fn Ledger.add_unconfirmed(edit self, unconfirmed: Findings) {
 }
 
 pub spec fn Ledger.listed_note(self, n: Integer) -> Text? {
-  if @says(n, :searched) { none } else { @unconfirmed.get(n) }
+  if @range.covers(n) and not @says(n, :searched) { @unconfirmed.get(n) } else { none }
 }
 
-// Returns the unconfirmed findings that the audit lists, whose numbers are still unsearched.
+// Returns the unconfirmed findings that the audit lists: those on the range's unsearched numbers.
 pub fn Ledger.listed_unconfirmed(self) -> Findings {
   claim every n: Integer { result.get(n) == @listed_note(n) }
 
-  var unconfirmed = @unconfirmed
-  unconfirmed.retain((n, _) => not @is_searched(n))
-  unconfirmed
+  @unconfirmed.filter((n, _) => @range.has(n) and not @is_searched(n))
+}
+
+pub fn Ledger.unconfirmed_past_end(self) -> Findings {
+  claim every n: Integer {
+    result.get(n) == if @range.covers(n) { none } else { @unconfirmed.get(n) }
+  }
+
+  @unconfirmed.filter((n, _) => is_below(@range.last, n))
 }
 
 // Whether `piece` is one searched number, as in a trial, and `findings` has nothing new for it.
@@ -387,20 +393,15 @@ fn drop_notes(edit notes: Findings, stretches: [Stretch], version: Version, span
   notes.retain((n, _) => not (span.has(n) and standing_of(stretches, n) == :searched_by(version)))
 }
 
-// Makes `last` the range's last number. The numbers that join the range are to do. `past_end` keeps
-// the unconfirmed findings of those that leave it, and gives them back if they join it again.
-pub fn Ledger.move_end(edit self, last: Integer, edit past_end: Findings) {
+// Makes `last` the range's last number. The numbers that join the range are to do.
+pub fn Ledger.move_end(edit self, last: Integer) {
   claim succeeds == (old self).may_end_at(last)
   claim if succeeds { @range.first == old @range.first and @range.last == last }
   claim if fails { identical(self, old self) }
   claim @carries_over(old self)
 
   // Wherever the end goes, no work is made up or taken back, and no unconfirmed finding is lost.
-  claim @has_same_work(old self)
-  claim @has_same_unconfirmed(past_end, old self, old past_end)
-  claim if succeeds {
-    every n, _ in past_end { not @range.covers(n) }
-  }
+  claim @has_same_work(old self) and @unconfirmed == old @unconfirmed
 
   range = Span.of(@range.first, last) else fail EndTooLow.below_first(@range.first)
   if @stretches.last_where(stretch => stretch.state() is :searched) is some(highest)
@@ -412,7 +413,11 @@ pub fn Ledger.move_end(edit self, last: Integer, edit past_end: Findings) {
     if @says(n, :searched) { range.covers(n) }
   }
 
-  regroup(edit @unconfirmed, edit past_end, range)
+  // This changes only their order in the journal, where those that were past the end come first.
+  var reordered = @unconfirmed_past_end()
+  for number, note in @unconfirmed { reordered[number] = note }
+  @unconfirmed = reordered
+
   @stretches = fitted(@stretches, range)
   @range = range
   prove every n: Integer {
@@ -442,18 +447,6 @@ pub spec fn Ledger.has_same_work(self, other: Ledger) -> Bool {
     and every n: Integer { @says(n, :searched) == other.says(n, :searched) }
 }
 
-// Whether each number has the same unconfirmed finding in both, in the ledger or past its end.
-pub spec fn Ledger.has_same_unconfirmed(
-  self,
-  past_end: Findings,
-  other: Ledger,
-  past_other: Findings,
-) -> Bool {
-  every n: Integer {
-    (@unconfirmed.get(n) else past_end.get(n)) == (other.unconfirmed.get(n) else past_other.get(n))
-  }
-}
-
 // Each case has the number that the range can't end below.
 pub type EndTooLow = below_first(Integer) | below_searched(Integer)
 
@@ -464,20 +457,6 @@ pub EndTooLow is Shown {
       :below_searched(highest) => "the range can't end below {highest}, which is searched. Only `nogaps revoke` takes back what's searched"
     }
   }
-}
-
-// Moves notes between the two, so that `inside` has just those in `range`.
-fn regroup(edit inside: Findings, edit outside: Findings, range: Span) {
-  claim every n: Integer {
-    (inside.get(n) else outside.get(n)) == ((old inside).get(n) else (old outside).get(n))
-  }
-
-  claim every n, _ in inside { range.covers(n) }
-  claim every n, _ in outside { not range.covers(n) }
-
-  for number, note in inside { outside[number] = note }
-  inside = outside.filter((n, _) => range.has(n))
-  outside.retain((n, _) => not range.has(n))
 }
 
 // Returns the parts of the stretches that are in `range`, with any more of it as to do.

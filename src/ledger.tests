@@ -38,26 +38,26 @@ test "a revoked finding is unconfirmed, with its own note, until there's a new a
 }
 
 test "the end can't move below the first number, or below one that's searched" {
-  var ledger = Ledger.new(between(1, 100)), past_end = notes([])
-  expect ledger.move_end(number(0), edit past_end) fails :below_first(_)
+  var ledger = Ledger.new(between(1, 100))
+  expect ledger.move_end(number(0)) fails :below_first(_)
 
   ledger.add_report(report(60, 70))
-  expect ledger.move_end(number(each(1, 59, 60, 69)), edit past_end) fails :below_searched(_)
-  ledger.move_end(number(70), edit past_end)
+  expect ledger.move_end(number(each(1, 59, 60, 69))) fails :below_searched(_)
+  ledger.move_end(number(70))
   expect summary(ledger) == "1 to 59 to_do, 60 to 70 searched"
 }
 
 test "a number that joins the range again is to do, with its unconfirmed finding" {
-  var ledger = Ledger.new(between(1, 100)), past_end = notes([])
+  var ledger = Ledger.new(between(1, 100))
   ledger.give_up(between(40, 60))
   ledger.add_unconfirmed(notes([(50, "stays"), (51, "returns"), (90, "waits")]))
-  ledger.move_end(number(50), edit past_end)
+  ledger.move_end(number(50))
   expect ledger.listed_unconfirmed() == notes([(50, "stays")])
 
-  ledger.move_end(number(80), edit past_end)
+  ledger.move_end(number(80))
   expect summary(ledger) == "1 to 39 to_do, 40 to 50 given_up, 51 to 80 to_do"
   expect ledger.listed_unconfirmed() == notes([(50, "stays"), (51, "returns")])
-  expect past_end == notes([(90, "waits")])
+  expect ledger.unconfirmed_past_end() == notes([(90, "waits")])
 }
 
 type Small = Int where -8 <= it <= 8
@@ -99,7 +99,7 @@ fn Entry.follow(edit self, change: Change, note: Str) {
   }
 }
 
-fn follow(edit ledger: Ledger, edit past_end: Findings, change: Change, note: Str) {
+fn follow(edit ledger: Ledger, change: Change, note: Str) {
   match change {
     :search(a, b, version, found) => {
       var searched = report(min(a, b), max(a, b), version: version)
@@ -117,20 +117,20 @@ fn follow(edit ledger: Ledger, edit past_end: Findings, change: Change, note: St
       ledger.add_unconfirmed(notes([(n, note)]))
     }
     :revoke(a, b, version) => ledger.revoke(version, between(min(a, b), max(a, b)))
-    :move_end(last) => ledger.move_end(number(last), edit past_end)
+    :move_end(last) => ledger.move_end(number(last))
   }
 }
 
 test "agrees with a plain list that has an entry for each number" (changes: List<Change>) {
-  var ledger = Ledger.new(between(-6, 6)), past_end = notes([])
+  var ledger = Ledger.new(between(-6, 6))
   var entries = List.filled_by(15, i => Entry { n: i - 6 }), end = 6
   for at, change in changes {
     if change is :move_end(last)
         and (last < -6
           or entries.any(entry => entry.n > last and entry.standing is :searched_by(_))) {
-      expect follow(edit ledger, edit past_end, change, "") fails _
+      expect follow(edit ledger, change, "") fails _
     } else {
-      follow(edit ledger, edit past_end, change, "note {at}")
+      follow(edit ledger, change, "note {at}")
       for edit entry in entries {
         if entry.n <= end { entry.follow(change, "note {at}") }
       }
@@ -139,6 +139,7 @@ test "agrees with a plain list that has an entry for each number" (changes: List
     }
 
     expect ledger.range == between(-6, end)
+    past_end = ledger.unconfirmed_past_end()
     for entry in entries {
       expect past_end.get(number(entry.n)) == if entry.n > end { entry.unconfirmed } else { none }
     }

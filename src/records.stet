@@ -9,12 +9,7 @@ import ./ledger { Findings, Ledger, Report, Version, are_found_numbers, found_nu
 import ./span { Span, is_below, parse_number }
 
 // What she asked for: a range, and each version of the worker, oldest first.
-pub data Search {
-  range: Span,
-  workers: Versions,
-  // The unconfirmed findings of numbers that have left the range, in case they join it again.
-  past_end: Findings = Map(),
-}
+pub data Search { range: Span, workers: Versions }
 
 pub type Versions = List<Worker> where it.size > 0
 
@@ -207,8 +202,9 @@ pub fn snapshot(search: Search, ledger: Ledger) -> Text {
 
   var text = encode(:search(saved))
   for change in compacted(ledger) { text.add(line_for([change])) }
-  if not search.past_end.is_empty() {
-    text.add(encode(:unconfirmed_past_end(saved_findings(search.past_end))))
+  past_end = ledger.unconfirmed_past_end()
+  if not past_end.is_empty() {
+    text.add(encode(:unconfirmed_past_end(saved_findings(past_end))))
   }
 
   // Damage up to this line can't be taken for a torn end.
@@ -283,7 +279,7 @@ pub fn read(journal: [u8]) -> Contents {
   claim if succeeds { result.ledger.range == result.search.range }
 
   (first_line, some(after_first)) = journal.cut('\n') else fail NotAJournal {}
-  var search = read_search(first_line) else fail NotAJournal {}
+  search = read_search(first_line) else fail NotAJournal {}
   var ledger = Ledger.new(search.range), damaged_lines = List<Int>(), is_torn = false
   var rest = after_first, line_number = 1, is_past_snapshot = false
   while not rest.is_empty() {
@@ -305,7 +301,7 @@ pub fn read(journal: [u8]) -> Contents {
         ) {
       for change in changes { apply(edit ledger, change) }
     } else if read_past_end(payload, search.range) is some(findings) {
-      for number, note in findings { _ = search.past_end.get_or_insert(number, note) }
+      ledger.add_unconfirmed(findings)
     } else {
       damaged_lines.push(line_number)
     }

@@ -212,18 +212,21 @@ test "a record that makes no sense is damage, even with a good checksum" {
   expect read(sample_journal() + line_for([:unconfirmed(notes([(101, "")]))])).damaged_lines == [5]
 }
 
-test "unconfirmed findings past the end have a line of their own, and stay out of the ledger" {
-  search = Search { ..search_of(between(1, 40)), past_end: notes([(41, "a counterexample")]) }
-  journal = snapshot(search, Ledger.new(search.range))
+test "unconfirmed findings past the end have a line of their own, and aren't listed" {
+  search = search_of(between(1, 40))
+  var ledger = Ledger.new(search.range)
+  ledger.add_unconfirmed(notes([(41, "a counterexample")]))
+  journal = snapshot(search, ledger)
   expect journal.lines()[1][9..] == `{"unconfirmed_past_end":{"41":"a counterexample"}}`
 
   contents = read(journal)
   expect contents.search == search and contents.damaged_lines == []
-  expect contents.ledger.unconfirmed.is_empty()
+  expect contents.ledger.unconfirmed == ledger.unconfirmed
+  expect contents.ledger.listed_unconfirmed().is_empty()
 }
 
 test "a line of findings past the end is damage if any of them isn't" {
   found = Map<Text, Text>.of_pairs([("101", ""), (each("100", "0", "many"), "")])
   contents = read(sample_journal() + encode(:unconfirmed_past_end(found)))
-  expect contents.damaged_lines == [5] and contents.search.past_end.is_empty()
+  expect contents.damaged_lines == [5] and contents.ledger.unconfirmed.is_empty()
 }

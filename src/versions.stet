@@ -15,7 +15,6 @@ pub fn revise(folder: Path, worker: Worker) -> Version {
     last journal.read_undamaged(folder) returned saved
       and identical(ledger, saved.ledger)
       and search.range == saved.search.range
-      and search.past_end == saved.search.past_end
       and search.workers == saved.search.workers + [worker]
   }
 
@@ -104,7 +103,7 @@ pub fn move_end(folder: Path, end: Integer) -> Span {
       and search.workers == saved.search.workers
       and ledger.carries_over(saved.ledger)
       and ledger.has_same_work(saved.ledger)
-      and ledger.has_same_unconfirmed(search.past_end, saved.ledger, saved.search.past_end)
+      and ledger.unconfirmed == saved.ledger.unconfirmed
   }
 
   // It succeeds without writing just if that's the end already.
@@ -116,7 +115,7 @@ pub fn move_end(folder: Path, end: Integer) -> Span {
   _locks = coordinator.lock_folder(folder)
   var contents = journal.read_undamaged(folder)
   if end != contents.search.range.last {
-    contents.ledger.move_end(end, edit contents.search.past_end)
+    contents.ledger.move_end(end)
     contents.search.range = contents.ledger.range
     journal.rewrite(folder, contents.search, contents.ledger)
   }
