@@ -2,12 +2,12 @@
 import big { Integer }
 import printf
 import ./ledger { Findings, Ledger, Standing, found_numbers }
-import ./records { Contents, Search }
+import ./records { Contents, Versions }
 import ./span { in_words }
 
-fn label(standing: Standing, search: Search) -> Text {
+fn label(standing: Standing, versions: Versions) -> Text {
   match standing {
-    :searched_by(_) if search.workers.size == 1 => "searched"
+    :searched_by(_) if versions.workers.size == 1 => "searched"
     :searched_by(version) => "searched by version {version}"
     :given_up => "UNSEARCHED (kept killing workers)"
     :to_do => "UNSEARCHED (still to do)"
@@ -20,9 +20,9 @@ pub fn report(contents: Contents) -> Text {
 
   ledger = contents.ledger
   var text = "range: {ledger.range}\n"
-  text.add("{worker_lines(contents.search)}\n")
+  text.add("{worker_lines(contents.versions)}\n")
   for stretch in ledger.stretches {
-    text.add("{label(stretch.standing, contents.search)}: {stretch.span}\n")
+    text.add("{label(stretch.standing, contents.versions)}: {stretch.span}\n")
   }
 
   text.add("\n")
@@ -40,10 +40,10 @@ pub fn report(contents: Contents) -> Text {
   text + verdict(ledger) + "\n"
 }
 
-fn worker_lines(search: Search) -> Text {
+fn worker_lines(versions: Versions) -> Text {
   var text = ""
-  for at, worker in search.workers {
-    name = if search.workers.size == 1 { "worker" } else { "version {at + 1}" }
+  for at, worker in versions.workers {
+    name = if versions.workers.size == 1 { "worker" } else { "version {at + 1}" }
     note = if worker.note.is_empty() { "" } else { " ({worker.note})" }
     text.add("{name}: {printf.replace_control_chars(worker.command.join(" ") + note)}\n")
   }

@@ -63,7 +63,7 @@ type Coordinator {
   }
   // What this run has searched or found is the latest version's, and nothing else has changed
   // hands.
-  claim @schedule.version == @journal.search.latest_version()
+  claim @schedule.version == @journal.versions.latest()
   claim @journal.ledger.credits_news_to(@schedule.version, @inherited)
   // No number is newly given up while none is searched.
   claim every n: Integer {
@@ -168,8 +168,8 @@ fn Coordinator.open(folder: Path, options: Options) -> Coordinator {
     folder,
     timing: options.timing,
     controls: chosen,
-    crew: Crew.new(opened.search.latest_worker(), options.grace),
-    schedule: Schedule.new(opened.ledger.range, opened.search.latest_version(), options.timing),
+    crew: Crew.new(opened.versions.latest_worker(), options.grace),
+    schedule: Schedule.new(opened.ledger.range, opened.versions.latest(), options.timing),
     inherited: proof_only(opened.ledger),
     journal: opened,
     server: remote.Server.listen(folder),

@@ -4,10 +4,11 @@ import file_details
 import io
 import unix { ProcessControl }
 import ./ledger { Ledger, credits_add_up }
-import ./records { Change, Contents, Search }
+import ./records { Change, Contents, Versions, Worker }
+import ./span { Span }
 
 pub type Journal {
-  pub readonly search: Search,
+  pub readonly versions: Versions,
   pub readonly ledger: Ledger,
   path: Path,
   // The journal is compacted once it has doubled, and grown by this many bytes besides.
@@ -17,9 +18,8 @@ pub type Journal {
   // Tells whether the file is still the one that was last written here.
   bookmark: io.Bookmark? = none,
 }
-  claim @ledger.range == @search.range
   claim every method { @ledger.range == old @ledger.range }
-  claim every method { identical(@search, old @search) }
+  claim every method { identical(@versions, old @versions) }
   claim every method except [record] { identical(@ledger, old @ledger) }
 
 pub data Damaged { lines: List<Int> }
@@ -49,9 +49,9 @@ pub fn mode_in(folder: Path) -> Int {
 }
 
 // Fails with `exists` if the folder already has a search.
-pub fn create(folder: Path, search: Search) {
+pub fn create(folder: Path, range: Span, worker: Worker) {
   _umask = tighten_umask()
-  io.save_new(path_in(folder), records.snapshot(search, Ledger.new(search.range)))
+  io.save_new(path_in(folder), records.snapshot(Versions { workers: [worker] }, Ledger.new(range)))
   close_to_others(path_in(folder))
 }
 
@@ -110,8 +110,8 @@ pub fn read_undamaged(folder: Path) -> Contents {
 }
 
 // The caller has to hold the folder's lock. A crash leaves the old journal or the new one.
-pub fn rewrite(folder: Path, search: Search, ledger: Ledger) {
-  save(path_in(folder), records.snapshot(search, ledger))
+pub fn rewrite(folder: Path, versions: Versions, ledger: Ledger) {
+  save(path_in(folder), records.snapshot(versions, ledger))
 }
 
 // The caller has to hold the folder's lock. With `reopens`, what was given up is to do again.
@@ -124,7 +124,7 @@ pub fn Journal.open(folder: Path, reopens: Bool = false, slack: Size = 1 << 20) 
         and result.ledger.keeps(saved.ledger)
         and saved.ledger.keeps(result.ledger)
         and result.ledger.has_same_versions(saved.ledger)
-        and identical(result.search, saved.search)
+        and identical(result.versions, saved.versions)
     }
   }
 
@@ -132,7 +132,7 @@ pub fn Journal.open(folder: Path, reopens: Bool = false, slack: Size = 1 << 20) 
   if reopens { contents.ledger.reopen() }
 
   var journal = Journal {
-    search: contents.search,
+    versions: contents.versions,
     ledger: contents.ledger,
     path: path_in(folder),
     slack,
@@ -147,7 +147,7 @@ pub fn Journal.open(folder: Path, reopens: Bool = false, slack: Size = 1 << 20) 
 pub fn Journal.record(edit self, changes: [Change]) {
   // The journal's reader would take any other change for damage.
   proved require every change in changes { change.fits(@ledger.range) }
-  proved require every change in changes { change.credits_only(@search.latest_version()) }
+  proved require every change in changes { change.credits_only(@versions.latest()) }
 
   // Nothing counts until the line for these very changes has been added, and then synced.
   claim before records.apply(_, _) {
@@ -163,7 +163,7 @@ pub fn Journal.record(edit self, changes: [Change]) {
   // Even if this fails, nothing is lost, and nothing is added that the changes don't say.
   claim @ledger.keeps(old @ledger)
   claim adds_only(old @ledger, @ledger, changes)
-  claim @ledger.credits_news_to(@search.latest_version(), old @ledger)
+  claim @ledger.credits_news_to(@versions.latest(), old @ledger)
   claim if succeeds {
     every change in changes { change.is_in(@ledger) }
   }
@@ -176,11 +176,11 @@ pub fn Journal.record(edit self, changes: [Change]) {
   for at, change in changes {
     invariant every applied in changes[..at] { applied.is_in(@ledger) }
     invariant @ledger.keeps(old @ledger)
-    invariant @ledger.credits_news_to(@search.latest_version(), old @ledger)
+    invariant @ledger.credits_news_to(@versions.latest(), old @ledger)
 
     spec before = @ledger
     records.apply(edit @ledger, change)
-    proof credits_add_up(old @ledger, before, @ledger, @search.latest_version())
+    proof credits_add_up(old @ledger, before, @ledger, @versions.latest())
   }
 
   if is_contested or @size > 2 * @compacted_size + @slack { @compact() }
@@ -251,7 +251,7 @@ fn Journal.take_turn(edit self) -> io.Appender {
 
 // Replaces the journal with a short one that says the same. A crash leaves one or the other.
 fn Journal.compact(edit self) {
-  snapshot = records.snapshot(@search, @ledger)
+  snapshot = records.snapshot(@versions, @ledger)
   save(@path, snapshot)
   (@size, @compacted_size) = (snapshot.size, snapshot.size)
   @bookmark = open_to_add(@path).into_bookmark()

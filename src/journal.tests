@@ -3,17 +3,13 @@ import tasks
 import unix { FakeProcess }
 import ./helpers { between, number, report, small, summary }
 import ./ledger { found_numbers }
-import ./records { Worker }
 
 with Fs, Disk, FileInfo, FileControl, Disks = FakeDisk.new(), Log = FakeLog.new()
 with ProcessControl = FakeProcess.new()
 
 fn create_search() {
   io.make_folders("hunt")
-  create("hunt", Search {
-    range: between(1, 1000),
-    workers: [Worker { command: ["worker"], folder: "/" }],
-  })
+  create("hunt", between(1, 1000), Worker { command: ["worker"], folder: "/" })
 }
 
 // Each number is a finding, so the findings show whether they were saved with their completion.
@@ -158,7 +154,7 @@ fn perform(edit journal: Journal, deed: Deed) {
     :opens => if exists("hunt") { journal = Journal.open("hunt", slack: 0) }
     :records => record_number(edit journal, 1)
     :checks => journal.check()
-    :rewrites => rewrite("hunt", journal.search, journal.ledger)
+    :rewrites => rewrite("hunt", journal.versions, journal.ledger)
     :is_removed => io.remove("hunt/journal")
   }
 }
@@ -215,10 +211,7 @@ test "a run doesn't write in a new search that has taken its folder" {
   var journal = Journal.open("hunt")
   io.remove_tree("hunt")
   io.make_folders("hunt")
-  create("hunt", Search {
-    range: between(1, 1000),
-    workers: [Worker { command: ["differ"], folder: "/" }],
-  })
+  create("hunt", between(1, 1000), Worker { command: ["differ"], folder: "/" })
 
   expect record_number(edit journal, 1) fails Replaced {}
   expect summary(read("hunt").ledger) == "1 to 1000 to_do"

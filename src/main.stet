@@ -14,7 +14,7 @@ import ./controls { Workers }
 import ./coordinator
 import ./journal { writable_by_all }
 import ./ledger { Ledger }
-import ./records { Search, Worker }
+import ./records { Worker }
 import ./remote
 import ./sample
 import ./schedule
@@ -99,8 +99,8 @@ const exit_incomplete: u8 = 3
 
 fn init(folder: Path, range: Span, command: records.CommandLine) -> u8 {
   io.make_private_folders(folder)
-  search = Search { range, workers: [Worker { command, folder: io.real_path(".") }] }
-  journal.create(folder, search) catch io.Error { reason: :exists, .. } {
+  worker = Worker { command, folder: io.real_path(".") }
+  journal.create(folder, range, worker) catch io.Error { reason: :exists, .. } {
     fail error.other("{folder.display()} already has a search")
   }
 

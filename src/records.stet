@@ -8,19 +8,19 @@ import json { Json }
 import ./ledger { Findings, Ledger, Report, Version, are_found_numbers, found_numbers }
 import ./span { Span, is_below, parse_number }
 
-// What she asked for: a range, and each version of the worker, oldest first.
-pub data Search { range: Span, workers: Versions }
+// Each version of the worker, oldest first.
+pub data Versions { workers: OneOrMoreWorkers }
 
-pub type Versions = List<Worker> where it.size > 0
+pub type OneOrMoreWorkers = List<Worker> where it.size > 0
 
 // A command line, the folder that it runs in, and her note on it, which may be empty.
 pub data Worker { command: CommandLine, folder: Text, note: Text = "" }
 
 pub type CommandLine = List<Text> where it.size > 0
 
-pub fn Search.latest_version(self) -> Version { @workers.size }
+pub fn Versions.latest(self) -> Version { @workers.size }
 
-pub fn Search.latest_worker(self) -> Worker { copy @workers[@workers.size - 1] }
+pub fn Versions.latest_worker(self) -> Worker { copy @workers[@workers.size - 1] }
 
 pub type Change = searched(Report) | given_up(Span) | unconfirmed(Findings)
 
@@ -77,7 +77,7 @@ pub spec fn Change.fits(self, range: Span) -> Bool {
 
 // All that a journal says. `damaged_lines` counts from 1, and those lines were left out. A crash in
 // the middle of a write leaves a torn end, which isn't damage, since nothing had counted on it.
-pub data Contents { search: Search, ledger: Ledger, damaged_lines: List<Int>, is_torn: Bool }
+pub data Contents { versions: Versions, ledger: Ledger, damaged_lines: List<Int>, is_torn: Bool }
 
 pub data NotAJournal {}
 
@@ -191,12 +191,12 @@ pub proof fn changes_read_back(changes: List<Change>, range: Span) {
 
 // Returns a compacted journal: the search, a line for each compacted change, and one for any
 // unconfirmed findings past the range's end.
-pub fn snapshot(search: Search, ledger: Ledger) -> Text {
-  revisions = search.workers[1..]
+pub fn snapshot(versions: Versions, ledger: Ledger) -> Text {
+  revisions = versions.workers[1..]
   saved = SavedSearch {
-    range: saved_span(search.range),
-    command: search.workers[0].command,
-    folder: search.workers[0].folder,
+    range: saved_span(ledger.range),
+    command: versions.workers[0].command,
+    folder: versions.workers[0].folder,
     revisions: if revisions.is_empty() { none } else { copy revisions },
   }
 
@@ -276,11 +276,9 @@ fn report_for(span: Span, version: Version, ledger: Ledger, found: [Integer]) ->
 }
 
 pub fn read(journal: [u8]) -> Contents {
-  claim if succeeds { result.ledger.range == result.search.range }
-
   (first_line, some(after_first)) = journal.cut('\n') else fail NotAJournal {}
-  search = read_search(first_line) else fail NotAJournal {}
-  var ledger = Ledger.new(search.range), damaged_lines = List<Int>(), is_torn = false
+  (range, versions) = read_search(first_line) else fail NotAJournal {}
+  var ledger = Ledger.new(range), damaged_lines = List<Int>(), is_torn = false
   var rest = after_first, line_number = 1, is_past_snapshot = false
   while not rest.is_empty() {
     (line, after) = rest.cut('\n')
@@ -295,19 +293,17 @@ pub fn read(journal: [u8]) -> Contents {
     }
 
     if payload == json.encode(Record.end_of_snapshot).bytes { is_past_snapshot = true }
-    if read_changes(payload, search.range) is some(changes)
-        and not changes.any(
-          change => change.version() is some(by) and by > search.latest_version()
-        ) {
+    if read_changes(payload, ledger.range) is some(changes)
+        and not changes.any(change => change.version() is some(by) and by > versions.latest()) {
       for change in changes { apply(edit ledger, change) }
-    } else if read_past_end(payload, search.range) is some(findings) {
+    } else if read_past_end(payload, ledger.range) is some(findings) {
       ledger.add_unconfirmed(findings)
     } else {
       damaged_lines.push(line_number)
     }
   }
 
-  Contents { search, ledger, damaged_lines, is_torn }
+  Contents { versions, ledger, damaged_lines, is_torn }
 }
 
 const checksum_digits = 8
@@ -333,11 +329,11 @@ fn decode(payload: [u8]) -> Record? {
   json.decode_saved<Record>(payload) catch _ { none }
 }
 
-fn read_search(line: [u8]) -> Search? {
+fn read_search(line: [u8]) -> (Span, Versions)? {
   :search(saved) = try decode(try checked_payload(line)) else return none
   var workers: List<Worker> = [Worker { command: saved.command, folder: saved.folder }]
   if saved.revisions is some(later) { workers.extend(later) }
-  Search { range: try read_span(saved.range), workers }
+  (try read_span(saved.range), Versions { workers })
 }
 
 fn read_past_end(payload: [u8], range: Span) -> Findings? {

@@ -1,8 +1,7 @@
 import ./helpers { between, notes, number, report, summary }
 
-fn search_of(range: Span) -> Search {
-  Search {
-    range,
+fn three_versions() -> Versions {
+  Versions {
     workers: [
       Worker { command: ["./hunt", "a b"], folder: "/home" },
       Worker { command: ["./mended"], folder: "/new", note: "no overflow" },
@@ -11,7 +10,7 @@ fn search_of(range: Span) -> Search {
   }
 }
 
-fn empty_journal(range: Span) -> Text { snapshot(search_of(range), Ledger.new(range)) }
+fn empty_journal(range: Span) -> Text { snapshot(three_versions(), Ledger.new(range)) }
 
 // Its first two lines are those of an empty journal.
 fn sample_journal() -> Text {
@@ -30,16 +29,13 @@ test "a line is what the README shows" {
 }
 
 test "versions are written as the README shows, and a search with one doesn't mention them" {
-  var search = Search {
-    range: between(1, 9),
-    workers: [Worker { command: ["./old"], folder: "/a" }],
-  }
-
+  var versions = Versions { workers: [Worker { command: ["./old"], folder: "/a" }] }
+  ledger = Ledger.new(between(1, 9))
   start = `{"search":{"range":{"first":"1","last":"9"},"command":["./old"],"folder":"/a"`
-  expect snapshot(search, Ledger.new(search.range)).lines()[0][9..] == start + `}}`
+  expect snapshot(versions, ledger).lines()[0][9..] == start + `}}`
 
-  search.workers.push(Worker { command: ["./new"], folder: "/b", note: "mended" })
-  expect snapshot(search, Ledger.new(search.range)).lines()[0][9..]
+  versions.workers.push(Worker { command: ["./new"], folder: "/b", note: "mended" })
+  expect snapshot(versions, ledger).lines()[0][9..]
     == start + `,"revisions":[{"command":["./new"],"folder":"/b","note":"mended"}]}}`
   expect line_for([:searched(report(1, 9, version: 2))])[9..]
     == `{"changes":[{"searched":{"span":{"first":"1","last":"9"},"found":{},"version":2}}]}` + "\n"
@@ -67,9 +63,9 @@ test "a journal and its compacted form both read back as the ledger" (steps: Lis
     journal.add(line_for([change]))
   }
 
-  for text in [journal, snapshot(search_of(range), ledger)] {
+  for text in [journal, snapshot(three_versions(), ledger)] {
     contents = read(text)
-    expect contents.search == search_of(range)
+    expect contents.versions == three_versions() and contents.ledger.range == range
     expect contents.ledger.stretches == ledger.stretches
     expect contents.ledger.findings == ledger.findings
     expect contents.ledger.listed_unconfirmed() == ledger.listed_unconfirmed()
@@ -79,7 +75,7 @@ test "a journal and its compacted form both read back as the ledger" (steps: Lis
 
 test "numbers can be longer than the JSON library allows" {
   range = Span.of(number(-10).pow(6001), number(10).pow(6000)) else panic("it isn't empty")
-  expect read(empty_journal(range)).search.range == range
+  expect read(empty_journal(range)).ledger.range == range
 }
 
 test "wherever the last write is cut, it's dropped whole" {
@@ -107,7 +103,7 @@ test "a damaged line is named, and its numbers don't count as searched" {
 
 test "damage to a compacted journal's last stretch isn't taken for a torn end" {
   contents = read(sample_journal())
-  compacted = snapshot(contents.search, contents.ledger)
+  compacted = snapshot(contents.versions, contents.ledger)
   expect read(compacted.replace("fifty", "nifty")).damaged_lines == [4]
 }
 
@@ -123,7 +119,7 @@ type LineCount = Int where 0 <= it <= 4
 
 fn compacted_journal(stretches: LineCount) -> Text {
   contents = read(empty_journal(between(0, 99)) + List.filled_by(stretches, stretch_line).join(""))
-  snapshot(contents.search, contents.ledger)
+  snapshot(contents.versions, contents.ledger)
 }
 
 test "a snapshot is never torn, so a line of it that's cut or wiped is damage" (
@@ -213,14 +209,14 @@ test "a record that makes no sense is damage, even with a good checksum" {
 }
 
 test "unconfirmed findings past the end have a line of their own, and aren't listed" {
-  search = search_of(between(1, 40))
-  var ledger = Ledger.new(search.range)
+  var ledger = Ledger.new(between(1, 40))
   ledger.add_unconfirmed(notes([(41, "a counterexample")]))
-  journal = snapshot(search, ledger)
+  journal = snapshot(three_versions(), ledger)
   expect journal.lines()[1][9..] == `{"unconfirmed_past_end":{"41":"a counterexample"}}`
 
   contents = read(journal)
-  expect contents.search == search and contents.damaged_lines == []
+  expect contents.versions == three_versions() and contents.ledger.range == ledger.range
+  expect contents.damaged_lines == []
   expect contents.ledger.unconfirmed == ledger.unconfirmed
   expect contents.ledger.listed_unconfirmed().is_empty()
 }

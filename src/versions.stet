@@ -11,20 +11,19 @@ import ./span { Span }
 // Records the next version of the worker, and returns its number.
 pub fn revise(folder: Path, worker: Worker) -> Version {
   // It writes the ledger that it read, and the same versions with this one after them.
-  claim before journal.rewrite(_, search, ledger) {
+  claim before journal.rewrite(_, versions, ledger) {
     last journal.read_undamaged(folder) returned saved
       and identical(ledger, saved.ledger)
-      and search.range == saved.search.range
-      and search.workers == saved.search.workers + [worker]
+      and versions.workers == saved.versions.workers + [worker]
   }
 
   claim if succeeds { journal.rewrite(folder, _, _) returned _ }
 
   _locks = coordinator.lock_folder(folder)
   var contents = journal.read_undamaged(folder)
-  contents.search.workers.push(worker)
-  journal.rewrite(folder, contents.search, contents.ledger)
-  contents.search.latest_version()
+  contents.versions.workers.push(worker)
+  journal.rewrite(folder, contents.versions, contents.ledger)
+  contents.versions.latest()
 }
 
 pub data Revoked { numbers: Integer, findings: Int }
@@ -32,9 +31,9 @@ pub data Revoked { numbers: Integer, findings: Int }
 // Puts the numbers of the version that she named back to do. A bound may lie outside the range.
 pub fn revoke(folder: Path, named: Integer, lowest: Integer?, highest: Integer?) -> Revoked {
   // It writes what it read, less exactly what she named.
-  claim before journal.rewrite(_, search, ledger) {
+  claim before journal.rewrite(_, versions, ledger) {
     last journal.read_undamaged(folder) returned saved
-      and identical(search, saved.search)
+      and identical(versions, saved.versions)
       and takes_back(saved.ledger, ledger, named.value(), lowest, highest)
   }
 
@@ -42,12 +41,12 @@ pub fn revoke(folder: Path, named: Integer, lowest: Integer?, highest: Integer?)
 
   _locks = coordinator.lock_folder(folder)
   var contents = journal.read_undamaged(folder)
-  latest = contents.search.latest_version()
+  latest = contents.versions.latest()
   version = existing_version(named, latest)
     else fail error.other("there's no version {named}. The latest is {latest}")
 
   revoked = take_back(edit contents.ledger, version, lowest, highest)
-  journal.rewrite(folder, contents.search, contents.ledger)
+  journal.rewrite(folder, contents.versions, contents.ledger)
   revoked
 }
 
@@ -95,12 +94,11 @@ fn take_back(
 // Makes `end` the range's last number, and returns the new range.
 pub fn move_end(folder: Path, end: Integer) -> Span {
   // It writes the versions, the work and the unconfirmed findings that it read, with the new end.
-  claim before journal.rewrite(_, search, ledger) {
+  claim before journal.rewrite(_, versions, ledger) {
     last journal.read_undamaged(folder) returned saved
-      and search.range == ledger.range
       and ledger.range.first == saved.ledger.range.first
       and ledger.range.last == end
-      and search.workers == saved.search.workers
+      and versions.workers == saved.versions.workers
       and ledger.carries_over(saved.ledger)
       and ledger.has_same_work(saved.ledger)
       and ledger.unconfirmed == saved.ledger.unconfirmed
@@ -109,16 +107,15 @@ pub fn move_end(folder: Path, end: Integer) -> Span {
   // It succeeds without writing just if that's the end already.
   claim if succeeds {
     last journal.read_undamaged(folder) returned saved
-      and (journal.rewrite(folder, _, _) returned _) == (end != saved.search.range.last)
+      and (journal.rewrite(folder, _, _) returned _) == (end != saved.ledger.range.last)
   }
 
   _locks = coordinator.lock_folder(folder)
   var contents = journal.read_undamaged(folder)
-  if end != contents.search.range.last {
+  if end != contents.ledger.range.last {
     contents.ledger.move_end(end)
-    contents.search.range = contents.ledger.range
-    journal.rewrite(folder, contents.search, contents.ledger)
+    journal.rewrite(folder, contents.versions, contents.ledger)
   }
 
-  contents.search.range
+  contents.ledger.range
 }
