@@ -25,8 +25,13 @@ pub fn Versions.latest_worker(self) -> Worker { copy @workers[@workers.size - 1]
 pub type Change = searched(Report) | given_up(Span) | unconfirmed(Findings)
 
 // Returns the version whose work this is, if it's a report.
-pub fn Change.version(self) -> Version? {
+spec fn Change.version(self) -> Version? {
   if self is :searched(report) { report.version } else { none }
+}
+
+// Whether the version that it names, if any, is one of these.
+fn Change.has_version_among(self, versions: Versions) -> Bool {
+  if self is :searched(report) { report.version <= versions.latest() } else { true }
 }
 
 pub spec fn Change.credits_only(self, version: Version) -> Bool {
@@ -186,7 +191,7 @@ fn payload_for(changes: [Change]) -> Text {
 // A line's JSON reads back as the changes that it was written for.
 pub proof fn changes_read_back(changes: List<Change>, range: Span) {
   require every change in changes { change.fits(range) }
-  claim read_changes(payload_for(changes), range) == changes
+  claim read_entry(payload_for(changes), range) == :changes(changes)
 }
 
 // Returns a compacted journal: the search, a line for each compacted change, and one for any
@@ -275,6 +280,9 @@ fn report_for(span: Span, version: Version, ledger: Ledger, found: [Integer]) ->
   Report { span, findings, version }
 }
 
+// What a line after the first can say.
+type Entry = changes(List<Change>) | unconfirmed_past_end(Findings) | end_of_snapshot
+
 pub fn read(journal: [u8]) -> Contents {
   (first_line, some(after_first)) = journal.cut('\n') else fail NotAJournal {}
   (range, versions) = read_search(first_line) else fail NotAJournal {}
@@ -292,14 +300,14 @@ pub fn read(journal: [u8]) -> Contents {
       continue
     }
 
-    if payload == json.encode(Record.end_of_snapshot).bytes { is_past_snapshot = true }
-    if read_changes(payload, ledger.range) is some(changes)
-        and not changes.any(change => change.version() is some(by) and by > versions.latest()) {
-      for change in changes { apply(edit ledger, change) }
-    } else if read_past_end(payload, ledger.range) is some(findings) {
-      ledger.add_unconfirmed(findings)
-    } else {
-      damaged_lines.push(line_number)
+    match read_entry(payload, range) {
+      some(:changes(changes))
+        if changes.all(change => change.has_version_among(versions)) => for change in changes {
+          apply(edit ledger, change)
+        }
+      some(:unconfirmed_past_end(findings)) => ledger.add_unconfirmed(findings)
+      some(:end_of_snapshot) => is_past_snapshot = true
+      some(:changes(_)) | none => damaged_lines.push(line_number)
     }
   }
 
@@ -336,8 +344,26 @@ fn read_search(line: [u8]) -> (Span, Versions)? {
   (try read_span(saved.range), Versions { workers })
 }
 
-fn read_past_end(payload: [u8], range: Span) -> Findings? {
-  :unconfirmed_past_end(found) = try decode(payload) else return none
+fn read_entry(payload: [u8], range: Span) -> Entry? {
+  claim every written: List<Change> {
+    if encodes(payload, written) and every change in written { change.fits(range) } {
+      result == :changes(written)
+    }
+  }
+
+  match try decode(payload) {
+    :search(_) => none
+    :changes(saved) => :changes(try read_changes(saved, range))
+    :unconfirmed_past_end(found) => :unconfirmed_past_end(try read_past_end(found, range))
+    :end_of_snapshot => :end_of_snapshot
+  }
+}
+
+fn read_past_end(found: Map<Text, Text>, range: Span) -> Findings? {
+  claim if result is some(findings) {
+    every n, _ in findings { range.last.value() < n.value() }
+  }
+
   var findings = Map<Integer, Text>()
   for digits, note in found {
     number = try parse_number(digits)
@@ -348,9 +374,9 @@ fn read_past_end(payload: [u8], range: Span) -> Findings? {
   findings
 }
 
-fn read_changes(payload: [u8], range: Span) -> List<Change>? {
+fn read_changes(saved: [SavedChange], range: Span) -> List<Change>? {
   claim every written: List<Change> {
-    if encodes(payload, written) and every change in written { change.fits(range) } {
+    if stand_for(saved, written) and every change in written { change.fits(range) } {
       result == written
     }
   }
@@ -359,25 +385,19 @@ fn read_changes(payload: [u8], range: Span) -> List<Change>? {
     every change in changes { change.fits(range) }
   }
 
-  match try decode(payload) {
-    :search(_) | :unconfirmed_past_end(_) => none
-    :end_of_snapshot => []
-    :changes(saved) => {
-      var changes = List<Change>()
-      for at, each in saved {
-        invariant changes.size == at and every change in changes { change.fits(range) }
-        invariant every written: List<Change> {
-          if stand_for(saved, written) and every change in written { change.fits(range) } {
-            every i in 0..at { changes[i] == written[i] }
-          }
-        }
-
-        changes.push(try read_change(each, range))
+  var changes = List<Change>()
+  for at, each in saved {
+    invariant changes.size == at and every change in changes { change.fits(range) }
+    invariant every written: List<Change> {
+      if stand_for(saved, written) and every change in written { change.fits(range) } {
+        every i in 0..at { changes[i] == written[i] }
       }
-
-      changes
     }
+
+    changes.push(try read_change(each, range))
   }
+
+  changes
 }
 
 fn read_change(saved: SavedChange, range: Span) -> Change? {
