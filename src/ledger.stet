@@ -254,8 +254,15 @@ pub fn Ledger.add_unconfirmed(edit self, unconfirmed: Findings) {
   claim identical(@stretches, old @stretches)
   claim @range == old @range and @findings == old @findings
 
-  for number, note in unconfirmed {
-    if not @unconfirmed.has(number) { @unconfirmed[number] = note }
+  add_missing(edit @unconfirmed, unconfirmed)
+}
+
+// Adds the notes of `more` after the others, unless their numbers have one already.
+fn add_missing(edit notes: Findings, more: Findings) {
+  claim every n: Integer { notes.get(n) == ((old notes).get(n) else more.get(n)) }
+
+  for number, note in more {
+    if not notes.has(number) { notes[number] = note }
   }
 }
 
@@ -415,7 +422,7 @@ pub fn Ledger.move_end(edit self, last: Integer) {
 
   // This changes only their order in the journal, where those that were past the end come first.
   var reordered = @unconfirmed_past_end()
-  for number, note in @unconfirmed { reordered[number] = note }
+  add_missing(edit reordered, @unconfirmed)
   @unconfirmed = reordered
 
   @stretches = fitted(@stretches, range)
