@@ -5,15 +5,28 @@ import io
 import sockets { Signals, Sockets }
 import tasks
 import unix { Process }
-import ./coordinator { idle_version_news }
+import ./coordinator { NothingConfirmed, idle_version_news }
 import ./crew { lowest_priority }
-import ./main { exit_failed }
+import ./exit_codes { exit_failed }
 import ./remote { Outlook }
 
+// All that `start` learned of how the daemon fared. A `log` is just this run's part of the log.
 pub type Outcome =
-  | running(pid: Int, outlook: Outlook)
+  // It answered, and hasn't failed. Its log is read only if it has ended since.
+  | started(pid: Int, outlook: Outlook, log: Text?)
   // It has failed, or the search was so short that it ended before it answered.
   | ended(code: u8, log: Text)
+
+// Whether a worker has ended while the latest version still has no number. A daemon that's running
+// says so on its socket. One that ends may never be asked, so it says so in its log.
+pub fn Outcome.calls_for_warning(self) -> Bool {
+  match self {
+    :started(_, :doubtful, _) => true
+    :started(_, _, none) => false
+    :started(_, _, some(log)) => log.contains(idle_version_news)
+    :ended(_, log) => log.contains(idle_version_news) or log.contains("{NothingConfirmed {}}")
+  }
+}
 
 // How long to wait for a search's first confirmed number.
 const confirmation_wait = 2s
@@ -30,7 +43,7 @@ pub fn log_in(folder: Path) -> Path { "{folder}/log" }
 // belongs to the worker's latest version yet, it waits a little longer to see whether that works.
 pub fn start(folder: Path, arguments: [Text]) -> Outcome {
   // The process that it names is one that was found listening.
-  claim if succeeds and result is :running(named, _) {
+  claim if succeeds and result is :started(named, _, _) {
     any Sockets.peer_credentials(_) returned :known(peer) { peer.process == named }
   }
 
@@ -83,13 +96,11 @@ fn await_daemon(folder: Path, daemon: exec.Child, log_start: Size) -> Outcome {
   }
 
   outlook = await_confirmation(folder, () => Exec.has_ended(daemon))
-  if Exec.has_ended(daemon) {
-    logged = read_from(log, log_start)
-    if exit_code(daemon) == exit_failed { return :ended(exit_failed, logged) }
-    if logged.contains(idle_version_news) { return :running(pid, :doubtful) }
-  }
+  if not Exec.has_ended(daemon) { return :started(pid, outlook, none) }
 
-  :running(pid, outlook)
+  logged = read_from(log, log_start)
+  if exit_code(daemon) == exit_failed { return :ended(exit_failed, logged) }
+  :started(pid, outlook, logged)
 }
 
 fn give_way(daemon: exec.Child) {

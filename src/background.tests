@@ -70,6 +70,21 @@ test "after a revision, start waits for a number of the new version's own" {
   })
 }
 
+test "start warns if the daemon doubts its worker, on its socket or in the log that it leaves" {
+  (idle, failed) = ("{idle_version_news}\n", "nogaps: {NothingConfirmed {}}\n")
+  (outcome, warns) = each(
+    (Outcome.started(7, :doubtful, none), true),
+    (Outcome.started(7, :unknown, none), false),
+    (Outcome.started(7, :unknown, idle), true),
+    (Outcome.started(7, :confirmed, "found 9\n"), false),
+    (Outcome.ended(3, idle), true),
+    (Outcome.ended(1, failed), true),
+    (Outcome.ended(1, "nogaps: can't start the worker\n"), false),
+  )
+
+  expect outcome.calls_for_warning() == warns
+}
+
 test "lowering a session is tried again while it's refused, and never fails or waits long" {
   with_machine(() => {
     Exec.only_scripts = true

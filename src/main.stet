@@ -12,6 +12,7 @@ import ./audit
 import ./background
 import ./controls { Workers }
 import ./coordinator
+import ./exit_codes { exit_failed, exit_incomplete, exit_ok }
 import ./journal { writable_by_all }
 import ./ledger { Ledger }
 import ./records { Worker }
@@ -92,11 +93,6 @@ Number is FromText {
   fn read(text: Str) -> Number? { Number { value: try span.parse_number(text) } }
 }
 
-// A wrong command line exits with 2.
-const exit_ok: u8 = 0
-pub const exit_failed: u8 = 1
-const exit_incomplete: u8 = 3
-
 fn init(folder: Path, range: Span, command: records.CommandLine) -> u8 {
   io.make_private_folders(folder)
   worker = Worker { command, folder: io.real_path(".") }
@@ -157,29 +153,26 @@ fn start_search(folder: Path) -> u8 {
   // The daemon gets this command line, with `run` in place of `start`.
   var arguments = Env.args().map(argument => "{argument}")
   arguments[arguments.find("start") else panic("this is the start command")] = "run"
-  match background.start(folder, arguments) {
-    :running(pid, outlook) => {
+  outcome = background.start(folder, arguments)
+  code = match outcome {
+    :started(pid, _, _) => {
       io.write_stdout("started as process {pid}\n")
-      if outlook is :doubtful { warn_of_worker(folder) }
       exit_ok
     }
-    :ended(code, log) => {
-      if code == exit_failed { io.print_error(log.trim_end()) } else { io.write_stdout(log) }
-      if log.contains("{coordinator.NothingConfirmed {}}")
-          or log.contains(coordinator.idle_version_news) {
-        warn_of_worker(folder)
-      }
-
-      code
+    :ended(its_code, log) => {
+      if its_code == exit_failed { io.print_error(log.trim_end()) } else { io.write_stdout(log) }
+      its_code
     }
   }
-}
 
-fn warn_of_worker(folder: Path) {
-  log = background.log_in(folder)
-  Log.line(
-    "nogaps: warning: a worker has ended, and none has confirmed a number. See {log.display()}"
-  )
+  if outcome.calls_for_warning() {
+    log = background.log_in(folder)
+    Log.line(
+      "nogaps: warning: a worker has ended, and none has confirmed a number. See {log.display()}"
+    )
+  }
+
+  code
 }
 
 fn revise(folder: Path, command: records.CommandLine, note: Str) -> u8 {
