@@ -244,8 +244,8 @@ fn Coordinator.status(self) -> Text {
     :stopping
   } else if @controls.is_paused {
     :paused
-  } else if @schedule.is_held(now) {
-    :held
+  } else if @schedule.is_waiting(now) {
+    :waiting
   } else {
     :running
   }
@@ -306,9 +306,9 @@ fn Coordinator.finish(edit self, id: JobId, how: Str, now: MonotonicTime) {
     }
   }
 
-  was_held = @schedule.is_held(now)
+  was_waiting = @schedule.is_waiting(now)
   @schedule.finish(id, @journal.ledger, now)
-  if @schedule.is_held(now) and not was_held {
+  if @schedule.is_waiting(now) and not was_waiting {
     Log.line("workers fail even on a number that was searched before, so the search is waiting")
   }
 }

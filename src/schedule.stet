@@ -43,12 +43,12 @@ pub type Schedule {
   // The suspects that are waiting for a worker.
   suspects: List<Suspect> = [],
   // The highest number that this run had newly searched, when a worker last ended.
-  newest: Integer? = none,
+  highest_new: Integer? = none,
   // Until a number is searched, a deadly span can't be told from a broken worker. So it's given up
   // only in this copy of the ledger, which sends the pieces further along.
   draft: Ledger? = none,
   // While workers fail through no fault of their pieces, none is started before this time.
-  held_until: MonotonicTime? = none,
+  waits_until: MonotonicTime? = none,
   // What has ended since `take_changes` was last called.
   changes: List<Change> = [],
   pub readonly range: ProofOnly<Span>,
@@ -57,7 +57,7 @@ pub type Schedule {
   // Nothing outside the range is handed out or reported.
   claim every _, job in @jobs { job.is_within(@range) }
   claim every suspect in @suspects { suspect.is_within(@range) }
-  claim if @newest is some(number) { @range.covers(number) }
+  claim if @highest_new is some(number) { @range.covers(number) }
   claim every change in @changes { change.fits(@range) }
   claim if @draft is some(draft) { draft.range == @range }
   claim every method { @range == old @range }
@@ -88,8 +88,8 @@ pub fn Schedule.new(range: Span, version: Version, timing: Timing) -> Schedule {
   Schedule { range: proof_only(range), version, timing, piece_size: Integer.from_int(1) }
 }
 
-pub fn Schedule.is_held(self, now: MonotonicTime) -> Bool {
-  @held_until is some(until) and now < until
+pub fn Schedule.is_waiting(self, now: MonotonicTime) -> Bool {
+  @waits_until is some(until) and now < until
 }
 
 // Whether all that's to do has been tried, and no worker has confirmed any number.
@@ -103,7 +103,7 @@ pub fn Schedule.assign(edit self, ledger: Ledger, now: MonotonicTime) -> (JobId,
   proved require ledger.range == @range
   claim if result is some((id, _)) { @is_untouched(id) }
 
-  if @is_held(now) { return none }
+  if @is_waiting(now) { return none }
   if ledger.has_any(:searched) { @reconsider(ledger) }
 
   suspect = @suspects.pop()
@@ -228,7 +228,7 @@ pub fn Schedule.take_recalls(edit self, wanted: Int, now: MonotonicTime) -> List
   working.sort()
 
   // Split one piece at a time for idle workers, and the oldest first, since one may be enough.
-  var has_idle = @jobs.size < wanted and working.size == @jobs.size and not @is_held(now)
+  var has_idle = @jobs.size < wanted and working.size == @jobs.size and not @is_waiting(now)
   var recalled = List<JobId>()
   for rank, id in working {
     edit job = @jobs[id]
@@ -269,7 +269,7 @@ pub fn Schedule.finish(edit self, id: JobId, ledger: Ledger, now: MonotonicTime)
     }
   }
 
-  @newest = highest_new(@newest, @jobs)
+  @highest_new = highest_new_after(@highest_new, @jobs)
   var job = @jobs.swap_remove(id) else panic("a job finishes only once")
   if job.progress.take_report(@version) is some(report) { @changes.push(:searched(report)) }
   if not job.progress.unconfirmed.is_empty() {
@@ -290,15 +290,15 @@ pub fn Schedule.finish(edit self, id: JobId, ledger: Ledger, now: MonotonicTime)
 }
 
 // Returns the highest of `known` and the numbers that these jobs have newly searched.
-fn highest_new(take known: Integer?, jobs: Map<JobId, Job>) -> Integer? {
+fn highest_new_after(take known: Integer?, jobs: Map<JobId, Job>) -> Integer? {
   claim if result is some(number) {
     old known == number or any _, job in jobs { job.progress.piece.covers(number) }
   }
 
   var highest = known
   for _, job in jobs {
-    is_control = job.suspect is some(suspect) and not suspect.span.has_all(job.progress.piece)
-    if job.progress.last_confirmed() is some(last) and not is_control {
+    is_reference = job.suspect is some(suspect) and not suspect.span.has_all(job.progress.piece)
+    if job.progress.last_confirmed() is some(last) and not is_reference {
       highest = greater(last, highest else last)
     }
   }
@@ -316,17 +316,17 @@ pub fn Schedule.withdraw(edit self, id: JobId, now: MonotonicTime) {
 
   job = @jobs.swap_remove(id) else panic("a job finishes only once")
   if job.suspect is some(suspect) { @suspects.push(suspect) }
-  @hold(now)
+  @wait(now)
 }
 
 fn Schedule.judge(edit self, suspect: Suspect, survived: Bool, ledger: Ledger, now: MonotonicTime) {
   proved require suspect.is_within(@range) and ledger.range == @range
 
-  match suspect.judge(survived, ledger, @newest) {
+  match suspect.judge(survived, ledger, @highest_new) {
     :undecided(next) => @suspects.push(next)
     :worker_is_broken(next) => {
       @suspects.push(next)
-      @hold(now)
+      @wait(now)
     }
     :split => @split(suspect.span)
     :dismissed => {}
@@ -341,7 +341,7 @@ fn Schedule.judge(edit self, suspect: Suspect, survived: Bool, ledger: Ledger, n
 
 fn Schedule.split(edit self, span: Span) { @cuts.push(span.quartile(2)) }
 
-fn Schedule.hold(edit self, now: MonotonicTime) { @held_until = now + @timing.piece_time }
+fn Schedule.wait(edit self, now: MonotonicTime) { @waits_until = now + @timing.piece_time }
 
 // Returns what the journal should record, which includes the progress of the running jobs.
 pub fn Schedule.take_changes(edit self) -> List<Change> {

@@ -6,7 +6,7 @@ import ./schedule { Job, Schedule }
 pub table Activity | text: Str {
   running          | "running"
   paused           | "paused"
-  held             | "waiting, because the worker fails whatever it's given (see the log)"
+  waiting          | "waiting, because the worker fails whatever it's given (see the log)"
   stopping         | "stopping"
 }
 

@@ -7,37 +7,38 @@ import ./ledger { Ledger }
 import ./span { Span, lesser }
 
 // A piece whose worker ended without confirming any of it.
-pub type Suspect {
-  pub readonly span: Span,
-  stage: Stage,
-  // Whether it has gone back to the controls, because the run had searched further meanwhile.
-  is_on_second_round: Bool = false,
-}
+pub type Suspect { pub readonly span: Span, stage: Stage }
 
+// The trials, in the order that they come.
 type Stage =
   | sampling(deaths: Int)
-  // Every sample died. Before the span is blamed, the worker has to manage a number that it has
-  // searched before, or a passing fault of the machine would get the whole range given up.
-  | control(Control)
-  // The controls died too, so the samples showed nothing.
-  | awaiting_repair(Control)
-  // This control survived, but a fault may have ended just before it. So both ends have to die
-  // again, since no one fault can kill them both times and spare the control.
-  | retrying_first(Control)
-  | retrying_last(Control)
+  // Every sample died. Before the span is blamed, the worker has to manage a reference, or a
+  // passing fault of the machine would get the whole range given up.
+  | checking_worker(Reference)
+  // It managed this one, but a fault may have ended just before. So both ends have to die again,
+  // since no one fault can kill them both times and spare the reference.
+  | retrying_first(Reference)
+  | retrying_last(Reference)
+  // Or else it died on the references too, so the samples showed nothing.
+  | awaiting_repair(Reference)
 
-type Control =
-  // The highest number that this run has newly searched. Once there is one, it's the only control,
-  // since a fault may well spare an easier number.
-  | newest(Integer)
-  // Until then, they're the lowest and the highest searched number. One alone could have become
-  // deadly or slow since an earlier run searched it.
-  | lowest
-  | highest
+// A number that has been searched, so that a sound worker should manage it.
+type Reference =
+  // The highest number that this run has newly searched. Once there is one, no other will do, since
+  // a fault may well spare an easier number.
+  | highest_new(Integer)
+  // Until then, either of these will. One alone could have become deadly or slow since an earlier
+  // run searched it.
+  | lowest_searched
+  | highest_searched
+  // The run's highest new number, if that changed while the last reference was in use.
+  | replacement(Integer)
 
 pub spec fn Suspect.is_within(self, range: Span) -> Bool {
   @span.is_within(range)
-    and if @stage is :control(:newest(n)) | :awaiting_repair(:newest(n)) { range.covers(n) }
+    and if @stage is :checking_worker(reference) | :awaiting_repair(reference) {
+      if reference is :highest_new(n) | :replacement(n) { range.covers(n) }
+    }
 }
 
 pub type Verdict = undecided(Suspect) | worker_is_broken(Suspect) | split | dismissed | deadly
@@ -60,12 +61,30 @@ fn samples(span: Span) -> List<Integer> {
   ]
 }
 
-fn Control.number(self, ledger: Ledger) -> Integer? {
+fn Reference.first(highest_new: Integer?) -> Reference {
+  if highest_new is some(number) { :highest_new(number) } else { :lowest_searched }
+}
+
+// Returns the reference to try next if the worker dies on this one, unless this was the last.
+fn Reference.fallback(self, highest_new: Integer?) -> Reference? {
+  if self is not :lowest_searched { return none }
+  if highest_new is some(number) { :highest_new(number) } else { :highest_searched }
+}
+
+// If other workers have got further since the worker managed this reference, it has to manage their
+// number too. But only once, or they could put the verdict off forever.
+fn Reference.replaced_by(self, highest_new: Integer?) -> Reference? {
+  number = try highest_new
+  if self == :highest_new(number) or self is :replacement(_) { none } else { :replacement(number) }
+}
+
+fn Reference.number(self, ledger: Ledger) -> Integer? {
   match self {
-    :newest(number) => copy number
-    :lowest =>
+    :highest_new(number) | :replacement(number) => copy number
+    :lowest_searched =>
       copy ledger.stretches.first_where(stretch => stretch.state() is :searched)?.span.first
-    :highest => copy ledger.stretches.last_where(stretch => stretch.state() is :searched)?.span.last
+    :highest_searched =>
+      copy ledger.stretches.last_where(stretch => stretch.state() is :searched)?.span.last
   }
 }
 
@@ -77,59 +96,71 @@ pub fn Suspect.next_trial(self, ledger: Ledger) -> Integer {
     :sampling(deaths) => copy samples(@span)[deaths]
     :retrying_first(_) => copy @span.first
     :retrying_last(_) => copy @span.last
-    :control(control) | :awaiting_repair(control) =>
-      control.number(ledger) else panic("what's searched stays searched")
+    :checking_worker(reference) | :awaiting_repair(reference) =>
+      reference.number(ledger) else panic("what's searched stays searched")
   }
 }
 
-// `newest` is the highest number that this run has newly searched.
-pub fn Suspect.judge(self, survived: Bool, ledger: Ledger, newest: Integer?) -> Verdict {
+// `highest_new` is the highest number that this run has newly searched.
+pub fn Suspect.judge(self, survived: Bool, ledger: Ledger, highest_new: Integer?) -> Verdict {
   claim if result is :undecided(next) | :worker_is_broken(next) {
     next.span == @span
-      and if @is_within(ledger.range) and (if newest is some(n) { ledger.range.covers(n) }) {
+      and if @is_within(ledger.range) and (if highest_new is some(n) { ledger.range.covers(n) }) {
         next.is_within(ledger.range)
       }
   }
 
-  own = newest.map(number => Control.newest(number))
+  if survived { @after_survival() } else { @after_death(ledger, highest_new) }
+}
+
+fn Suspect.after_survival(self) -> Verdict {
   match @stage {
-    :sampling(_) | :retrying_first(_) | :retrying_last(_) if survived => :split
-    :sampling(deaths) if deaths + 1 < samples(@span).size => :undecided(@at(:sampling(deaths + 1)))
-    :sampling(_) if ledger.has_any(:searched) => :undecided(@at(:control(own else :lowest)))
-    :sampling(_) => :deadly
-    :control(passed) if survived => :undecided(@at(:retrying_first(passed)))
-    :awaiting_repair(_) if survived => :dismissed
-    :control(:lowest) => :undecided(@at(:control(own else :highest)))
-    :awaiting_repair(:lowest) => :undecided(@at(:awaiting_repair(own else :highest)))
-    :control(_) | :awaiting_repair(_) => :worker_is_broken(@at(:awaiting_repair(own else :lowest)))
-    :retrying_first(passed) if not @span.is_single() => :undecided(@at(:retrying_last(passed)))
-    :retrying_first(passed) | :retrying_last(passed) => @conclude(passed, own else passed)
+    :sampling(_) | :retrying_first(_) | :retrying_last(_) => :split
+    :checking_worker(reference) => @go_on(:retrying_first(reference))
+    :awaiting_repair(_) => :dismissed
   }
 }
 
-// Both ends have died since the worker managed `passed`. If other workers have got further since,
-// it has to manage their number too. But only once, or they could put the verdict off forever.
-fn Suspect.conclude(self, passed: Control, current: Control) -> Verdict {
-  if passed == current or @is_on_second_round { return :deadly }
-  :undecided(Suspect { span: @span, stage: :control(current), is_on_second_round: true })
+fn Suspect.after_death(self, ledger: Ledger, highest_new: Integer?) -> Verdict {
+  match @stage {
+    :sampling(deaths) if deaths + 1 < samples(@span).size => @go_on(:sampling(deaths + 1))
+    :sampling(_) if not ledger.has_any(:searched) => :deadly  // There's no reference yet.
+    :sampling(_) => @go_on(:checking_worker(Reference.first(highest_new)))
+    :checking_worker(reference) if reference.fallback(highest_new) is some(next) =>
+      @go_on(:checking_worker(next))
+    :checking_worker(_) => @blame_worker(highest_new)
+    :retrying_first(reference) if not @span.is_single() => @go_on(:retrying_last(reference))
+    :retrying_first(reference) | :retrying_last(reference) => {
+      next = reference.replaced_by(highest_new) else return :deadly
+      @go_on(:checking_worker(next))
+    }
+    :awaiting_repair(reference) if reference.fallback(highest_new) is some(next) =>
+      @go_on(:awaiting_repair(next))
+    :awaiting_repair(_) => @blame_worker(highest_new)
+  }
 }
 
-// Once a control has survived, a span is deadly only after its first and last numbers have died.
+fn Suspect.go_on(self, stage: Stage) -> Verdict { :undecided(Suspect { span: @span, stage }) }
+
+fn Suspect.blame_worker(self, highest_new: Integer?) -> Verdict {
+  :worker_is_broken(Suspect { span: @span, stage: :awaiting_repair(Reference.first(highest_new)) })
+}
+
+// Once the worker has managed a reference, a span is deadly only after its first and last numbers
+// have died.
 pub proof fn both_ends_die_again(
   suspect: Suspect,
   ledger: Ledger,
-  newest: Integer?,
+  highest_new: Integer?,
   survived: Bool,
 ) {
-  require suspect.stage is :control(_)
-  claim suspect.judge(survived, ledger, newest) is not :deadly
-  claim suspect.judge(true, ledger, newest) is :undecided(first)
+  require suspect.stage is :checking_worker(_)
+  claim suspect.judge(survived, ledger, highest_new) is not :deadly
+  claim suspect.judge(true, ledger, highest_new) is :undecided(first)
     and first.next_trial(ledger) == suspect.span.first
-    and first.judge(true, ledger, newest) is :split
+    and first.judge(true, ledger, highest_new) is :split
     and (suspect.span.is_single()
-      or (first.judge(false, ledger, newest) is :undecided(last)
+      or (first.judge(false, ledger, highest_new) is :undecided(last)
         and last.next_trial(ledger) == suspect.span.last
-        and last.judge(true, ledger, newest) is :split))
+        and last.judge(true, ledger, highest_new) is :split))
 }
-
-fn Suspect.at(self, stage: Stage) -> Suspect { Suspect { ..self, stage } }
