@@ -182,7 +182,7 @@ fn Coordinator.is_finished(self) -> Bool {
     and (@is_stopping or not @journal.ledger.has_any(:to_do) or @has_tried_all())
 }
 
-fn Coordinator.has_tried_all(self) -> Bool { @schedule.has_tried_all(@journal.ledger) }
+fn Coordinator.has_tried_all(self) -> Bool { @schedule.narrowing.has_tried_all(@journal.ledger) }
 
 fn Coordinator.worker_count(self) -> Int { @controls.workers else Process.cpu_count() }
 
@@ -244,7 +244,7 @@ fn Coordinator.status(self) -> Text {
     :stopping
   } else if @controls.is_paused {
     :paused
-  } else if @schedule.is_waiting(now) {
+  } else if @schedule.narrowing.is_waiting(now) {
     :waiting
   } else {
     :running
@@ -306,9 +306,9 @@ fn Coordinator.finish(edit self, id: JobId, how: Str, now: MonotonicTime) {
     }
   }
 
-  was_waiting = @schedule.is_waiting(now)
+  was_waiting = @schedule.narrowing.is_waiting(now)
   @schedule.finish(id, @journal.ledger, now)
-  if @schedule.is_waiting(now) and not was_waiting {
+  if @schedule.narrowing.is_waiting(now) and not was_waiting {
     Log.line("workers fail even on a number that was searched before, so the search is waiting")
   }
 }

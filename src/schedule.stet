@@ -5,7 +5,7 @@ import ./ledger { Ledger, Stretch, Version }
 import ./protocol { Message, Progress }
 import ./records { Change }
 import ./span { Span, greater, is_below }
-import ./suspects { Suspect }
+import ./narrowing { Narrowing, Suspect }
 import ./transcript { Line, Transcript }
 
 pub data Timing {
@@ -40,15 +40,7 @@ pub type Schedule {
   pub readonly piece_size: Integer,
   // No piece goes past one of these numbers, which is how a remainder is split in two.
   cuts: List<Integer> = [],
-  // The suspects that are waiting for a worker.
-  suspects: List<Suspect> = [],
-  // The highest number that this run had newly searched, when a worker last ended.
-  highest_new: Integer? = none,
-  // Until a number is searched, a deadly span can't be told from a broken worker. So it's given up
-  // only in this copy of the ledger, which sends the pieces further along.
-  draft: Ledger? = none,
-  // While workers fail through no fault of their pieces, none is started before this time.
-  waits_until: MonotonicTime? = none,
+  pub readonly narrowing: Narrowing,
   // What has ended since `take_changes` was last called.
   changes: List<Change> = [],
   pub readonly range: ProofOnly<Span>,
@@ -56,10 +48,8 @@ pub type Schedule {
 }
   // Nothing outside the range is handed out or reported.
   claim every _, job in @jobs { job.is_within(@range) }
-  claim every suspect in @suspects { suspect.is_within(@range) }
-  claim if @highest_new is some(number) { @range.covers(number) }
+  claim @narrowing.range == @range
   claim every change in @changes { change.fits(@range) }
-  claim if @draft is some(draft) { draft.range == @range }
   claim every method { @range == old @range }
   // All that's reported is credited to this run's version.
   claim every change in @changes { change.credits_only(@version) }
@@ -74,7 +64,7 @@ pub type Schedule {
   // What a worker confirms is owed to the journal, until `take_changes` hands it over.
   claim every method except [take_changes] { @owes_all_since(old self) }
   // Only a worker's end gives anything up, and `finish` says when.
-  claim every method except [finish, judge] {
+  claim every method except [finish, end_trial] {
     if @is_giving_up() { (old self).is_giving_up() }
   }
 
@@ -85,16 +75,13 @@ const max_growth = 16
 const straggler_factor = 3
 
 pub fn Schedule.new(range: Span, version: Version, timing: Timing) -> Schedule {
-  Schedule { range: proof_only(range), version, timing, piece_size: Integer.from_int(1) }
-}
-
-pub fn Schedule.is_waiting(self, now: MonotonicTime) -> Bool {
-  @waits_until is some(until) and now < until
-}
-
-// Whether all that's to do has been tried, and no worker has confirmed any number.
-pub fn Schedule.has_tried_all(self, ledger: Ledger) -> Bool {
-  @draft is some(draft) and not draft.has_any(:to_do) and not ledger.has_any(:searched)
+  Schedule {
+    range: proof_only(range),
+    version,
+    timing,
+    piece_size: Integer.from_int(1),
+    narrowing: Narrowing.new(range, timing.piece_time),
+  }
 }
 
 // Hands out a suspect's next trial, or else the lowest piece that's free. Record `take_changes`
@@ -103,14 +90,13 @@ pub fn Schedule.assign(edit self, ledger: Ledger, now: MonotonicTime) -> (JobId,
   proved require ledger.range == @range
   claim if result is some((id, _)) { @is_untouched(id) }
 
-  if @is_waiting(now) { return none }
-  if ledger.has_any(:searched) { @reconsider(ledger) }
+  if @narrowing.is_waiting(now) { return none }
 
-  suspect = @suspects.pop()
+  suspect = @narrowing.take_suspect(ledger)
   piece = if suspect is some(tried) {
     Span.single(tried.next_trial(ledger))
   } else {
-    free = try @free_piece(@draft else ledger)
+    free = try @free_piece(@narrowing.draft else ledger)
     @cuts.retain(cut => not is_below(cut, free.first))
     free
   }
@@ -126,21 +112,8 @@ pub fn Schedule.assign(edit self, ledger: Ledger, now: MonotonicTime) -> (JobId,
   (@last_id, piece)
 }
 
-// A worker works now, so what only the draft gave up gets a fair trial.
-fn Schedule.reconsider(edit self, ledger: Ledger) {
-  draft = @draft.take() else return
-  for tried in draft.stretches {
-    if tried.state() is not :given_up { continue }
-    for open in ledger.stretches {
-      if open.state() is :to_do and open.span.overlap(tried.span) is some(span) {
-        @suspects.push(Suspect.new(span))
-      }
-    }
-  }
-}
-
 fn Schedule.free_piece(self, ledger: Ledger) -> Span? {
-  require @suspects.is_empty()  // Their spans would have to count as taken.
+  require @narrowing.suspects.is_empty()  // Their spans would have to count as taken.
   claim if result is some(piece) { piece.is_within(ledger.range) }
 
   taken = @jobs.map((_, job) => copy (job.suspect?.span else job.progress.piece))
@@ -228,7 +201,8 @@ pub fn Schedule.take_recalls(edit self, wanted: Int, now: MonotonicTime) -> List
   working.sort()
 
   // Split one piece at a time for idle workers, and the oldest first, since one may be enough.
-  var has_idle = @jobs.size < wanted and working.size == @jobs.size and not @is_waiting(now)
+  var has_idle =
+    @jobs.size < wanted and working.size == @jobs.size and not @narrowing.is_waiting(now)
   var recalled = List<JobId>()
   for rank, id in working {
     edit job = @jobs[id]
@@ -269,7 +243,7 @@ pub fn Schedule.finish(edit self, id: JobId, ledger: Ledger, now: MonotonicTime)
     }
   }
 
-  @highest_new = highest_new_after(@highest_new, @jobs)
+  @note_progress()
   var job = @jobs.swap_remove(id) else panic("a job finishes only once")
   if job.progress.take_report(@version) is some(report) { @changes.push(:searched(report)) }
   if not job.progress.unconfirmed.is_empty() {
@@ -279,31 +253,18 @@ pub fn Schedule.finish(edit self, id: JobId, ledger: Ledger, now: MonotonicTime)
   searched = job.progress.confirmed_count()
   is_excused = job.recall is some(:not_wanted)
   if job.suspect is some(suspect) {
-    if is_excused and searched.is_zero() { return @suspects.push(suspect) }
-    return @judge(suspect, not searched.is_zero(), ledger, now)
+    if is_excused and searched.is_zero() { return @narrowing.add(suspect) }
+    return @end_trial(suspect, not searched.is_zero(), ledger, now)
   }
 
   @piece_size = resized(@piece_size, searched, now - job.started_at, @timing.piece_time)
   if job.progress.remainder() is some(rest) and not is_excused {
-    if searched.is_zero() { @suspects.push(Suspect.new(rest)) } else { @split(rest) }
+    if searched.is_zero() { @narrowing.add(Suspect.new(rest)) } else { @split(rest) }
   }
 }
 
-// Returns the highest of `known` and the numbers that these jobs have newly searched.
-fn highest_new_after(take known: Integer?, jobs: Map<JobId, Job>) -> Integer? {
-  claim if result is some(number) {
-    old known == number or any _, job in jobs { job.progress.piece.covers(number) }
-  }
-
-  var highest = known
-  for _, job in jobs {
-    is_reference = job.suspect is some(suspect) and not suspect.span.has_all(job.progress.piece)
-    if job.progress.last_confirmed() is some(last) and not is_reference {
-      highest = greater(last, highest else last)
-    }
-  }
-
-  highest
+fn Schedule.note_progress(edit self) {
+  for _, job in @jobs { @narrowing.note_progress(job.progress, job.suspect) }
 }
 
 pub spec fn Schedule.is_untouched(self, id: JobId) -> Bool {
@@ -315,33 +276,27 @@ pub fn Schedule.withdraw(edit self, id: JobId, now: MonotonicTime) {
   proved require @is_untouched(id)
 
   job = @jobs.swap_remove(id) else panic("a job finishes only once")
-  if job.suspect is some(suspect) { @suspects.push(suspect) }
-  @wait(now)
+  if job.suspect is some(suspect) { @narrowing.add(suspect) }
+  @narrowing.wait(now)
 }
 
-fn Schedule.judge(edit self, suspect: Suspect, survived: Bool, ledger: Ledger, now: MonotonicTime) {
+fn Schedule.end_trial(
+  edit self,
+  suspect: Suspect,
+  survived: Bool,
+  ledger: Ledger,
+  now: MonotonicTime,
+) {
   proved require suspect.is_within(@range) and ledger.range == @range
 
-  match suspect.judge(survived, ledger, @highest_new) {
-    :undecided(next) => @suspects.push(next)
-    :worker_is_broken(next) => {
-      @suspects.push(next)
-      @wait(now)
-    }
-    :split => @split(suspect.span)
-    :dismissed => {}
-    :deadly if ledger.has_any(:searched) => @changes.push(:given_up(suspect.span))
-    :deadly => {
-      var draft = @draft.take() else copy ledger
-      draft.give_up(suspect.span)
-      @draft = draft
-    }
+  match @narrowing.judge(suspect, survived, ledger, now) {
+    some(:split) => @split(suspect.span)
+    some(:give_up) => @changes.push(:given_up(suspect.span))
+    none => {}
   }
 }
 
 fn Schedule.split(edit self, span: Span) { @cuts.push(span.quartile(2)) }
-
-fn Schedule.wait(edit self, now: MonotonicTime) { @waits_until = now + @timing.piece_time }
 
 // Returns what the journal should record, which includes the progress of the running jobs.
 pub fn Schedule.take_changes(edit self) -> List<Change> {

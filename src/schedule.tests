@@ -125,8 +125,8 @@ fn Desk.search_all(
   spared: [Span] = [],
 ) -> Int {
   var rng = random.new(seed), count = 0, ended = 0
-  while @ledger.has_any(:to_do) and not @schedule.has_tried_all(@ledger) {
-    if @schedule.jobs.is_empty() and @schedule.is_waiting(@now) { @now += 16s }
+  while @ledger.has_any(:to_do) and not @schedule.narrowing.has_tried_all(@ledger) {
+    if @schedule.jobs.is_empty() and @schedule.narrowing.is_waiting(@now) { @now += 16s }
     while @schedule.jobs.size < workers and @schedule.assign(@ledger, @now) is some((_, piece)) {
       expect @schedule.jobs.count(
         (_, job) => job.progress.piece.overlap(piece) is not none and job.suspect is none
@@ -306,7 +306,7 @@ test "whichever searched numbers now kill, the search waits only if the lowest a
     piece = desk.schedule.jobs[id].progress.piece
     survives = searched.any(n => number(n) == piece.first and not now_deadly.has(n))
     desk.finish_at(id, if survives { piece.last } else { piece.first.add_int(-1) })
-    has_waited = has_waited or desk.schedule.is_waiting(desk.now)
+    has_waited = has_waited or desk.schedule.narrowing.is_waiting(desk.now)
   }
 
   expect has_waited == (now_deadly.has(lowest) and now_deadly.has(highest))
@@ -322,7 +322,7 @@ test "a search that's waiting carries on once either end of what's searched surv
   }
 
   end = each(1, 10)
-  expect desk.schedule.is_waiting(desk.now)
+  expect desk.schedule.narrowing.is_waiting(desk.now)
   _ = desk.search_all([between(end, end)], 1, seed: 1)
   expect summary(desk.ledger) == "1 to 100 searched"
 }
@@ -345,7 +345,7 @@ test "while the worker fails on the run's highest new number, the search waits a
   for _ in 0..2 { _ = desk.search_a_piece(1ms) }
   desk.kill_samples()
   for _ in 0..5 {
-    expect desk.try_one(survives: false) == 17 and desk.schedule.is_waiting(desk.now)
+    expect desk.try_one(survives: false) == 17 and desk.schedule.narrowing.is_waiting(desk.now)
     desk.now += 16s
   }
 
@@ -377,7 +377,7 @@ test "if a running worker gets further during the trials, its number is the refe
 
   manages = each(false, true)
   expect desk.try_one(survives: manages) == 5 and desk.given_up() == []
-  expect desk.schedule.is_waiting(desk.now) == not manages
+  expect desk.schedule.narrowing.is_waiting(desk.now) == not manages
   if not manages { return }
 
   desk.schedule.hear(running, :done(number(6)), desk.now)

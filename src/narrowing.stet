@@ -1,10 +1,117 @@
-// Finds out whether a span really kills workers, by giving them one number of it at a time.
+// Finds out whether a span really kills workers, or the worker itself is at fault, by giving them
+// one number at a time.
 //
 // If any sample survives, the span is split and its halves are handed out as usual. A half that
 // kills a worker becomes a suspect in turn, and that's how the culprits get narrowed down.
 import big { Integer }
 import ./ledger { Ledger }
-import ./span { Span, lesser }
+import ./protocol { Progress }
+import ./span { Span, greater, lesser }
+
+pub type Narrowing {
+  // The suspects that are waiting for a worker.
+  pub readonly suspects: List<Suspect> = [],
+  // The highest number that this run had newly searched, when a worker last ended.
+  highest_new: Integer? = none,
+  // Until a number is searched, a deadly span can't be told from a broken worker. So it's given up
+  // only in this copy of the ledger, which sends the pieces further along.
+  pub readonly draft: Ledger? = none,
+  // While workers fail through no fault of their pieces, none is started before this time.
+  waits_until: MonotonicTime? = none,
+  wait_time: Duration,
+  pub readonly range: ProofOnly<Span>,
+}
+  // No trial or piece is outside the range.
+  claim every suspect in @suspects { suspect.is_within(@range) }
+  claim if @highest_new is some(number) { @range.covers(number) }
+  claim if @draft is some(draft) { draft.range == @range }
+  claim every method { @range == old @range }
+
+// What the schedule has to do with a suspect's span, once its trials are over.
+pub type Remedy = split | give_up
+
+pub fn Narrowing.new(range: Span, wait_time: Duration) -> Narrowing {
+  Narrowing { range: proof_only(range), wait_time }
+}
+
+pub fn Narrowing.add(edit self, suspect: Suspect) {
+  proved require suspect.is_within(@range)
+
+  @suspects.push(suspect)
+}
+
+// Returns a suspect that's waiting for its next trial. Give it back by `judge`, or else by `add`.
+pub fn Narrowing.take_suspect(edit self, ledger: Ledger) -> Suspect? {
+  proved require ledger.range == @range
+  claim if result is some(suspect) { suspect.is_within(@range) } else { @suspects.is_empty() }
+
+  if ledger.has_any(:searched) { @reconsider_draft(ledger) }
+  @suspects.pop()
+}
+
+// A worker works now, so what only the draft gave up gets a fair trial.
+fn Narrowing.reconsider_draft(edit self, ledger: Ledger) {
+  draft = @draft.take() else return
+  for tried in draft.stretches {
+    if tried.state() is not :given_up { continue }
+    for open in ledger.stretches {
+      if open.state() is :to_do and open.span.overlap(tried.span) is some(span) {
+        @suspects.push(Suspect.new(span))
+      }
+    }
+  }
+}
+
+// Takes note of how far a worker has got, with a piece or with this suspect's trial.
+pub fn Narrowing.note_progress(edit self, progress: Progress, suspect: Suspect?) {
+  proved require progress.piece.is_within(@range)
+
+  is_reference = suspect is some(tried) and not tried.span.has_all(progress.piece)
+  if progress.last_confirmed() is some(last) and not is_reference {
+    @highest_new = greater(last, @highest_new else last)
+  }
+}
+
+// Acts on the result of the suspect's latest trial.
+pub fn Narrowing.judge(
+  edit self,
+  suspect: Suspect,
+  survived: Bool,
+  ledger: Ledger,
+  now: MonotonicTime,
+) -> Remedy? {
+  proved require suspect.is_within(@range) and ledger.range == @range
+  claim if result is some(:give_up) { ledger.has_searched_some() }
+
+  match suspect.judge(survived, ledger, @highest_new) {
+    :undecided(next) => @add(next)
+    :worker_is_broken(next) => {
+      @add(next)
+      @wait(now)
+    }
+    :split => return :split
+    :dismissed => {}
+    :deadly if ledger.has_any(:searched) => return :give_up
+    :deadly => {
+      var draft = @draft.take() else copy ledger
+      draft.give_up(suspect.span)
+      @draft = draft
+    }
+  }
+
+  none
+}
+
+pub fn Narrowing.wait(edit self, now: MonotonicTime) { @waits_until = now + @wait_time }
+
+pub fn Narrowing.is_waiting(self, now: MonotonicTime) -> Bool {
+  @waits_until is some(until) and now < until
+}
+
+// Whether all that's to do has been tried, and no worker has confirmed any number.
+pub fn Narrowing.has_tried_all(self, ledger: Ledger) -> Bool {
+  @draft is some(draft) and not draft.has_any(:to_do) and not ledger.has_any(:searched)
+}
 
 // A piece whose worker ended without confirming any of it.
 pub type Suspect { pub readonly span: Span, stage: Stage }
@@ -41,7 +148,7 @@ pub spec fn Suspect.is_within(self, range: Span) -> Bool {
     }
 }
 
-pub type Verdict = undecided(Suspect) | worker_is_broken(Suspect) | split | dismissed | deadly
+type Verdict = undecided(Suspect) | worker_is_broken(Suspect) | split | dismissed | deadly
 
 pub fn Suspect.new(span: Span) -> Suspect { Suspect { span, stage: :sampling(0) } }
 
@@ -102,7 +209,7 @@ pub fn Suspect.next_trial(self, ledger: Ledger) -> Integer {
 }
 
 // `highest_new` is the highest number that this run has newly searched.
-pub fn Suspect.judge(self, survived: Bool, ledger: Ledger, highest_new: Integer?) -> Verdict {
+fn Suspect.judge(self, survived: Bool, ledger: Ledger, highest_new: Integer?) -> Verdict {
   claim if result is :undecided(next) | :worker_is_broken(next) {
     next.span == @span
       and if @is_within(ledger.range) and (if highest_new is some(n) { ledger.range.covers(n) }) {
