@@ -3,14 +3,14 @@
 themselves. After each kill, the audit has to match a second reading of the journal that shares no
 code with it, and has to claim only what the workers really did. It starts in an empty folder."""
 import json
-import os
 import random
 import subprocess
 import sys
 import time
 import zlib
 
-PROGRAM = os.environ["PROGRAM"]
+from helpers import PROGRAM, nogaps
+
 FIRST = 10**40
 LAST = FIRST + 3999
 CRASHING = {FIRST + 500, *range(FIRST + 2000, FIRST + 2100)}
@@ -51,7 +51,7 @@ def read_journal():
 
 
 def check_audit():
-    audit = subprocess.run([PROGRAM, "audit", "hunt"], capture_output=True, text=True)
+    audit = nogaps("audit", "hunt")
     assert audit.returncode == 3, audit
     listed, searched, found = [], set(), []
     for line in audit.stdout.splitlines():
@@ -75,12 +75,12 @@ def check_audit():
 with open("worker.py", "w") as worker, open("visits", "w"):
     worker.write(WORKER)
 worker_command = [sys.executable, "-S", "worker.py"]
-subprocess.run([PROGRAM, "init", "hunt", str(FIRST), str(LAST), "--", *worker_command], check=True)
-run = [PROGRAM, "run", "hunt", "--workers=4", "--piece-time=200ms", "--grace=50ms", "--patience=3s"]
+nogaps("init", "hunt", FIRST, LAST, "--", *worker_command, check=True)
+run = ["run", "hunt", "--workers=4", "--piece-time=200ms", "--grace=50ms", "--patience=3s"]
 
 before = set()
 for _ in range(12):
-    coordinator = subprocess.Popen(run, stderr=subprocess.DEVNULL)
+    coordinator = subprocess.Popen([PROGRAM, *run], stderr=subprocess.DEVNULL)
     time.sleep(random.uniform(0, 0.5))
     coordinator.kill()
     coordinator.wait()
@@ -88,5 +88,5 @@ for _ in range(12):
     assert before <= after, "what has counted stays counted"
     before = after
 
-assert subprocess.run(run, capture_output=True, timeout=240).returncode == 3
+assert nogaps(*run, timeout=240).returncode == 3
 assert set(numbers(FIRST, LAST)) - check_audit() == CRASHING | {HANGING}

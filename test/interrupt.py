@@ -10,7 +10,7 @@ import time
 from concurrent.futures import ThreadPoolExecutor
 from pathlib import Path
 
-PROGRAM = os.environ["PROGRAM"]
+from helpers import PROGRAM, wait_for
 
 WORKER = """
 trap 'stop=1' TERM
@@ -36,13 +36,6 @@ LAUNCHERS = ['exec sh w.sh "$@"', 'sh w.sh "$@"; exit', 'setsid sh w.sh "$@" | c
 SHIELDS = ["", "setsid"]
 
 INTERRUPTIONS = ["split", "stop", "pause", "SIGTERM", "SIGINT", "SIGHUP", "SIGKILL"]
-
-
-def wait_for(condition):
-    deadline = time.monotonic() + 60
-    while not condition():
-        assert time.monotonic() < deadline, "it took over a minute"
-        time.sleep(0.05)
 
 
 def is_gone(pid):

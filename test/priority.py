@@ -11,7 +11,7 @@ import time
 from concurrent.futures import ThreadPoolExecutor
 from pathlib import Path
 
-PROGRAM = os.environ["PROGRAM"]
+from helpers import PROGRAM, nogaps, wait_for
 
 # Each notes its process, and then keeps a CPU busy or sleeps, for a minute or two at most.
 NOTE = "echo $$ > $0.new; mv $0.new $0.pid"
@@ -23,20 +23,13 @@ CAN_DROP = os.getuid() == 0 and shutil.which("setpriv")
 UNPRIVILEGED = "setpriv --bounding-set=-sys_admin" if CAN_DROP else ""
 
 
-def nogaps(*arguments):
-    subprocess.run([PROGRAM, *arguments], check=True, stdout=subprocess.DEVNULL, timeout=60)
-
-
 def take_worker(folder):
     """Waits for a worker to start, and returns its process."""
     note = Path(f"{folder}.pid")
-    for _ in range(1200):
-        if note.exists():
-            pid = int(note.read_text())
-            note.unlink()
-            return pid
-        time.sleep(0.05)
-    raise TimeoutError(f"no worker started in {folder}")
+    wait_for(note.exists)
+    pid = int(note.read_text())
+    note.unlink()
+    return pid
 
 
 def cpu_time(pid):
@@ -46,8 +39,8 @@ def cpu_time(pid):
 
 def check_share():
     """Other tests may be using the CPU too, so this compares the loop with just the worker."""
-    nogaps("init", "shared", "1", "9", "--", "sh", "-c", WORKER, "shared")
-    nogaps("start", "shared", "--workers=1")
+    nogaps("init", "shared", "1", "9", "--", "sh", "-c", WORKER, "shared", check=True)
+    nogaps("start", "shared", "--workers=1", check=True)
     loop = subprocess.Popen(["sh", "-c", WORKER, "loop"], start_new_session=True)
     try:
         worker = take_worker("shared")
@@ -58,10 +51,10 @@ def check_share():
             time.sleep(0.1)
         share = hers / (hers + cpu_time(worker) - worker_before)
         assert share > 0.9, f"her work got {share:.0%} of the CPU"
-        nogaps("status", "shared")
+        nogaps("status", "shared", check=True)
     finally:
         loop.kill()
-        nogaps("stop", "shared")
+        nogaps("stop", "shared", check=True)
 
 
 def niceness(pid):
@@ -73,7 +66,7 @@ def niceness(pid):
 
 def check_launch(folder, command, launcher, is_interrupted=False):
     """A shell in a session of its own has another job, and launches the search."""
-    nogaps("init", folder, "1", "9", "--", "sh", "-c", SLEEPER, folder)
+    nogaps("init", folder, "1", "9", "--", "sh", "-c", SLEEPER, folder, check=True)
     script = f'sleep 120 >&- & echo $!; {launcher} "$0" {command} {folder} --workers=1; :'
     shell = subprocess.Popen(
         ["sh", "-c", script, PROGRAM], stdout=subprocess.PIPE, start_new_session=True)
@@ -85,10 +78,10 @@ def check_launch(folder, command, launcher, is_interrupted=False):
         if command == "start":
             shell.stdout.read()  # This ends when `start` does.
         seen = [niceness(first)]
-        nogaps("pause", folder)
+        nogaps("pause", folder, check=True)
         while Path(f"/proc/{first}").exists():
             time.sleep(0.05)
-        nogaps("resume", folder)
+        nogaps("resume", folder, check=True)
         seen.append(niceness(take_worker(folder)))
 
         assert seen == [(19, 19 if command == "start" else 0)] * 2, (command, launcher, seen)
@@ -96,7 +89,7 @@ def check_launch(folder, command, launcher, is_interrupted=False):
         assert niceness(os.getpid()) == USUAL, (command, launcher)
     finally:
         os.kill(job, 9)
-        nogaps("stop", folder)
+        nogaps("stop", folder, check=True)
 
 
 # Without this file, Linux doesn't group processes by session.

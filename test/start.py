@@ -1,19 +1,13 @@
 #!/usr/bin/env python3
 """Has the built program, $PROGRAM, start a daemon for each way that a worker can begin, and checks
 what `start` says. It starts in an empty folder."""
-import os
-import subprocess
+from helpers import nogaps
 
 VAST = 10**4000  # It takes far more than two seconds to try all of this.
 
 
-def nogaps(*arguments):
-    command = [os.environ["PROGRAM"], *map(str, arguments)]
-    return subprocess.run(command, capture_output=True, text=True, timeout=60)
-
-
 def start(folder, last, worker):
-    assert nogaps("init", folder, 1, last, "--", "sh", "-c", worker, "sh").returncode == 0
+    nogaps("init", folder, 1, last, "--", "sh", "-c", worker, "sh", check=True)
     try:
         return nogaps("start", folder, "--workers=2")
     finally:
@@ -48,7 +42,7 @@ def check_revised(folder, last, worker, warns):
     """Version 1 searches 1 and gives up the rest, which version 2 then tries again."""
     nogaps("init", folder, 1, last, "--", "sh", "-c", ONLY_FIRST, "sh")
     assert nogaps("run", folder).returncode == 3
-    assert nogaps("revise", folder, "--", "sh", "-c", worker, "sh").returncode == 0
+    nogaps("revise", folder, "--", "sh", "-c", worker, "sh", check=True)
     result = nogaps("start", folder, "--retry")
     nogaps("stop", folder)
     assert (f"{folder}/log" in result.stderr) if warns else (result.stderr == ""), result
