@@ -10,7 +10,7 @@ import time
 from concurrent.futures import ThreadPoolExecutor
 from pathlib import Path
 
-from helpers import PROGRAM, wait_for
+from helpers import PROGRAM, nogaps, wait_for
 
 WORKER = """
 trap 'stop=1' TERM
@@ -19,6 +19,12 @@ for n in $(seq $1 $2); do
   echo "done $n"
   [ -z "$stop" ] || exit
 done
+"""
+
+SUSPENDED_WORKER = """
+trap 'echo "found $1"' TERM
+[ $1 = 1 ] && kill -STOP $$
+echo "done $2"
 """
 
 # Only 3 is a finding. Its first test goes on until it's released.
@@ -43,6 +49,11 @@ def is_gone(pid):
         return "\nState:\tZ" in Path(f"/proc/{pid}/status").read_text()
     except (FileNotFoundError, ProcessLookupError):
         return True
+
+
+def complete_with_one_finding(last):
+    return (f"findings: 1\nnumbers: {last} = {last} searched + 0 given up + 0 to do\n"
+            f"Complete: searched 1 to {last} with no gaps.\n")
 
 
 def check(folder, interruption, launcher, shield, outlasts_grace):
@@ -80,14 +91,22 @@ def check(folder, interruption, launcher, shield, outlasts_grace):
         wait_for(lambda: is_gone(test))
         if interruption == "pause":
             output("resume", "h")
-        run.wait(timeout=60)
+        printed = run.communicate(timeout=60)[0]
     finally:
         run.kill()
 
+    if interruption == "split":
+        assert (run.returncode, printed) == (0, complete_with_one_finding(9)), printed
     result = output("run", "h", "--workers=1")
-    assert result.startswith("findings: 1\nnumbers: 9 = 9 searched"), result
+    assert result == complete_with_one_finding(9), result
     assert not (folder / "disturbed").exists(), "the test got a signal"
     assert (folder / "repeated").exists() != survives, "only a test that's killed is run again"
+
+
+def check_one_run(folder, last, launcher, *options):
+    nogaps("init", folder, 1, last, "--", "sh", "-c", launcher, "sh", check=True)
+    result = nogaps("run", folder, "--workers=1", *options, check=True)
+    assert result.stdout == complete_with_one_finding(last), result
 
 
 cases = list(itertools.product(INTERRUPTIONS, LAUNCHERS, SHIELDS, [False, True]))
@@ -96,3 +115,13 @@ with ThreadPoolExecutor(4) as pool:
 
 failures = [f"{case}: {run.exception()!r}" for case, run in zip(cases, runs) if run.exception()]
 assert not failures, "\n".join([f"{len(failures)} of {len(cases)} failed", *failures])
+
+# This test is slow every time, so it's cut short until its number is tried alone: by the end of the
+# grace, or by a wrapper that dies of the signal.
+Path("w.sh").write_text(WORKER)
+Path("check.sh").write_text("[ $1 = 3 ] && sleep 1")
+check_one_run("no-grace", 10, LAUNCHERS[0], "--piece-time=100ms", "--grace=100ms")
+check_one_run("wrapped", 10, LAUNCHERS[1], "--piece-time=100ms")
+
+# A worker that's suspended is woken to answer.
+check_one_run("suspended", 2, SUSPENDED_WORKER, "--patience=1s", "--grace=10m")
