@@ -2,11 +2,13 @@
 import exec { Script }
 import io
 import server/scenarios {
-  main_host, read_file, write_file, power_loss, run_command, set_disk_fault, start_command, wait,
+  main_host, write_file, power_loss, run_command, set_disk_fault, start_command, wait,
 }
 import ./helpers { report }
 import ./records
-import ./scenes { Worker, audit_lines, expect_sound_audit, with_machine }
+import ./scenes {
+  Worker, add_to_journal, audit_lines, expect_sound_audit, journal_text, with_machine,
+}
 
 fn init(range: Str, worker: Worker) {
   expect run_command("init hunt {range} {worker.name}").exit_code == 0
@@ -140,7 +142,7 @@ test "whenever the journal is removed or replaced, a run that ends well has left
     with scenarios {
   with_machine(() => {
     init("1 1000", :steady)
-    backup = read_file("hunt/journal") else panic("there's a search")
+    backup = journal_text()
     coordinator = start_command("run hunt --workers 1 --piece-time 2s")
     wait(3s)
     match each("searching", "paused", "stuck") {
@@ -165,7 +167,7 @@ test "whenever the journal is removed or replaced, a run that ends well has left
       expect run_command("audit hunt").stdout.ends_with(coordinator.stdout())
     } else {
       expect coordinator.stderr().contains("something else has changed the journal")
-      expect read_file("hunt/journal") == backup
+      expect journal_text() == backup
     }
   })
 }
@@ -224,8 +226,7 @@ test "a slow number is searched if it takes less than the patience" with scenari
 test "a deadly number is given up, though one end of what's searched now fails" with scenarios {
   with_machine(() => {
     init("1 20", :cursed)
-    journal = read_file("hunt/journal") else panic("there's a search")
-    write_file("hunt/journal", journal + records.line_for([:searched(report(1, 12))]))
+    add_to_journal(records.line_for([:searched(report(1, 12))]))
     end = each("1", "12")
     Exec.register("cursed", Script { steps: [:sleep(each(0s, 1h))], code: 1 }, [end])
 

@@ -5,15 +5,7 @@ import server/scenarios {
   write_file,
 }
 import ./helpers { between, notes, report }
-
-fn with_machine(scene: fn()) { scenarios.run(main, autostart: false, scene) }
-
-fn add_to_journal(line: Str) {
-  write_file(
-    "hunt/journal",
-    ((read_file("hunt/journal") else panic("there's a search")).bytes) + line,
-  )
-}
+import ./scenes { add_to_journal, journal_text, refusal, with_machine }
 
 test "the audit accounts for the entire range" with scenarios {
   with_machine(() => {
@@ -122,10 +114,8 @@ test "only the last of several unreadable lines passes for an unfinished write" 
         """,
     }
 
-    before = read_file("hunt/journal")
-    refused = run_command(each("until hunt 2", "revise hunt new", "revoke hunt 1", "run hunt"))
-    expect refused.exit_code == 1 and refused.stdout == "" and refused.stderr.contains("damaged")
-    expect read_file("hunt/journal") == before
+    command = each("until hunt 2", "revise hunt new", "revoke hunt 1", "run hunt")
+    expect refusal(command).contains("damaged")
   })
 }
 
@@ -134,14 +124,13 @@ test "a compacted journal that's cut short is named as damaged, and left as it i
     _ = run_command("init hunt 1 9 worker")
     add_to_journal(records.line_for([:searched(report(1, 9, [(7, "seven")]))]))
     expect run_command("run hunt").exit_code == 0
-    whole = read_file("hunt/journal") else panic("there's a search")
+    whole = journal_text()
     cut = whole.first_bytes(whole.size - 30)
     write_file("hunt/journal", cut)
 
     audited = run_command("audit hunt")
     expect audited.exit_code == 1 and audited.stdout.contains("DAMAGED: line 2")
-    expect run_command("run hunt").exit_code == 1
-    expect read_file("hunt/journal") == cut
+    expect refusal("run hunt").contains("damaged") and journal_text() == cut
   })
 }
 
@@ -179,9 +168,9 @@ fn set_journal_mode(mode: Int) {
   })
 }
 
-fn expect_refusal(reason: Str) {
+fn expect_no_command_gets_in(reason: Str) {
   command = each("run hunt", "start hunt", "revise hunt worker", "revoke hunt 1", "until hunt 20")
-  expect run_command(command) == CommandResult { exit_code: 1, stderr: "nogaps: {reason}\n" }
+  expect refusal(command) == "nogaps: {reason}\n"
   expect read_file("hunt/lock") is none and read_file("hunt/log") is none
 }
 
@@ -191,7 +180,7 @@ test "nothing is run or written in another user's folder" with scenarios {
     expect run_command("init hunt 1 9 worker").exit_code == 0
     main_host().edit_disk((edit disk) => disk.user = 0)
 
-    expect_refusal(`"hunt" is another user's`)
+    expect_no_command_gets_in(`"hunt" is another user's`)
     expect run_command("audit hunt").exit_code == 3
   })
 }
@@ -200,7 +189,7 @@ test "nothing is run or written in a folder that any user can write in" with sce
   with_machine(() => {
     _ = run_command("init hunt 1 9 worker")
     set_folder_mode(0o707)
-    expect_refusal(`"hunt" can be changed by any user, so run chmod 700 on it`)
+    expect_no_command_gets_in(`"hunt" can be changed by any user, so run chmod 700 on it`)
   })
 }
 
@@ -210,7 +199,7 @@ test "a journal that any user can write isn't run, but is still audited" with sc
     _ = run_command("init hunt 1 1 worker")
     set_folder_mode(0o755)
     set_journal_mode(0o666)
-    expect_refusal(`"hunt/journal" can be changed by any user, so run chmod 600 on it`)
+    expect_no_command_gets_in(`"hunt/journal" can be changed by any user, so run chmod 600 on it`)
     expect run_command("audit hunt").exit_code == 3
   })
 }

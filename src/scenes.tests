@@ -3,7 +3,7 @@ import io
 import sockets
 import tasks
 import unix { Process }
-import server/scenarios { run_command }
+import server/scenarios { read_file, run_command, write_file }
 import ./main
 
 // A worker's name chooses how it behaves. Each takes 100 ms a number, and finds the multiples
@@ -81,6 +81,19 @@ fn work(worker: Worker, first: Int, last: Int, signals: sockets.SignalQueue) {
     if worker is not :quiet or n == last { lines.add("done {n}\n") }
     io.write_stdout(if worker is :echoing { lines + lines } else { lines })
   }
+}
+
+pub fn journal_text() -> Text { read_file("hunt/journal") else panic("there's a search") }
+
+pub fn add_to_journal(lines: Str) { write_file("hunt/journal", journal_text() + lines) }
+
+// Runs a command that has to fail and leave the journal as it was, and returns its message.
+pub fn refusal(command: Str, code: Int = 1) -> Text {
+  before = journal_text()
+  result = run_command(command)
+  expect result.exit_code == code and result.stdout == ""
+  expect journal_text() == before
+  result.stderr
 }
 
 pub fn audit_lines(prefix: Str) -> List<Text> {

@@ -1,30 +1,25 @@
 // Revising, revoking and moving the range's end, by the real main on a simulated machine.
 import exec { Script }
 import server/scenarios {
-  CommandResult, check_all_or_nothing, check_concurrent, power_loss, read_file, run_command,
-  start_command, wait, write_file,
+  CommandResult, check_all_or_nothing, check_concurrent, power_loss, run_command, start_command,
+  wait, write_file,
 }
 import ./helpers { between, notes, number, report, small }
-import ./scenes { audit_lines, with_machine }
+import ./scenes { add_to_journal, audit_lines, journal_text, refusal, with_machine }
 
 with scenarios
-
-fn journal_text() -> Text { read_file("hunt/journal") else panic("there's a search") }
 
 fn audit_text() -> Text { run_command("audit hunt").stdout }
 
 // Version 1 has searched up to 60, apart from 41, which is given up.
 fn begin_search() {
   _ = run_command("init hunt 1 100 faulty")
-  write_file(
-    "hunt/journal",
-    journal_text() + records.line_for([
-      :unconfirmed(notes([(33, "early"), (36, "ghost"), (41, "deadly")])),
-      :searched(report(1, 40, [(7, "seven"), (33, "false")])),
-      :given_up(between(41, 41)),
-      :searched(report(42, 60, [(50, "fifty")])),
-    ]),
-  )
+  add_to_journal(records.line_for([
+    :unconfirmed(notes([(33, "early"), (36, "ghost"), (41, "deadly")])),
+    :searched(report(1, 40, [(7, "seven"), (33, "false")])),
+    :given_up(between(41, 41)),
+    :searched(report(42, 60, [(50, "fifty")])),
+  ]))
 }
 
 test "revise adds a version, and alters nothing that's searched, found or given up" {
@@ -116,13 +111,6 @@ test "a version's note or command can't forge a line of the audit" {
   })
 }
 
-fn expect_refusal(command: Str, code: Int, reason: Str) {
-  before = journal_text()
-  result = run_command(command)
-  expect result.exit_code == code and result.stdout == "" and result.stderr.contains(reason)
-  expect journal_text() == before
-}
-
 fn each_command() -> Text {
   each("revise hunt steady", "revoke hunt 1", "until hunt 200", "until hunt 100")
 }
@@ -135,7 +123,7 @@ test "a search isn't changed under a coordinator, even a paused one" {
     wait(1s)
     if each(false, true) { _ = run_command("pause hunt") }
     command = each_command()
-    expect_refusal(command, 1, "coordinator is working")
+    expect refusal(command).contains("coordinator is working")
 
     _ = run_command("stop hunt")
     expect run_command(command).exit_code == 0
@@ -146,14 +134,14 @@ test "a damaged journal isn't changed" {
   with_machine(() => {
     begin_search()
     write_file("hunt/journal", journal_text().replace(each("faulty", "snapshot"), "scribble"))
-    expect_refusal(each_command(), 1, "damaged")
+    expect refusal(each_command()).contains("damaged")
   })
 }
 
 test "revise needs a command" {
   with_machine(() => {
     begin_search()
-    expect_refusal(each("revise hunt", "revise hunt --note mended --"), 2, "WORKER")
+    expect refusal(each("revise hunt", "revise hunt --note mended --"), code: 2).contains("WORKER")
   })
 }
 
@@ -249,11 +237,11 @@ test "revoke refuses a version that doesn't exist, and bounds that cross" {
   with_machine(() => {
     begin_search()
     for version in ["2", "0", "-1", "9".repeat(30)] {
-      expect_refusal("revoke hunt {version}", 1, "there's no version {version}")
+      expect refusal("revoke hunt {version}").contains("there's no version {version}")
     }
 
-    expect_refusal("revoke hunt one", 2, "has to be an integer")
-    expect_refusal("revoke hunt 1 --from 6 --to 5", 2, "--from is above --to")
+    expect refusal("revoke hunt one", code: 2).contains("has to be an integer")
+    expect refusal("revoke hunt 1 --from 6 --to 5", code: 2).contains("--from is above --to")
   })
 }
 
@@ -340,9 +328,10 @@ test "naming the present last number doesn't touch the journal" {
 test "until needs an integer that isn't below the first number" {
   with_machine(() => {
     _ = run_command("init hunt 5 90 steady")
-    expect_refusal("until hunt 4", 1, "its first number, which is 5")
-    expect_refusal("until hunt", 2, "LAST")
-    expect_refusal("until hunt {each("1e3", "7.5", "''")}", 2, "has to be an integer")
+    expect refusal("until hunt 4").contains("its first number, which is 5")
+    expect refusal("until hunt", code: 2).contains("LAST")
+    expect refusal("until hunt {each("1e3", "7.5", "''")}", code: 2)
+      .contains("has to be an integer")
   })
 }
 
@@ -350,7 +339,7 @@ test "until takes back nothing that's searched, so a lower end needs a revoke fi
   with_machine(() => {
     begin_search()
     for last in [1, 41, 59] {
-      expect_refusal("until hunt {last}", 1, "can't end below 60, which is searched")
+      expect refusal("until hunt {last}").contains("can't end below 60, which is searched")
     }
 
     expect_moved(60)
@@ -381,10 +370,7 @@ test "unconfirmed findings past the end outlast other commands, and return with 
 test "until writes the unconfirmed findings that were past the end before the others" {
   with_machine(() => {
     _ = run_command("init hunt 1 100 worker")
-    write_file(
-      "hunt/journal",
-      journal_text() + records.line_for([:unconfirmed(notes([(20, ""), (90, ""), (10, "")]))]),
-    )
+    add_to_journal(records.line_for([:unconfirmed(notes([(20, ""), (90, ""), (10, "")]))]))
     expect_moved(50)
     (last, kind) = each((5, "unconfirmed_past_end"), (100, "unconfirmed"))
     expect_moved(last)
@@ -397,7 +383,7 @@ test "a higher end doesn't make a line count that spoke of numbers outside the r
     begin_search()
     (sound, stray) = (journal_text(), records.line_for([:searched(report(101, 150))]))
     write_file("hunt/journal", sound + stray)
-    expect_refusal("until hunt 200", 1, "damaged")
+    expect refusal("until hunt 200").contains("damaged")
 
     write_file("hunt/journal", sound + stray.trim_end())
     expect_moved(200)
