@@ -14,4 +14,4 @@ limits src/main.stet
   only src/crew, src/background may use exec.any_program
   only src/crew may use system.any_path
   // It's only ever tightened, while a journal is being made.
-  only src/journal may use ProcessControl.umask
+  only src/guard may use ProcessControl.umask

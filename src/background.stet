@@ -8,6 +8,7 @@ import unix { Process }
 import ./coordinator { NothingConfirmed, idle_version_news }
 import ./crew { lowest_priority }
 import ./exit_codes { exit_failed }
+import ./guard
 import ./remote { Outlook }
 
 // All that `start` learned of how the daemon fared. A `log` is just this run's part of the log.
@@ -47,9 +48,7 @@ pub fn start(folder: Path, arguments: [Text]) -> Outcome {
     any Sockets.peer_credentials(_) returned :known(peer) { peer.process == named }
   }
 
-  if answering_pid(folder) is not none {
-    fail error.other("another coordinator is working in {folder.display()}")
-  }
+  if answering_pid(folder) is not none { fail guard.occupied(folder) }
 
   // The daemon gives way only once the wait is over, or on a busy machine it would tell nothing in
   // time. But it runs on however the wait ends, so it has to give way even after Ctrl-C.

@@ -1,13 +1,12 @@
 // The daemon's loop, which owns the journal, the schedule, the workers and the control socket.
 import big { Integer }
-import error
-import io
 import sockets
 import system { unquoted_line }
 import tasks
 import unix { Process }
 import ./controls { Controls, Workers }
 import ./crew { Crew }
+import ./guard
 import ./journal { Journal }
 import ./ledger { Ledger }
 import ./protocol
@@ -105,7 +104,7 @@ const save_interval = 1s
 pub fn run(folder: Path, options: Options, signals: sockets.SignalQueue) -> Ledger {
   claim never uses Schedule.hear except [Coordinator.hear_workers]
 
-  locks = lock_folder(folder)
+  locks = guard.lock_folder(folder)
   var coordinator = Coordinator.open(folder, options)
   while not coordinator.is_finished() {
     coordinator.direct_workers()
@@ -129,19 +128,6 @@ pub fn run(folder: Path, options: Options, signals: sockets.SignalQueue) -> Ledg
   coordinator.server.finish()
   if has_tried_all { fail NothingConfirmed {} }
   coordinator.journal.ledger
-}
-
-// A file's lock is lost if the file is removed, and on a network disk a folder's may not keep out
-// other machines, so it takes both.
-pub fn lock_folder(folder: Path) -> (io.Lock, io.Lock) {
-  (lock(folder, "{folder}/"), lock(folder, "{folder}/lock"))
-}
-
-// The system releases the lock however this process ends, so it's never left stale.
-fn lock(folder: Path, path: Path) -> io.Lock {
-  io.lock(path, 0s) catch io.Error { reason: :busy, .. } {
-    fail error.other("another coordinator is working in {folder.display()}")
-  }
 }
 
 fn Coordinator.open(folder: Path, options: Options) -> Coordinator {

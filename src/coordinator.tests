@@ -1,20 +1,11 @@
 // Whole searches, by the real main, on a simulated machine.
 import exec { Script }
-import io
-import server/scenarios {
-  main_host, write_file, power_loss, run_command, set_disk_fault, start_command, wait,
-}
+import server/scenarios { write_file, power_loss, run_command, set_disk_fault, start_command, wait }
 import ./helpers { report }
 import ./records
 import ./scenes {
-  Worker, add_to_journal, audit_lines, expect_sound_audit, journal_text, with_machine,
+  Worker, add_to_journal, audit_lines, expect_sound_audit, init, journal_text, remove, with_machine,
 }
-
-fn init(range: Str, worker: Worker) {
-  expect run_command("init hunt {range} {worker.name}").exit_code == 0
-}
-
-fn remove(path: Path) { main_host().run_function(() => io.remove(path)) }
 
 test "the whole range is searched, by workers of low priority" with scenarios {
   with_machine(() => {
@@ -24,44 +15,6 @@ test "the whole range is searched, by workers of low priority" with scenarios {
     expect result.stdout.ends_with("Complete: searched -20 to 60 with no gaps.\n")
     expect_sound_audit()
     expect Exec.start_settings.all(start => start.priority == 19)
-  })
-}
-
-test "only one coordinator works in a folder" with scenarios {
-  with_machine(() => {
-    init("1 1000", :steady)
-    _ = start_command("run hunt")
-    wait(1s)
-    second = run_command("run hunt")
-    expect second.exit_code == 1 and second.stderr.contains("another coordinator")
-  })
-}
-
-test "a second run doesn't end the first, if she took its lock for a stale one" with scenarios {
-  with_machine(() => {
-    init("1 100", :steady)
-    first = start_command("run hunt --workers 1")
-    wait(1s)
-    remove("hunt/lock")
-    expect run_command("run hunt").exit_code == 1
-    expect first.wait_for_exit(1m) == 0
-  })
-}
-
-test "whichever of a coordinator's files are removed, no other gets into its folder"
-    with scenarios {
-  with_machine(() => {
-    init("1 30", :steady)
-    first = start_command("run hunt --workers 1")
-    wait(1s)
-    for name in main_host().run_function(() => io.list_names("hunt")) {
-      if name != "journal" and each(false, true) { remove("hunt/{name}") }
-    }
-
-    second = run_command("run hunt")
-    expect second.exit_code == 1 and second.stderr.contains("another coordinator")
-    expect first.wait_for_exit(1m) == 0
-    expect audit_lines("searched: ") == ["1 to 30"]
   })
 }
 

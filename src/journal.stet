@@ -1,8 +1,7 @@
 // The journal file. The ledger that's kept here never says more than the disk does.
 import big { Integer }
-import file_details
 import io
-import unix { ProcessControl }
+import ./guard
 import ./ledger { Ledger, credits_add_up }
 import ./records { Change, Contents, Versions, Worker }
 import ./span { Span }
@@ -36,56 +35,14 @@ pub Replaced is Shown {
   fn text(self) -> LogLine { "something else has changed the journal during this run" }
 }
 
-pub const writable_by_all = 0o002
-
 pub fn path_in(folder: Path) -> Path { "{folder}/journal" }
 
 pub fn exists(folder: Path) -> Bool { io.exists(path_in(folder)) }
 
-pub fn mode_in(folder: Path) -> Int {
-  path = path_in(folder)
-  details = file_details.metadata(path, follow: true) else fail io.error(path, :missing)
-  details.mode
-}
-
 // Fails with `exists` if the folder already has a search.
 pub fn create(folder: Path, range: Span, worker: Worker) {
-  _umask = tighten_umask()
-  io.save_new(path_in(folder), records.snapshot(Versions { workers: [worker] }, Ledger.new(range)))
-  close_to_others(path_in(folder))
-}
-
-fn save(path: Path, snapshot: Str) {
-  _umask = tighten_umask()
-  io.save(path, snapshot)
-  close_to_others(path)
-}
-
-// This makes an empty journal if there's none.
-fn open_to_add(path: Path, take since: io.Bookmark? = none) -> io.Appender {
-  _umask = tighten_umask()
-  io.open_appender(path, since)
-}
-
-// Her own umask comes back when this is dropped, since workers inherit it.
-unique type TightUmask { usual: Int where 0 <= it <= 0o777 } cleanup restore_umask(usual)
-
-fn restore_umask(usual: Int) { _ = ProcessControl.umask(usual) }
-
-// Keeps a new file from being writable by every user, even for a moment.
-fn tighten_umask() -> TightUmask {
-  usual = ProcessControl.umask(0o777)
-  _ = ProcessControl.umask(usual | writable_by_all)
-  TightUmask { usual }
-}
-
-// The umask has no say if a file takes its mode from the one that it replaces, or from an ACL.
-fn close_to_others(path: Path) {
-  details = file_details.metadata(path, follow: true) else return
-  if (details.mode & writable_by_all) != 0 {
-    file = io.open_to_write(path, create: false)
-    file_details.set_metadata(file, mode: details.mode - writable_by_all)
-  }
+  snapshot = records.snapshot(Versions { workers: [worker] }, Ledger.new(range))
+  guard.save_new(path_in(folder), snapshot)
 }
 
 // Reads the journal, even while a coordinator is adding to it.
@@ -111,7 +68,7 @@ pub fn read_undamaged(folder: Path) -> Contents {
 
 // The caller has to hold the folder's lock. A crash leaves the old journal or the new one.
 pub fn rewrite(folder: Path, versions: Versions, ledger: Ledger) {
-  save(path_in(folder), records.snapshot(versions, ledger))
+  guard.save(path_in(folder), records.snapshot(versions, ledger))
 }
 
 // The caller has to hold the folder's lock. With `reopens`, what was given up is to do again.
@@ -244,7 +201,7 @@ fn Journal.take_turn(edit self) -> io.Appender {
   }
 
   // Another file may be another search's, in which these numbers mustn't count as searched.
-  file = open_to_add(@path, @bookmark.take())
+  file = guard.open_to_add(@path, @bookmark.take())
   if file.change is not :same { fail Replaced {} }
   file
 }
@@ -252,7 +209,7 @@ fn Journal.take_turn(edit self) -> io.Appender {
 // Replaces the journal with a short one that says the same. A crash leaves one or the other.
 fn Journal.compact(edit self) {
   snapshot = records.snapshot(@versions, @ledger)
-  save(@path, snapshot)
+  guard.save(@path, snapshot)
   (@size, @compacted_size) = (snapshot.size, snapshot.size)
-  @bookmark = open_to_add(@path).into_bookmark()
+  @bookmark = guard.open_to_add(@path).into_bookmark()
 }

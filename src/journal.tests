@@ -1,6 +1,7 @@
+import file_details
 import system { Disks, FakeDisk, FakeLog }
 import tasks
-import unix { FakeProcess }
+import unix { FakeProcess, ProcessControl }
 import ./helpers { between, number, report, small, summary }
 import ./ledger { found_numbers }
 
@@ -160,7 +161,7 @@ fn perform(edit journal: Journal, deed: Deed) {
 }
 
 fn expect_no_open_journal() {
-  mode = if exists("hunt") { mode_in("hunt") } else { 0 }
+  mode = if exists("hunt") { guard.mode_of("hunt/journal") } else { 0 }
   expect (mode & 0o002) == 0
 }
 
@@ -191,19 +192,19 @@ test "a new journal gets all else that her umask allows, and the umask is left a
   (umask, mode) = each((0, 0o664), (0o022, 0o644), (0o060, 0o604), (0o077, 0o600))
   Disk.default_umask = umask
   create_search()
-  expect mode_in("hunt") == mode
+  expect guard.mode_of("hunt/journal") == mode
 
   var journal = Journal.open("hunt")
   io.remove("hunt/journal")
   record_number(edit journal, 1)
-  expect mode_in("hunt") == mode and ProcessControl.umask(0) == umask
+  expect guard.mode_of("hunt/journal") == mode and ProcessControl.umask(0) == umask
 }
 
 test "a journal isn't writable by every user, even if the one that it replaces was" {
   create_search()
   file_details.set_metadata(io.open_to_write("hunt/journal"), mode: 0o666)
   _ = Journal.open("hunt")
-  expect mode_in("hunt") == 0o664
+  expect guard.mode_of("hunt/journal") == 0o664
 }
 
 test "a run doesn't write in a new search that has taken its folder" {

@@ -4,16 +4,15 @@
 import big { Integer }
 import cli
 import error
-import file_details
 import io
 import sockets
-import unix { Process }
 import ./audit
 import ./background
 import ./controls { Workers }
 import ./coordinator
 import ./exit_codes { exit_failed, exit_incomplete, exit_ok }
-import ./journal { writable_by_all }
+import ./guard
+import ./journal
 import ./ledger { Ledger }
 import ./records { Worker }
 import ./remote
@@ -109,22 +108,9 @@ fn require_search(folder: Path) {
   }
 }
 
-// Whoever can write the journal chooses the command that runs, so this checks who can.
 fn require_own_search(folder: Path) {
   require_search(folder)
-  details = file_details.metadata(folder, follow: true) else fail io.error(folder, :missing)
-  if details.user != Process.user() { fail error.other("{folder.display()} is another user's") }
-  if (details.mode & writable_by_all) != 0 {
-    fail error.other("{folder.display()} can be changed by any user, so run chmod 700 on it")
-  }
-
-  if (journal.mode_in(folder) & writable_by_all) != 0 {
-    path = journal.path_in(folder)
-    fail error.other("{path.display()} can be changed by any user, so run chmod 600 on it")
-  }
-
-  // This refuses a link that another user has put in /tmp, and warns if others have any access.
-  io.make_private_folders(folder)
+  guard.require_own(folder, journal.path_in(folder))
 }
 
 fn run_search(folder: Path, flags: Run) -> u8 {

@@ -3,7 +3,7 @@ import io
 import sockets
 import tasks
 import unix { Process }
-import server/scenarios { read_file, run_command, write_file }
+import server/scenarios { main_host, read_file, run_command, write_file }
 import ./main
 
 // A worker's name chooses how it behaves. Each takes 100 ms a number, and finds the multiples
@@ -82,6 +82,12 @@ fn work(worker: Worker, first: Int, last: Int, signals: sockets.SignalQueue) {
     io.write_stdout(if worker is :echoing { lines + lines } else { lines })
   }
 }
+
+pub fn init(range: Str, worker: Worker) {
+  expect run_command("init hunt {range} {worker.name}").exit_code == 0
+}
+
+pub fn remove(path: Path) { main_host().run_function(() => io.remove(path)) }
 
 pub fn journal_text() -> Text { read_file("hunt/journal") else panic("there's a search") }
 

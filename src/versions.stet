@@ -2,7 +2,7 @@
 // leaves it done or not done, and there's no one line whose loss would undo it.
 import big { Integer }
 import error
-import ./coordinator
+import ./guard
 import ./journal
 import ./ledger { Ledger, Version }
 import ./records { Worker }
@@ -19,7 +19,7 @@ pub fn revise(folder: Path, worker: Worker) -> Version {
 
   claim if succeeds { journal.rewrite(folder, _, _) returned _ }
 
-  _locks = coordinator.lock_folder(folder)
+  _locks = guard.lock_folder(folder)
   var contents = journal.read_undamaged(folder)
   contents.versions.workers.push(worker)
   journal.rewrite(folder, contents.versions, contents.ledger)
@@ -39,7 +39,7 @@ pub fn revoke(folder: Path, named: Integer, lowest: Integer?, highest: Integer?)
 
   claim if succeeds { journal.rewrite(folder, _, _) returned _ }
 
-  _locks = coordinator.lock_folder(folder)
+  _locks = guard.lock_folder(folder)
   var contents = journal.read_undamaged(folder)
   latest = contents.versions.latest()
   version = existing_version(named, latest)
@@ -110,7 +110,7 @@ pub fn move_end(folder: Path, end: Integer) -> Span {
       and (journal.rewrite(folder, _, _) returned _) == (end != saved.ledger.range.last)
   }
 
-  _locks = coordinator.lock_folder(folder)
+  _locks = guard.lock_folder(folder)
   var contents = journal.read_undamaged(folder)
   if end != contents.ledger.range.last {
     contents.ledger.move_end(end)
