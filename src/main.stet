@@ -19,7 +19,7 @@ import ./remote
 import ./sample
 import ./schedule
 import ./span { Span }
-import ./versions
+import ./amend
 
 // Divides an integer search among worker processes, and records exactly what was searched.
 type Nogaps =
@@ -163,7 +163,7 @@ fn start_search(folder: Path) -> u8 {
 
 fn revise(folder: Path, command: records.CommandLine, note: Str) -> u8 {
   require_own_search(folder)
-  version = versions.revise(folder, Worker { command, folder: io.real_path("."), note })
+  version = amend.revise(folder, Worker { command, folder: io.real_path("."), note })
   io.write_stdout("version: {version}\n")
   exit_ok
 }
@@ -174,14 +174,14 @@ fn revoke(folder: Path, version: Number, bounds: Revoke) -> u8 {
   }
 
   require_own_search(folder)
-  revoked = versions.revoke(folder, version.value, bounds.from?.value, bounds.to?.value)
+  revoked = amend.revoke(folder, version.value, bounds.from?.value, bounds.to?.value)
   io.write_stdout("numbers revoked: {revoked.numbers}\nfindings revoked: {revoked.findings}\n")
   exit_ok
 }
 
 fn move_end(folder: Path, last: Number) -> u8 {
   require_own_search(folder)
-  range = versions.move_end(folder, last.value)
+  range = amend.move_end(folder, last.value)
   io.write_stdout("range: {range}\n")
   exit_ok
 }
@@ -221,7 +221,7 @@ fn span_between(first: Number, last: Number) -> Span {
 fn run_command_line() -> u8 {
   claim never uses Ledger.revoke except [revoke]
   claim never uses Ledger.move_end except [move_end]
-  claim never uses journal.rewrite except [versions.revise, versions.revoke, versions.move_end]
+  claim never uses journal.rewrite except [amend.revise, amend.revoke, amend.move_end]
 
   match cli.read<Nogaps>("nogaps") {
     :init(folder, first, last, worker) => init(folder.path(), span_between(first, last), worker)

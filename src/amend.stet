@@ -1,5 +1,6 @@
-// The commands that change a search between runs. Each replaces the whole journal, so a crash
-// leaves it done or not done, and there's no one line whose loss would undo it.
+// The commands that amend a search between runs: `revise`, `revoke` and `until`. Each replaces the
+// whole journal, so a crash leaves it done or not done, and there's no one line whose loss would
+// undo it.
 import big { Integer }
 import error
 import ./guard
