@@ -191,7 +191,7 @@ fn Coordinator.direct_workers(edit self) {
     @has_started_a_worker = true
   }
 
-  for id in @schedule.take_recalls(@wanted_workers(), now) { @crew.recall(id) }
+  for id in @schedule.take_recalls(@wanted_workers(), now) { @crew.begin_grace(id) }
 }
 
 fn Coordinator.wait(edit self, signals: sockets.SignalQueue) {

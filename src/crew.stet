@@ -1,4 +1,7 @@
-// The worker processes: starting them, and turning their output into messages.
+// The worker processes: starting them, ending them, and turning their output into messages.
+//
+// A worker is ended in two steps. `begin_grace` sends it SIGTERM by hand, and gives it a time
+// limit. When that runs out, std/children stops it as `Crew.start` chose, which is by SIGKILL.
 import children
 import exec
 import streams
@@ -23,8 +26,9 @@ pub type Crew {
   workers: children.Children<JobId>,
   // A reader for each worker that's still believed.
   readers: Map<JobId, streams.LineReader> = Map(),
-  // The workers whose grace has begun.
-  recalled: Set<JobId> = Set(),
+  // The workers that have had SIGTERM. One that breaches the protocol gets it without the schedule
+  // asking, so it's here though its `Job.recall` is none.
+  in_grace: Set<JobId> = Set(),
 }
 
 pub const lowest_priority = 19
@@ -50,30 +54,33 @@ pub fn Crew.start(edit self, id: JobId, piece: Span) {
   if started is :not_runnable { fail CannotStart { program, reason: "it isn't a program" } }
   if started is :failed(cause) { fail CannotStart { program, reason: "{cause}" } }
 
-  // A stop goes to the worker's programs too, so it mustn't be one that the worker can outlive.
-  stop = exec.StopOptions { signal: :kill, grace: 0s }
-  if not @workers.add(id, started, forever, stop) { panic("a job's id is never used twice") }
+  // It has no time limit until `begin_grace` sets one, so the grace is over when this stop comes.
+  // The stop can't be SIGTERM with a grace of its own, as that goes to the worker's programs too.
+  kill_at_once = exec.StopOptions { signal: :kill, grace: 0s }
+  if not @workers.add(id, started, timeout: forever, stop: kill_at_once) {
+    panic("a job's id is never used twice")
+  }
 
   @readers[id] = streams.LineReader.new_fail_fast(protocol.max_line_bytes)
 }
 
 // Sends SIGTERM to the worker alone, since it could take the death of a program that it's running
 // for an answer. They're all killed together, when it exits or its grace is over.
-pub fn Crew.recall(edit self, id: JobId) {
-  if @recalled.has(id) { return }
+pub fn Crew.begin_grace(edit self, id: JobId) {
+  if @in_grace.has(id) { return }
   worker = @workers.child(id) else return
-  @recalled.add(id)
-  @workers.set_time_limit(id, @grace)
+  @in_grace.add(id)
+  @workers.set_time_limit(id, @grace)  // When it runs out, it sets off `kill_at_once`.
 
   // A worker that's suspended needs SIGCONT to answer. If a signal fails, the time limit ends it.
   _ = Exec.signal(worker, :term, group: false)
   _ = Exec.signal(worker, :cont, group: false)
 }
 
-// Recalls the worker, and ignores all that it says from now on.
+// Asks the worker to end, and ignores all that it says from now on.
 fn Crew.disbelieve(edit self, id: JobId) {
   _ = @readers.swap_remove(id)
-  @recall(id)
+  @begin_grace(id)
 }
 
 // Waits for something to happen. Canceling this loses nothing.
@@ -95,8 +102,8 @@ pub fn Crew.take_events(edit self, hear: fn(JobId, Message) fails Breach) -> Lis
       :exited(id, result) => {
         // A last line with no newline is dropped, since `done 12` may be the start of `done 125`.
         _ = @readers.swap_remove(id)
-        events.push(:ended(id, describe(result.status, @recalled.has(id))))
-        _ = @recalled.swap_remove(id)
+        events.push(:ended(id, describe(result.status, @in_grace.has(id))))
+        _ = @in_grace.swap_remove(id)
       }
       :error(_, _) | :writable(_) => panic("only a worker's output is a pipe")
     }
@@ -115,9 +122,9 @@ fn read_messages(
   }
 }
 
-fn describe(status: exec.ExitStatus, was_recalled: Bool) -> Text {
+fn describe(status: exec.ExitStatus, was_in_grace: Bool) -> Text {
   match status {
-    :exited(_) | :killed(_) if was_recalled => "was recalled"
+    :exited(_) | :killed(_) if was_in_grace => "was recalled"
     :exited(code) => "exited with code {code}"
     :killed(signal) => "died of signal {signal}"
     :timed_out => "ignored SIGTERM and was killed"

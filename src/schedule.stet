@@ -23,6 +23,7 @@ pub data Job {
   started_at: MonotonicTime,
   // When it last confirmed a number, or else when it started.
   advanced_at: MonotonicTime,
+  // Why the schedule has asked for the piece back, if it has. The signals are the crew's to track.
   recall: Recall? = none,
   // If there is one, the piece is a single number that puts it to the test.
   suspect: Suspect?,
