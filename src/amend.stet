@@ -35,6 +35,7 @@ pub fn revoke(folder: Path, named: Integer, lowest: Integer?, highest: Integer?)
   claim before journal.rewrite(_, versions, ledger) {
     last journal.read_undamaged(folder) returned saved
       and identical(versions, saved.versions)
+      and ledger.range == saved.ledger.range
       and takes_back(saved.ledger, ledger, named.value(), lowest, highest)
   }
 

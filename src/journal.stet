@@ -81,6 +81,7 @@ pub fn Journal.open(folder: Path, reopens: Bool = false, slack: Size = 1 << 20) 
         and result.ledger.keeps(saved.ledger)
         and saved.ledger.keeps(result.ledger)
         and result.ledger.has_same_versions(saved.ledger)
+        and result.ledger.range == saved.ledger.range
         and identical(result.versions, saved.versions)
     }
   }
