@@ -261,9 +261,7 @@ pub fn Ledger.add_unconfirmed(edit self, unconfirmed: Findings) {
 fn add_missing(edit notes: Findings, more: Findings) {
   claim every n: Integer { notes.get(n) == ((old notes).get(n) else more.get(n)) }
 
-  for number, note in more {
-    if not notes.has(number) { notes[number] = note }
-  }
+  for number, note in more { _ = notes.get_or_insert(number, note) }
 }
 
 pub spec fn Ledger.listed_note(self, n: Integer) -> Text? {
@@ -274,7 +272,10 @@ pub spec fn Ledger.listed_note(self, n: Integer) -> Text? {
 pub fn Ledger.listed_unconfirmed(self) -> Findings {
   claim every n: Integer { result.get(n) == @listed_note(n) }
 
-  @unconfirmed.filter((n, _) => @range.has(n) and not @is_searched(n))
+  // This is quicker than `filter`, which would hash each number again.
+  var listed = @unconfirmed
+  listed.retain((n, _) => standing_of(@stretches, n) is some(:to_do | :given_up))
+  listed
 }
 
 pub fn Ledger.unconfirmed_past_end(self) -> Findings {
@@ -422,8 +423,10 @@ pub fn Ledger.move_end(edit self, last: Integer) {
 
   // This changes only their order in the journal, where those that were past the end come first.
   var reordered = @unconfirmed_past_end()
-  add_missing(edit reordered, @unconfirmed)
-  @unconfirmed = reordered
+  if not reordered.is_empty() {
+    add_missing(edit reordered, @unconfirmed)
+    @unconfirmed = reordered
+  }
 
   @stretches = fitted(@stretches, range)
   @range = range
