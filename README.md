@@ -195,7 +195,19 @@ line of their own, which a build from before `until` takes for damage:
 - If the worker never again manages the run's highest new number, the search may wait for good at
   the next deadly one. `status` says that it's waiting. Stop it and start it again to carry on.
 - A worker is believed, and nothing is searched twice to compare the answers. A `found` after its
-  `done` is recorded, with a warning in the log, but a crash between the two lines can lose it.
+  `done` is recorded, with a warning in the log, but a crash or a `stop` between the two lines loses it.
+- If the coordinator's standard error breaks, a worker that logs can get harmless numbers given up.
+- A worker that fails on both ends of what's searched can stall the search at a deadly number.
+- Just after a large given-up stretch, pieces ignore the measured speed, which can waste many piece
+  times.
+- If you revoke all that's searched while very many stretches are given up, and the worker then dies
+  before it confirms a number, the coordinator can freeze for minutes.
+- A copied project still runs the original's worker, since the journal has that one's folder.
+- Lines from another search's journal count in this one, if they fit its range.
+- A worker's programs outlive a SIGKILL of both the coordinator and the runtime's helper process.
+- A removed socket isn't made again, but SIGTERM still stops the coordinator.
+- A `pause` that can't be saved ends the coordinator.
+- A shared lock on the journal, such as `flock -s` takes, holds the coordinator up until it's gone.
 - The journal names the command that runs, so `run` and `start` refuse a folder or a journal that
   any user can write. Your group's access only gets a warning, though anyone in the group may then
   be able to change the command, or the record of what was searched.
@@ -292,5 +304,3 @@ worker's programs alone, giving way to your other work, `start`'s wait and warni
 may use the folder, the journal and the socket, the log and the sample search. The tests run the
 real program on a simulated machine with kills, power cuts, failing disks and a second user, and the
 scripts in test/ use real processes and signals.
-REVIEWS.md has the bugs and gaps that reviews found in spite of those tests. Its bugs 4 and 6 are
-still open.
