@@ -1,22 +1,77 @@
 # nogaps
-Divides a huge integer search among worker processes, survives kills and restarts, and keeps an
-auditable record of exactly which ranges were searched. It runs on Linux.
+nogaps is for anyone who hunts through a huge range of integers for a counterexample, and wants to
+state exactly how far they looked. You give it a range and a *worker*, which is a command of yours
+that searches a piece of that range. Its *coordinator* hands out the pieces, and writes what the
+workers confirm to a *journal*. So a search can run for months, through kills and power cuts, and an
+*audit* of the journal accounts for every number: searched, given up or still to do.
 
-Build it with `stet release -o out/nogaps`, and put out/ on your PATH. Then try the sample search,
-which finds the numbers whose Collatz sequence hasn't fallen below them after 500 steps:
+## Run a search
+nogaps runs on Linux. Build it with `stet release -o out/nogaps`, and put out/ on your PATH.
 
-    nogaps init hunt 1 1000000000000000000000000 -- nogaps sample
-    nogaps start hunt
-    nogaps status hunt
-    nogaps workers hunt 2
-    nogaps pause hunt
-    nogaps resume hunt
-    nogaps stop hunt
-    nogaps audit hunt
+It comes with a sample worker, `nogaps sample`. Here that looks for the numbers up to a million whose
+Collatz sequence hasn't fallen below them after 280 steps. `init` sets the search up in the folder
+hunt, `run` carries it out, and `audit` reports on it. It all takes less than a second.
 
-The range includes both ends, which may be negative and of any size. `start` runs the coordinator as
-a daemon that logs to hunt/log, and `run` keeps it in the foreground. After a stop, a kill or a power
-cut, either one carries on from the journal. They take these options:
+```console
+$ nogaps init hunt 1 1000000 -- nogaps sample --steps 280
+$ nogaps run hunt --workers 1
+found 381727 stays up for 280 steps
+found 626331 stays up for 280 steps
+found 667375 stays up for 280 steps
+found 704623 stays up for 280 steps
+findings: 4
+numbers: 1000000 = 1000000 searched + 0 given up + 0 to do
+Complete: searched 1 to 1000000 with no gaps.
+$ nogaps audit hunt
+range: 1 to 1000000
+worker: nogaps sample --steps 280
+
+searched: 1 to 1000000
+
+found: 381727 stays up for 280 steps
+found: 626331 stays up for 280 steps
+found: 667375 stays up for 280 steps
+found: 704623 stays up for 280 steps
+findings: 4
+numbers: 1000000 = 1000000 searched + 0 given up + 0 to do
+Complete: searched 1 to 1000000 with no gaps.
+```
+
+The range includes both ends, which may be negative and of any size. For a search of your own,
+[write a worker](#writing-a-worker), and for a long one, use `start` in place of `run`.
+
+## What you can rely on
+nogaps believes your worker, so nothing here says that its answers are right.
+
+These rules are proved:
+- A run counts a number as newly searched only if a worker that was given it said that it was done,
+  and only after that has been added to the journal and synced.
+- A late or repeated report never hides a gap, and never doubles a finding.
+- What's searched stays searched for the whole of a run. `revoke` takes back exactly what you name,
+  and `revise` and `until` take back nothing.
+- Given what it has read from the journal, the audit counts each number once, and says "Complete"
+  exactly when every number is searched.
+
+The steps around those rules are only tested. They include starting workers and reading their
+output, reading the journal's file, and what a crash leaves on the disk. So is all that keeps a
+search going, such as handing work out again and narrowing down the numbers that kill workers.
+
+The rest of this page has the details, and ends with the known [limits](#limits) and
+[exactly what's proved](#exactly-whats-proved).
+
+## Running and watching
+| Command | What it does |
+|-|-|
+| `nogaps run hunt` | Searches in the foreground |
+| `nogaps start hunt` | Searches as a daemon, which logs to hunt/log |
+| `nogaps status hunt` | Shows the coordinator's progress |
+| `nogaps workers hunt 2` | Changes the number of workers |
+| `nogaps pause hunt` | Has the workers report and exit, and starts no more |
+| `nogaps resume hunt` | Carries on after a pause |
+| `nogaps stop hunt` | Saves the workers' progress, and ends the coordinator |
+
+After a stop, a kill or a power cut, `run` or `start` carries on from the journal. A pause and the
+worker count outlast a restart, and the other options apply to one run.
 
 | Option | Default | Meaning |
 |-|-|-|
@@ -26,15 +81,23 @@ cut, either one carries on from the journal. They take these options:
 | `--patience` | 10m | How long a single number may take. Raise it if yours can take longer |
 | `--retry` | | Try again what was given up, as after mending the worker |
 
-While no number belongs to the worker's latest version, as in a new search, `start` waits up to two
-seconds for one, unless the search is paused. If a worker has ended by then and there's still none,
-it warns you to look at the log.
+`run` exits with 0 if it finished or was asked to stop, and with 3 if all that's left was given up.
+For every command, an error is 1, as is a damaged journal, and a wrong command line is 2.
+
+`start` checks that a new worker works. While no number belongs to the worker's latest version, it
+waits up to two seconds for one, unless the search is paused. If a worker has ended by then and
+there's still none, it warns you to look at the log.
 
 The search gives way to your other work. Workers run at niceness 19, and before `start` returns, it
 lowers the daemon's whole session to 19 too, since Linux may share a CPU between sessions first. So
 on a busy machine, the daemon is slower to answer, above all while it replaces a large journal.
 
-The audit needs only the journal, and can run at any time. It prints:
+The journal names the command that runs, so `run` and `start` refuse a folder that's another user's,
+and a folder or a journal that any user can write.
+
+## Reading the audit
+The audit needs only the journal, and can run at any time. It exits with 0 if the whole range is
+searched, and with 3 if not. For an unfinished search, it looks like this:
 
     range: 1 to 100
     worker: ./search
@@ -54,60 +117,13 @@ An `unconfirmed:` line is a finding that a worker printed and never confirmed, p
 very number killed it, or one that you revoked. It doesn't count, and it goes once the number is
 searched.
 
-`audit` exits with 0 if the whole range is searched, and with 3 if not. `run` exits with 0 if it
-finished or was asked to stop, and with 3 if all that's left was given up. An error, including a
-damaged journal, is 1, and a wrong command line is 2.
-
-## Changing the worker
-**Edits to the worker's files go unnoticed.** So whenever you change it, stop the search and record
-a new version, even if the command is the same. The command given to `init` is version 1, as is all
-the work in journals from before there were versions.
-
-    nogaps revise hunt --note "overflow mended" -- sh new.sh
-    nogaps revoke hunt 1 --from 30
-
-Runs use the latest version, in the folder where its `revise` ran. A searched number belongs to the
-version that first searched it. If a later one is tried on it and confirms a new finding there, it
-becomes that version's.
-
-`revoke` puts a version's numbers back to do, and says how many numbers and findings it took.
-`--from` and `--to` are inclusive, and default to the range's ends. The findings on those numbers
-become unconfirmed, and once a number is searched again, only the new answer counts. You can revoke
-the latest version too, and what it searches afterwards counts. What's given up stays so until
-`--retry`.
-
-Both commands refuse a folder in which a coordinator is working, even a paused one, and a folder or
-a journal that `run` would refuse. With several versions, the audit begins like this:
-
-    range: 1 to 100
-    version 1: sh old.sh
-    version 2: sh new.sh (overflow mended)
-
-    searched by version 1: 1 to 29
-    searched by version 2: 30 to 100
-
-## Moving the end
-To go further, or to have the search finish sooner, stop it and name a new last number:
-
-    nogaps until hunt 200
-
-That prints `range: 1 to 200`, and starts no worker. The numbers that join the range are to do, and
-the next run searches them with the latest version. You can move the end as often as you like.
-
-`until` exits with 1 wherever `revise` would refuse, and if the range would end below its first
-number or **below a number that's searched**. Only `revoke` takes work back, so to end at 200 when
-version 1 has gone past it, first run `nogaps revoke hunt 1 --from 201`.
-
-The audit lists nothing past the end, but the journal keeps any unconfirmed findings there, and
-they're listed again if their numbers rejoin the range. What was given up there rejoins as to do.
-
 ## Writing a worker
-Your command is started once for each piece, at niceness 19, with the piece's first and last numbers
-as two more arguments. It prints lines of two kinds, and sends anything else to standard error:
+Your command is started once for each piece, with the piece's first and last numbers as two more
+arguments. It prints lines of two kinds, and sends anything else to standard error:
 
-- `found N NOTE`: N is a finding. The note is optional.
-- `done N`: the piece is searched through N, and every finding up to N has been printed. Print it
-  every second or so, and at the end. Nothing counts until a `done` covers it.
+- `found N NOTE` says that N is a finding. The note is optional.
+- `done N` says that the piece is searched through N, and every finding up to N has been printed.
+  Print it every second or so, and at the end. Nothing counts until a `done` covers it.
 
 On SIGTERM, it should print its last `done` and exit, which surrenders the rest of the piece.
 
@@ -132,53 +148,128 @@ To avoid that, end the wrapper with `exec`, as in `exec python3 search.py "$@"`,
 SIGTERM to the worker alone and wait for it. Don't pass it to a whole process group, as `timeout`
 does without `--foreground`, since a worker may take a killed test for a "no".
 
+## When a worker is slow or dies
 A worker that takes three piece times, or one while others are idle, is sent SIGTERM, and its
-remainder is split in two. If a worker ends without confirming anything, six samples from its piece
-are tried one at a time. If any survives, the piece is halved and handed out again. If all six die,
-the worker is given the highest number that this run has newly searched. If it still manages that,
-and both ends of the piece then die again, the piece is given up. If it doesn't, the fault isn't the
-range's, so the search waits and keeps trying. Until the run has searched a number, the worker is
-given the lowest that's searched, and if that fails, the highest, and either will do.
+remainder is split in two.
+
+If a worker ends without confirming anything, its piece is put through trials of one number each:
+1. Six samples from the piece are tried. If any survives, the piece is halved and handed out again.
+2. The worker is given the highest number that this run has newly searched. Until there is one, it's
+   given the lowest that's searched, and if that fails, the highest. If it doesn't manage, the fault
+   isn't the piece's, so the search waits and keeps trying.
+3. Both ends of the piece are tried again. If they both die, the piece is given up.
 
 Until some number is searched, nothing is given up, since the worker may simply be broken. The
 search tries further and further along, and comes back once a number is confirmed. If the whole
 range has been tried and none is, `run` says so and exits with 1, and the range is still to do.
 
+## Amending a search
+Three commands amend a search between runs. Each refuses a folder in which a coordinator is working,
+even a paused one, and a folder or a journal that `run` would refuse.
+
+    nogaps revise hunt --note "overflow mended" -- sh new.sh
+    nogaps revoke hunt 1 --from 30
+    nogaps until hunt 200
+
+### `revise` records a new version of the worker
+**Edits to the worker's files go unnoticed,** so use `revise` whenever you change it, even if the
+command is the same. The command given to `init` is version 1. Runs always use the latest version,
+in the folder where its `init` or `revise` ran.
+
+A searched number belongs to the version that first searched it. If a later one is tried on it and
+confirms a new finding there, it becomes that version's. The audit shows whose each is:
+
+    range: 1 to 100
+    version 1: sh old.sh
+    version 2: sh new.sh (overflow mended)
+
+    searched by version 1: 1 to 29
+    searched by version 2: 30 to 100
+
+### `revoke` puts a version's numbers back to do
+`--from` and `--to` are inclusive, and default to the range's ends. `revoke` says how many numbers
+and findings it took. Those findings become unconfirmed, and once a number is searched again, only
+the new answer counts. You can revoke the latest version too, and what it searches afterwards
+counts. What's given up stays so until `--retry`.
+
+### `until` moves the range's end
+Name a new last number, as often as you like, to go further or to finish sooner. `until` prints the
+new range, and starts no worker. It refuses to end below the first number or **below a number that's
+searched**. So to end at 200 when version 1 has gone past it, first run
+`nogaps revoke hunt 1 --from 201`.
+
+Numbers that join the range are to do, even if they were once given up. The audit lists nothing past
+the end, but any unconfirmed findings there are kept, and listed again if their numbers rejoin.
+
 ## The journal
 hunt/journal is text, so you can check it with tools of your own, as test/chaos.py does. Each line
-is a CRC-32 in hex, a space and a JSON record. The first describes the search. A later one, such as
-this, holds completions along with their findings, and is synced before it counts:
+is a CRC-32 in hex, a space and a JSON record.
+
+The first line has the present range, version 1's command and folder, and any later versions in
+`revisions`, oldest first:
+
+    {"search":{"range":{"first":"1","last":"99"},"command":["./old"],"folder":"/a","revisions":[{"command":["./new"],"folder":"/b","note":"mended"}]}}
+
+A later line has completions along with their findings, and is synced before it counts. A completion
+names its version, unless that's 1. If several cover a number, it belongs to the first that has a
+finding for it, or else to the first of all.
 
     {"changes":[{"searched":{"span":{"first":"1","last":"10"},"found":{"7":"seven"}}}]}
+    {"changes":[{"searched":{"span":{"first":"11","last":"40"},"found":{},"version":2}}]}
 
-When a worker ends, any findings that it didn't confirm are saved too:
+The other lines have what's given up, the findings that a worker left unconfirmed when it ended, and
+the unconfirmed findings that `until` left past the end:
 
+    {"changes":[{"given_up":{"first":"41","last":"41"}}]}
     {"changes":[{"unconfirmed":{"41":"a counterexample"}}]}
-
-The first line has version 1's command and folder, and any later versions in `revisions`, oldest
-first. A completion names its version, unless that's 1:
-
-    {"search":{"range":{"first":"1","last":"9"},"command":["./old"],"folder":"/a","revisions":[{"command":["./new"],"folder":"/b","note":"mended"}]}}
-    {"changes":[{"searched":{"span":{"first":"1","last":"9"},"found":{},"version":2}}]}
-
-If several completions cover a number, it belongs to the first that has a finding for it, or else to
-the first of all. A build from before there were versions can't read a journal that has `revisions`.
+    {"unconfirmed_past_end":{"123":"another"}}
 
 At each start, and whenever it has doubled and grown by 1 MiB, the journal is atomically replaced by
-one with a line for each stretch, and one for the unconfirmed findings. If the very last line was
-added since then and can't be read, it's taken for an unfinished write, and dropped. Any other line
-that can't be read is damage, which the audit names, and which stops every command that would write
-the journal. Whole lines that are missing aren't noticed, so you can delete any but the first, and
-its numbers are searched again.
+a snapshot. That has a line for each stretch, then the unconfirmed findings, and then
+`"end_of_snapshot"`. It's also replaced by `revise`, `revoke` and `until`, and just after a trial has
+taken a number over. So revoked work is in no completion, and losing a line can't bring it back.
 
-The journal is also replaced by `revise`, `revoke` and `until`, and just after a trial has taken a
-number over. So revoked work is in no completion, and losing a line can't bring it back. The first
-line always has the present range. If `until` leaves unconfirmed findings past the end, they have a
-line of their own, which a build from before `until` takes for damage:
+If the very last line was added after the snapshot and can't be read, it's taken for an unfinished
+write, and dropped. Any other line that can't be read is damage, which the audit names, and which
+stops every command that would write the journal. Whole lines that are missing aren't noticed, so
+you can delete any but the first, and its numbers are searched again.
 
-    {"unconfirmed_past_end":{"41":"a counterexample"}}
+Journals from older builds still open, and work from before there were versions is version 1's. A
+build from before `revise` can't read `revisions`, and one from before `until` takes
+`unconfirmed_past_end` for damage.
 
 ## Limits
+**Workers**
+- Nothing is searched twice to compare the answers.
+- A `found` after its `done` is recorded, with a warning in the log, but a crash or a `stop` between
+  the two lines can lose it.
+- A copied project still runs the original's worker, since the journal has that one's folder.
+- A worker's programs outlive a SIGKILL of both the coordinator and the runtime's helper process.
+- The worker count has no limit, but too many for the open files allowed can end a run.
+
+**Giving up.** `--retry` takes up any harmless numbers again.
+- Narrowing goes by samples. That's exact for one deadly number and for an unbroken run of them, but
+  harmless numbers among deadly ones may be given up too.
+- A fault that spares the highest number that the run has newly searched can't be told from deadly
+  numbers, so it can get harmless ones given up. Until the run has searched one, so can a fault that
+  spares the lowest or the highest searched number.
+- If the coordinator's standard error breaks, a worker that logs can get harmless numbers given up.
+
+**Delays**
+- If the worker never again manages the run's highest new number, the search may wait for good at
+  the next deadly one. `status` says that it's waiting. Stop it and start it again to carry on.
+- A worker that fails on both ends of what's searched can stall the search at a deadly number.
+- Just after a large given-up stretch, pieces ignore the measured speed, which wastes time.
+- If you revoke all that's searched while very many stretches are given up, and the worker then dies
+  before it confirms a number, the coordinator can freeze for minutes.
+- A shared lock on the journal, such as `flock -s` takes, holds the coordinator up until it's gone.
+
+**The folder and the journal**
+- Your group's access only gets a warning, though anyone in the group may then be able to change the
+  command, or the record of what was searched.
+- A removed socket isn't made again, but SIGTERM still stops the coordinator.
+- A `pause` that can't be saved ends the coordinator.
+- Lines from another search's journal count in this one, if they fit its range.
 - The journal keeps no history of revocations. If you restore it, or any of its lines, from a backup
   made before a `revoke`, you have to revoke again. A restored journal also has the end that it had.
 - If `revise`, `revoke` or `until` fails after it has replaced the journal, because the last sync
@@ -187,46 +278,22 @@ line of their own, which a build from before `until` takes for damage:
 - If a crash leaves what looks like several lines at the journal's end, all but the last are called
   damage, and you have to delete them to go on. And damage that wipes out the newlines between the
   last lines makes one line of them, which passes for an unfinished write.
-- Narrowing goes by samples. That's exact for one deadly number and for an unbroken run of them, but
-  harmless numbers among deadly ones may be given up too.
-- A fault that spares the highest number that the run has newly searched can't be told from deadly
-  numbers, so it can get harmless ones given up. Until the run has searched one, so can a fault that
-  spares the lowest or the highest searched number. `--retry` takes them up again.
-- If the worker never again manages the run's highest new number, the search may wait for good at
-  the next deadly one. `status` says that it's waiting. Stop it and start it again to carry on.
-- A worker is believed, and nothing is searched twice to compare the answers. A `found` after its
-  `done` is recorded, with a warning in the log, but a crash or a `stop` between the two lines loses it.
-- If the coordinator's standard error breaks, a worker that logs can get harmless numbers given up.
-- A worker that fails on both ends of what's searched can stall the search at a deadly number.
-- Just after a large given-up stretch, pieces ignore the measured speed, which can waste many piece
-  times.
-- If you revoke all that's searched while very many stretches are given up, and the worker then dies
-  before it confirms a number, the coordinator can freeze for minutes.
-- A copied project still runs the original's worker, since the journal has that one's folder.
-- Lines from another search's journal count in this one, if they fit its range.
-- A worker's programs outlive a SIGKILL of both the coordinator and the runtime's helper process.
-- A removed socket isn't made again, but SIGTERM still stops the coordinator.
-- A `pause` that can't be saved ends the coordinator.
-- A shared lock on the journal, such as `flock -s` takes, holds the coordinator up until it's gone.
-- The journal names the command that runs, so `run` and `start` refuse a folder or a journal that
-  any user can write. Your group's access only gets a warning, though anyone in the group may then
-  be able to change the command, or the record of what was searched.
 - The audit writes nothing, so it can't tell if a line is only in memory. That takes a failed sync,
   after which the coordinator is killed, or can neither cut the line off nor write the journal
   afresh. A power cut then puts that line's numbers back to do.
-- With `kernel.sched_autogroup_enabled` at 1, niceness counts only within a session. `start` lowers
-  the daemon's by having /bin/sh write to /proc/PID/autogroup, which then shows `nice 19`. Where the
-  system won't allow that, or `start` gets SIGKILL first, the search still runs, with no warning, and
-  may take as much of a CPU as any other session.
-- `run` never lowers its session, which may hold other work of yours. So with that setting, it gives
-  way only to work in its own session: not to another terminal's, and under `setsid` to none. Use
-  `start` for that. A program that a worker puts in a session of its own doesn't give way either,
-  and Linux's control groups can override all of this.
-- The worker count has no limit, but too many for the open files allowed can end a run.
 
-## What's proved
-`stet prove --list-claims` has the exact claims. A worker is believed, so none of them says that its
-answers are right. That each command gets the numbers and options that you typed is only tested.
+**Giving way.** With `kernel.sched_autogroup_enabled` at 1, niceness counts only within a session.
+- `start` lowers the daemon's by having /bin/sh write to /proc/PID/autogroup, which then shows
+  `nice 19`. Where the system won't allow that, or `start` gets SIGKILL first, the search still runs,
+  with no warning, and may take as much of a CPU as any other session.
+- `run` never lowers its session, which may hold other work of yours. So it gives way only to work in
+  its own session: not to another terminal's, and under `setsid` to none. Use `start` for that.
+- A program that a worker puts in a session of its own doesn't give way either, and Linux's control
+  groups can override all of this.
+
+## Exactly what's proved
+`stet prove --list-claims` lists the claims behind these sentences. That each command gets the
+numbers and options that you typed is only tested.
 
 **From a worker to the ledger,** which is the coordinator's record of what counts:
 - A number becomes searched only if a worker that was given it said `done` for it, and a finding is
@@ -278,7 +345,7 @@ The other refusals and what `until` prints are only tested.
 **The journal:**
 - When the journal is replaced, its `changes` records say exactly what the ledger does, with each
   finding in the same record as its number and its version. They keep the unconfirmed findings of
-  just the unsearched numbers.
+  just the range's unsearched numbers.
 - The JSON of each `changes` record reads back as what was written.
 
 Joining the records into a file and reading it back are only tested. That includes the first line,
@@ -303,4 +370,4 @@ sizing, splitting, narrowing, that a passing fault gets nothing given up, that a
 worker's programs alone, giving way to your other work, `start`'s wait and warning, the lock, who
 may use the folder, the journal and the socket, the log and the sample search. The tests run the
 real program on a simulated machine with kills, power cuts, failing disks and a second user, and the
-scripts in test/ use real processes and signals.
+scripts in test/ use real processes and signals. `stet test --scripts` runs them all.
