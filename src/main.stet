@@ -6,6 +6,7 @@ import cli
 import error
 import io
 import sockets
+import ./amend
 import ./audit
 import ./background
 import ./controls { Workers }
@@ -19,7 +20,6 @@ import ./remote
 import ./sample
 import ./schedule
 import ./span { Span }
-import ./amend
 
 // Divides an integer search among worker processes, and records exactly what was searched.
 type Nogaps =

@@ -301,10 +301,9 @@ pub fn read(journal: [u8]) -> Contents {
     }
 
     match read_entry(payload, range) {
-      some(:changes(changes))
-        if changes.all(change => change.has_version_among(versions)) => for change in changes {
-          apply(edit ledger, change)
-        }
+      some(:changes(changes)) if changes.all(change => change.has_version_among(versions)) => {
+        for change in changes { apply(edit ledger, change) }
+      }
       some(:unconfirmed_past_end(findings)) => ledger.add_unconfirmed(findings)
       some(:end_of_snapshot) => is_past_snapshot = true
       some(:changes(_)) | none => damaged_lines.push(line_number)

@@ -2,10 +2,10 @@
 // has, is free. So a mistake here can waste time, but it can't leave a gap unnoticed.
 import big { Integer }
 import ./ledger { Ledger, Stretch, Version }
+import ./narrowing { Narrowing, Suspect }
 import ./protocol { Message, Progress }
 import ./records { Change }
 import ./span { Span, greater, is_below }
-import ./narrowing { Narrowing, Suspect }
 import ./transcript { Line, Transcript }
 
 pub data Timing {
